@@ -1,0 +1,130 @@
+// The tree of matches, and the one edit that all the others are made from.
+import json { Json }
+
+pub type PlayerId = Int
+
+// A time, in minutes after the midnight that began the night's day.
+pub type Minute = Int
+
+pub type Side = top | bottom
+pub Side is Json
+
+// The way from the final to a section. The final's own place is empty.
+pub type Place = List<Side>
+
+pub type Progress =
+  | waiting
+  | playing(table: Int, from: Minute)
+  | played(table: Int, from: Minute, to: Minute, winner: Side)
+  // Decided without taking a table, as when someone concedes.
+  | awarded(at: Minute, winner: Side)
+
+// A whole bracket, or any section of one. A match with a missing side can't be written, so a bye
+// is just a seat that's nearer to the final than the farthest one.
+pub type Bracket = seat(PlayerId) | match(top: Bracket, bottom: Bracket, progress: Progress)
+
+pub fn Progress.winner(self) -> Side? {
+  match self {
+    :played(_, _, _, winner) | :awarded(_, winner) => winner
+    :waiting | :playing(_, _) => none
+  }
+}
+
+// The section at a place, if there is one.
+pub fn Bracket.at(self, place: [Side]) -> read Bracket? {
+  [side, ..] = place else return self
+  :match(top, bottom, _) = self else return none
+  if side == :top { top.at(place[1..]) } else { bottom.at(place[1..]) }
+}
+
+// Whether the place exists, and none of the matches that it leads to has started.
+pub fn Bracket.is_open(self, place: [Side]) -> Bool {
+  claim if result { @at(place) is not none }
+
+  [side, ..] = place else return true
+  :match(top, bottom, :waiting) = self else return false
+  if side == :top { top.is_open(place[1..]) } else { bottom.is_open(place[1..]) }
+}
+
+// The players from top to bottom.
+pub fn Bracket.players(self) -> List<PlayerId> {
+  claim every id: PlayerId { result.count_of(id) == tally(self, :entry(id)) }
+
+  match self {
+    :seat(id) => [id]
+    :match(top, bottom, _) => top.players() + bottom.players()
+  }
+}
+
+// Whether it's known by this minute who comes out of the section.
+pub fn Bracket.is_settled_by(self, minute: Minute) -> Bool {
+  match self {
+    :seat(_) => true
+    :match(_, _, :played(_, _, end, _)) | :match(_, _, :awarded(end, _)) => end <= minute
+    :match(_, _, _) => false
+  }
+}
+
+// Something that can be counted in a bracket. The rules are stated as counts, since a count is
+// simply the sum of those in the sections, however they're arranged.
+pub type Fact = entry(PlayerId) | table_taken(table: Int, minute: Minute) | in_play(table: Int)
+
+pub spec fn shows(progress: Progress, fact: Fact) -> Bool {
+  match (progress, fact) {
+    (:playing(used, _), :in_play(table)) => used == table
+    (:playing(used, from), :table_taken(table, minute)) => used == table and from <= minute
+    (:played(used, from, to, _), :table_taken(table, minute)) =>
+      used == table and from <= minute < to
+    else => false
+  }
+}
+
+pub spec fn tally(bracket: Bracket, fact: Fact) -> Int {
+  claim result >= 0
+
+  match bracket {
+    :seat(id) => if fact == :entry(id) { 1 } else { 0 }
+    :match(top, bottom, progress) =>
+      tally(top, fact) + tally(bottom, fact) + (if shows(progress, fact) { 1 } else { 0 })
+  }
+}
+
+// No match began before both of the matches that feed it had ended, or ended before it began.
+pub spec fn is_in_order(bracket: Bracket) -> Bool {
+  :match(top, bottom, progress) = bracket else return true
+  is_in_order(top) and is_in_order(bottom) and match progress {
+    :waiting => true
+    :playing(_, from) | :awarded(from, _) => top.is_settled_by(from) and bottom.is_settled_by(from)
+    :played(_, from, to, _) => top.is_settled_by(from) and bottom.is_settled_by(from) and from <= to
+  }
+}
+
+// Whether neither place is inside the other.
+pub fn are_apart(one: [Side], other: [Side]) -> Bool {
+  not one.starts_with(other) and not other.starts_with(one)
+}
+
+// Puts another section at an open place.
+pub fn Bracket.put(edit self, place: [Side], take section: Bracket) {
+  proved require @is_open(place)
+  spec replaced = old (@at(place) else self)
+  claim every fact: Fact {
+    tally(self, fact) == tally(old self, fact) - tally(replaced, fact) + tally(old section, fact)
+  }
+
+  claim if is_in_order(old self) { is_in_order(replaced) }
+  claim if is_in_order(old self) and is_in_order(old section) { is_in_order(self) }
+  claim every other: Place {
+    if are_apart(place, other) {
+      @at(other) == (old self).at(other) and @is_open(other) == (old self).is_open(other)
+    }
+  }
+
+  [side, ..] = place else {
+    self = section
+    return
+  }
+
+  :match(top, bottom, _) = edit self else panic("an open place exists")
+  if side == :top { top.put(place[1..], section) } else { bottom.put(place[1..], section) }
+}
