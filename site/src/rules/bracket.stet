@@ -9,6 +9,10 @@ pub type Minute = Int
 pub type Side = top | bottom
 pub Side is Json
 
+pub fn Side.opposite(self) -> Side {
+  if self == :top { :bottom } else { :top }
+}
+
 // The way from the final to a section. The final's own place is empty.
 pub type Place = List<Side>
 
@@ -67,26 +71,32 @@ pub fn Bracket.is_settled_by(self, minute: Minute) -> Bool {
 
 // Something that can be counted in a bracket. The rules are stated as counts, since a count is
 // simply the sum of those in the sections, however they're arranged.
-pub type Fact = entry(PlayerId) | table_taken(table: Int, minute: Minute) | in_play(table: Int)
+pub type Fact =
+  | entry(PlayerId)
+  | table_taken(table: Int, minute: Minute)
+  | in_play(table: Int)
+  // A match that has started, together with all that led up to it.
+  | started(Bracket)
 
-pub spec fn shows(progress: Progress, fact: Fact) -> Bool {
+// Whether the section's last match, or its one seat, is a case of the fact.
+pub spec fn shows(section: Bracket, fact: Fact) -> Bool {
+  :match(_, _, progress) = section else return section is :seat(id) and fact == :entry(id)
   match (progress, fact) {
+    (:waiting, _) => false
+    (_, :started(whole)) => whole == section
     (:playing(used, _), :in_play(table)) => used == table
-    (:playing(used, from), :table_taken(table, minute)) => used == table and from <= minute
-    (:played(used, from, to, _), :table_taken(table, minute)) =>
-      used == table and from <= minute < to
+    (:playing(used, from), :table_taken(table, at)) => used == table and from <= at
+    (:played(used, from, to, _), :table_taken(table, at)) => used == table and from <= at < to
     else => false
   }
 }
 
-pub spec fn tally(bracket: Bracket, fact: Fact) -> Int {
+pub spec fn tally(section: Bracket, fact: Fact) -> Int {
   claim result >= 0
 
-  match bracket {
-    :seat(id) => if fact == :entry(id) { 1 } else { 0 }
-    :match(top, bottom, progress) =>
-      tally(top, fact) + tally(bottom, fact) + (if shows(progress, fact) { 1 } else { 0 })
-  }
+  here = if shows(section, fact) { 1 } else { 0 }
+  :match(top, bottom, _) = section else return here
+  here + tally(top, fact) + tally(bottom, fact)
 }
 
 // No match began before both of the matches that feed it had ended, or ended before it began.
@@ -114,6 +124,7 @@ pub fn Bracket.put(edit self, place: [Side], take section: Bracket) {
 
   claim if is_in_order(old self) { is_in_order(replaced) }
   claim if is_in_order(old self) and is_in_order(old section) { is_in_order(self) }
+  claim @at(place) == old section
   claim every other: Place {
     if are_apart(place, other) {
       @at(other) == (old self).at(other) and @is_open(other) == (old self).is_open(other)

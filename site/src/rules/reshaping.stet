@@ -1,0 +1,135 @@
+// Swapping and moving sections. Each of these is proved to lose nothing and to repeat nothing.
+import ./bracket { Bracket, Fact, Place, Side, are_apart, is_in_order, tally }
+
+// Whether no match in the section has started. Only such a section can be picked up.
+pub fn is_untouched(section: Bracket) -> Bool {
+  claim if result { is_in_order(section) }
+  claim every fact: Fact {
+    if result and fact is not :entry(_) { tally(section, fact) == 0 }
+  }
+
+  claim every place: Place {
+    if result { not has_started(section, place) }
+  }
+
+  :match(top, bottom, progress) = section else return true
+  progress == :waiting and is_untouched(top) and is_untouched(bottom)
+}
+
+pub spec fn has_started(tree: Bracket, place: [Side]) -> Bool {
+  tree.at(place) is some(:match(_, _, progress)) and progress != :waiting
+}
+
+// Every match that had started is where it was, with the same players, table, times and result.
+pub spec fn keeps_started_matches(before: Bracket, after: Bracket) -> Bool {
+  every place: Place {
+    if has_started(before, place) { after.at(place) == before.at(place) }
+  }
+}
+
+pub fn can_lift(tree: Bracket, place: [Side]) -> Bool {
+  section = tree.at(place) else return false
+  not place.is_empty() and tree.is_open(place) and is_untouched(section)
+}
+
+// A match that has started is neither inside a section that can be lifted, nor around it.
+proof fn started_matches_are_elsewhere(tree: Bracket, lifted: [Side], place: [Side]) {
+  require tree.is_open(lifted) and tree.at(lifted) is some(section) and is_untouched(section)
+  claim if has_started(tree, place) { are_apart(lifted, place) }
+
+  if tree is :match(top, bottom, _) and lifted.size > 0 and place.size > 0 {
+    if lifted[0] == :top {
+      started_matches_are_elsewhere(top, lifted[1..], place[1..])
+    } else {
+      started_matches_are_elsewhere(bottom, lifted[1..], place[1..])
+    }
+  }
+}
+
+pub fn can_swap(tree: Bracket, one: [Side], other: [Side]) -> Bool {
+  can_lift(tree, one) and can_lift(tree, other) and are_apart(one, other)
+}
+
+pub fn swap(edit tree: Bracket, one: [Side], other: [Side]) {
+  proved require can_swap(tree, one, other)
+  claim every fact: Fact { tally(tree, fact) == tally(old tree, fact) }
+  claim if is_in_order(old tree) { is_in_order(tree) }
+  claim tree.at(one) == (old tree).at(other) and tree.at(other) == (old tree).at(one)
+  claim keeps_started_matches(old tree, tree)
+
+  prove every place: Place {
+    if has_started(tree, place) { are_apart(one, place) and are_apart(other, place) }
+  } by {
+    started_matches_are_elsewhere(tree, one, place)
+    started_matches_are_elsewhere(tree, other, place)
+  }
+
+  (first, second) = (section_at(tree, one), section_at(tree, other))
+  tree.put(one, second)
+  tree.put(other, first)
+}
+
+// Adds a match between the newcomer and whoever comes out of the section at `place`.
+pub fn graft(edit tree: Bracket, place: [Side], newcomer: Bracket) {
+  proved require tree.is_open(place)
+  claim every fact: Fact {
+    tally(tree, fact) == tally(old tree, fact) + tally(newcomer, fact)
+  }
+
+  claim if is_in_order(old tree) and is_in_order(newcomer) { is_in_order(tree) }
+
+  tree.put(place, :match(section_at(tree, place), newcomer, :waiting))
+}
+
+// Takes a section out. The match that it fed goes too, so its opponent gets a bye.
+pub fn cut(edit tree: Bracket, place: [Side]) -> Bracket {
+  proved require can_lift(tree, place)
+  claim (old tree).at(place) == result
+  claim every fact: Fact {
+    tally(tree, fact) == tally(old tree, fact) - tally(result, fact)
+  }
+
+  claim if is_in_order(old tree) { is_in_order(tree) }
+
+  if place.size > 1 {
+    :match(top, bottom, _) = edit tree else panic("an open place exists")
+    return if place[0] == :top { cut(edit top, place[1..]) } else { cut(edit bottom, place[1..]) }
+  }
+
+  section = section_at(tree, place)
+  tree = section_at(tree, [place[0].opposite()])
+  section
+}
+
+pub fn can_move(tree: Bracket, from: [Side], to: [Side]) -> Bool {
+  can_lift(tree, from) and tree.is_open(to) and not to.starts_with(from)
+}
+
+// Moves the section at `from` to a new match against whoever comes out of the one at `to`.
+pub fn move(edit tree: Bracket, from: [Side], to: [Side]) {
+  proved require can_move(tree, from, to)
+  claim every fact: Fact { tally(tree, fact) == tally(old tree, fact) }
+  claim if is_in_order(old tree) { is_in_order(tree) }
+
+  section = cut(edit tree, from)
+  target = place_after_cut(to, from)
+  if not tree.is_open(target) { panic("a cut closes no place") }
+  graft(edit tree, target, section)
+}
+
+// Everything on the opponent's side of a cut is one step nearer to the final afterward.
+fn place_after_cut(place: [Side], removed: [Side]) -> Place {
+  if not place.starts_with(opponent_of(removed)) { return place }
+  next_match(removed) + place[removed.size..]
+}
+
+// The match that a section feeds.
+pub fn next_match(place: [Side]) -> Place { place[..place.size - 1] }
+
+pub fn opponent_of(place: [Side]) -> Place {
+  next_match(place) + [place[place.size - 1].opposite()]
+}
+
+fn section_at(tree: Bracket, place: [Side]) -> Bracket {
+  tree.at(place) else panic("the place was checked")
+}
