@@ -69,6 +69,46 @@ pub fn Bracket.is_settled_by(self, minute: Minute) -> Bool {
   }
 }
 
+// Who has come out of the section, if that's known.
+pub fn Bracket.winner(self) -> PlayerId? {
+  match self {
+    :seat(id) => id
+    :match(top, bottom, progress) => match try progress.winner() {
+      :top => top.winner()
+      :bottom => bottom.winner()
+    }
+  }
+}
+
+// Whether a match could sit down at the table at this minute, and stay as long as it liked.
+pub fn Bracket.is_table_free(self, table: Int, from: Minute) -> Bool {
+  claim every at: Minute {
+    if result and at >= from { tally(self, :table_taken(table, at)) == 0 }
+  }
+
+  claim if result { tally(self, :in_play(table)) == 0 }
+
+  :match(top, bottom, progress) = self else return true
+  is_in_the_way = match progress {
+    :playing(used, _) => used == table
+    :played(used, _, end, _) => used == table and end > from
+    :waiting | :awarded(_, _) => false
+  }
+
+  not is_in_the_way and top.is_table_free(table, from) and bottom.is_table_free(table, from)
+}
+
+// It's 0 if no match is being played.
+pub fn Bracket.highest_busy_table(self) -> Int {
+  claim every table: Int {
+    if table > result { tally(self, :in_play(table)) == 0 }
+  }
+
+  :match(top, bottom, progress) = self else return 0
+  own = if progress is :playing(table, _) { table } else { 0 }
+  max(own, max(top.highest_busy_table(), bottom.highest_busy_table()))
+}
+
 // Something that can be counted in a bracket. The rules are stated as counts, since a count is
 // simply the sum of those in the sections, however they're arranged.
 pub type Fact =

@@ -1,5 +1,5 @@
 // A knockout night. Only this file can change one, and every change has to keep its claims.
-import ./bracket { Bracket, Fact, Minute, Place, PlayerId, Side, is_in_order, tally }
+import ./bracket { Bracket, Fact, Minute, Place, PlayerId, Progress, Side, is_in_order, tally }
 import ./players { Player, is_same_name }
 import ./reshaping
 
@@ -14,6 +14,10 @@ pub table Refusal | reason: Str {
   too_many        | "A night has room for 64 players."
   too_few         | "A night needs at least two players."
   wrong_players   | "A draw has to seat every player once."
+  not_ready       | "That match is still waiting for its players."
+  no_free_table   | "Every table is taken."
+  table_in_use    | "A match is being played on a table that would go."
+  not_playing     | "That match isn't being played."
 }
 
 pub type Night {
@@ -106,6 +110,62 @@ pub fn Night.redraw(edit self, take draw: Bracket) {
   }
 
   @tree = draw
+}
+
+pub fn Night.set_tables(edit self, tables: TableCount) {
+  if @tree.highest_busy_table() > tables { fail Refusal.table_in_use }
+  @tables = tables
+}
+
+pub fn Night.free_table(self, now: Minute) -> Int? {
+  claim if result is some(table) { 1 <= table <= @tables and @tree.is_table_free(table, now) }
+  claim if result is none {
+    every table in 1..=@tables { not @tree.is_table_free(table, now) }
+  }
+
+  for table in 1..=@tables {
+    if @tree.is_table_free(table, now) { return table }
+  }
+
+  none
+}
+
+// Seats a match at the first free table.
+pub fn Night.start(edit self, place: [Side], now: Minute) {
+  claim if fails { identical(self, old self) }
+
+  some(:match(top, bottom, :waiting)) = @tree.at(place) else fail Refusal.locked
+  if not @tree.is_open(place) { fail Refusal.locked }
+  if not top.is_settled_by(now) or not bottom.is_settled_by(now) { fail Refusal.not_ready }
+  table = @free_table(now) else fail Refusal.no_free_table
+  @tree.put(place, :match(top, bottom, :playing(table, now)))
+}
+
+// Takes back a start that was a mistake.
+pub fn Night.unstart(edit self, place: [Side]) {
+  some(:match(top, bottom, :playing(_, _))) = @tree.at(place) else fail Refusal.not_playing
+  if not @tree.is_open(place) { fail Refusal.locked }
+  @tree.put(place, :match(top, bottom, :waiting))
+}
+
+// Records a result. One that was wrong can be corrected until the winner's next match starts.
+pub fn Night.decide(edit self, place: [Side], winner: Side, now: Minute) {
+  claim if fails { identical(self, old self) }
+  claim if succeeds {
+    @tree.at(place) is some(:match(_, _, after)) and after.winner() == winner
+  }
+
+  some(:match(top, bottom, progress)) = @tree.at(place) else fail Refusal.not_playing
+  if not @tree.is_open(place) { fail Refusal.locked }
+  if not top.is_settled_by(now) or not bottom.is_settled_by(now) { fail Refusal.not_ready }
+  decided: Progress = match progress {
+    :waiting => :awarded(now, winner)
+    :playing(table, from) => :played(table, from, max(from, now), winner)
+    :played(table, from, to, _) => :played(table, from, to, winner)
+    :awarded(at, _) => :awarded(at, winner)
+  }
+
+  @tree.put(place, :match(top, bottom, decided))
 }
 
 // The same matches have started, with the same players, tables, times and results.

@@ -23,3 +23,49 @@ test "a draw that drops, repeats or invents a player is refused" {
   third = each(Bracket.seat(1), versus(:seat(1), :seat(1)), versus(:seat(1), :seat(9)))
   expect night.redraw(versus(:seat(0), third)) fails Refusal.wrong_players
 }
+
+test "a match waits for both of its feeders to end" {
+  var night = night_of(4)
+  night.start([:top], 0)
+  night.start([:bottom], 0)
+  night.decide([:top], :bottom, 30)
+  expect night.start([], 30) fails Refusal.not_ready
+  expect night.decide([], :top, 30) fails Refusal.not_ready
+  night.decide([:bottom], :top, 45)
+  expect night.start([], 44) fails Refusal.not_ready
+  night.start([], 45)
+  night.decide([], :top, 80)
+  expect night.tree.winner() == 3
+}
+
+test "a match waits for a table, but a walkover needs none" {
+  var night = night_of(8)
+  night.set_tables(1)
+  night.start([:top, :top], 0)
+  expect night.start([:top, :top], 0) fails Refusal.locked
+  expect night.start([:top, :bottom], 10) fails Refusal.no_free_table
+  night.decide([:bottom, :top], :top, 10)
+  night.decide([:top, :top], :top, 30)
+  expect night.start([:top, :bottom], 29) fails Refusal.no_free_table
+  night.start([:top, :bottom], 30)
+}
+
+test "a table can't be taken away from under a match" {
+  var night = night_of(4)
+  night.start([:top], 0)
+  night.start([:bottom], 0)
+  expect night.set_tables(1) fails Refusal.table_in_use
+  night.unstart([:bottom])
+  night.set_tables(1)
+}
+
+test "a result can be corrected until the next match starts" {
+  var night = night_of(3)
+  night.start([:bottom], 0)
+  night.decide([:bottom], :top, 30)
+  night.decide([:bottom], :bottom, 35)
+  expect night.tree.at([:bottom]) == Bracket.match(:seat(1), :seat(2), :played(1, 0, 30, :bottom))
+  night.start([], 35)
+  expect night.decide([:bottom], :top, 36) fails Refusal.locked
+  expect night.withdraw([:top]) fails Refusal.locked
+}
