@@ -50,6 +50,14 @@ pub fn Bracket.is_open(self, place: [Side]) -> Bool {
   if side == :top { top.is_open(place[1..]) } else { bottom.is_open(place[1..]) }
 }
 
+// The place of every seat and match, from top to bottom, with each match after its two sides.
+pub fn Bracket.places(self, prefix: [Side] = []) -> List<Place> {
+  :match(top, bottom, _) = self else return [prefix]
+  var found = top.places(prefix + [Side.top]) + bottom.places(prefix + [Side.bottom])
+  found.push(prefix)
+  found
+}
+
 // The players from top to bottom.
 pub fn Bracket.players(self) -> List<PlayerId> {
   claim every id: PlayerId { result.count_of(id) == tally(self, :entry(id)) }

@@ -18,3 +18,15 @@ pub fn shape(tree: Bracket) -> Text {
 pub fn night_of(count: Int) -> Night {
   draws.opening_night(List.filled_by(count, id => Player { name: "P{id}", rating: 2000 - 20 * id }))
 }
+
+// A night of any shape, in which each pick adds a player against some section.
+pub fn grown_night(picks: [u8]) -> Night {
+  var night = night_of(2)
+  for number, pick in picks {
+    places = night.tree.places()
+    player = Player { name: "N{number}", rating: 1000 + 4 * Int(pick), household: "H{pick % 3}" }
+    night.add(player, places[Int(pick) % places.size])
+  }
+
+  night
+}

@@ -1,0 +1,61 @@
+// When the final is likely to end.
+import json { Json }
+import random
+import ./bracket { Bracket, Minute }
+import ./night { Night }
+import ./schedule
+
+pub const trials = 200
+
+// A match that has already overrun is given this much longer.
+const overtime = 5
+
+pub type MatchLength = Int where 1 <= it <= 600, "A match takes from 1 to 600 minutes."
+pub type Spread = Int where 0 <= it <= 600, "Give or take from 0 to 600 minutes."
+
+// A match takes `usual` minutes, give or take `spread`.
+pub data Pace { usual: MatchLength = 40, spread: Spread = 10 }
+pub Pace is Json
+
+// The schedule if every match takes its usual time.
+pub fn usual_schedule(night: Night, now: Minute, pace: Pace) -> Bracket {
+  schedule.play_out(night, now, so_far => if so_far <= pace.usual {
+    pace.usual
+  } else {
+    so_far + overtime
+  })
+}
+
+// Any length within the spread is as likely as any other, but no match takes under a minute.
+fn Pace.draw_length(self, so_far: Int, edit rng: random.Rng) -> Int {
+  shortest = max(@usual - @spread, max(so_far, 1))
+  longest = if so_far <= @usual + @spread { @usual + @spread } else { so_far + overtime }
+  shortest + rng.below(longest - shortest + 1)
+}
+
+// When the final ended on each of many imagined nights, earliest first.
+pub type Forecast { pub readonly finishes: List<Minute> }
+
+// The seeds are fixed, so that a figure only moves when the night does.
+pub fn Forecast.new(night: Night, now: Minute, pace: Pace) -> Forecast {
+  finishes = List.filled_by(trials, trial => {
+    var rng = random.new(trial)
+    played = schedule.play_out(night, now, so_far => pace.draw_length(so_far, edit rng))
+    schedule.end_of(played) else now
+  })
+
+  Forecast { finishes: finishes.sorted() }
+}
+
+// The time by which this share of the nights had finished.
+pub fn Forecast.finish_by(self, percent: Int) -> Minute {
+  require 1 <= percent <= 100
+
+  @finishes[(@finishes.size * percent).ceil_div(100) - 1]
+}
+
+pub fn Forecast.likely_finish(self) -> Minute { @finish_by(50) }
+
+pub fn Forecast.chance_by(self, closing: Minute) -> F64 {
+  F64(@finishes.count(finish => finish <= closing)) / F64(@finishes.size)
+}

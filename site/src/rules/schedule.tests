@@ -1,0 +1,38 @@
+import ./night { TableCount }
+import ./samples { grown_night, night_of }
+
+fn finish(players: Int, tables: TableCount) -> Minute? {
+  var night = night_of(players)
+  night.set_tables(tables)
+  end_of(play_out(night, 0, _ => 10))
+}
+
+test "thirteen players need five turns at four tables, and four at five" {
+  expect finish(13, 1) == 120 and finish(13, 4) == 50 and finish(13, 5) == 40
+}
+
+test "a match that's being played keeps its table and its start" {
+  var night = night_of(4)
+  night.start([:bottom], 100)
+  planned = play_out(night, 110, _ => 30)
+  expect booking(planned, [:bottom]) == Booking { table: 1, from: 100, to: 130 }
+  expect booking(planned, [:top]) == Booking { table: 2, from: 110, to: 140 }
+  expect booking(planned, []) == Booking { table: 1, from: 140, to: 170 }
+}
+
+test "with equal matches, no schedule could be shorter" (picks: [u8; 12], spare: u8) {
+  var night = grown_night(picks)
+  night.set_tables(1 + Int(spare % 5))
+  planned = play_out(night, 0, _ => 1)
+  matches = planned.places().filter(place => booking(planned, place) is not none)
+  expect matches.size == 13
+  expect matches.filter_map(place => booking(planned, place)).all(it => it.table <= night.tables)
+
+  // The matches at a depth or beyond share the tables, and then `depth` more follow one by one.
+  bounds = List.filled_by(13, depth => {
+    beyond = matches.count(place => place.size >= depth)
+    if beyond == 0 { 0 } else { depth + beyond.ceil_div(night.tables) }
+  })
+
+  expect end_of(planned) == bounds.max()
+}
