@@ -58,6 +58,21 @@ pub fn Bracket.places(self, prefix: [Side] = []) -> List<Place> {
   found
 }
 
+pub fn Bracket.seats(self) -> Map<PlayerId, Place> {
+  var found = Map<PlayerId, Place>()
+  for place in @places() {
+    if @at(place) is some(:seat(id)) { found[id] = place }
+  }
+
+  found
+}
+
+// The number of matches on the longest road through the section.
+pub fn Bracket.rounds(self) -> Int {
+  :match(top, bottom, _) = self else return 0
+  1 + max(top.rounds(), bottom.rounds())
+}
+
 // The players from top to bottom.
 pub fn Bracket.players(self) -> List<PlayerId> {
   claim every id: PlayerId { result.count_of(id) == tally(self, :entry(id)) }

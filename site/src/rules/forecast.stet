@@ -40,7 +40,7 @@ pub type Forecast { pub readonly finishes: List<Minute> }
 pub fn Forecast.new(night: Night, now: Minute, pace: Pace) -> Forecast {
   finishes = List.filled_by(trials, trial => {
     var rng = random.new(trial)
-    played = schedule.play_out(night, now, so_far => pace.draw_length(so_far, edit rng))
+    played = schedule.play_out(copy night, now, so_far => pace.draw_length(so_far, edit rng))
     schedule.end_of(played) else now
   })
 
