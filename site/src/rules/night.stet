@@ -168,6 +168,8 @@ pub fn Night.decide(edit self, place: [Side], winner: Side, now: Minute) {
   @tree.put(place, :match(top, bottom, decided))
 }
 
+pub fn Night.clear_results(edit self) { @tree = reshaping.without_play(@tree) }
+
 // The same matches have started, with the same players, tables, times and results.
 spec fn has_same_play(one: Bracket, other: Bracket) -> Bool {
   every section: Bracket {

@@ -123,6 +123,15 @@ fn place_after_cut(place: [Side], removed: [Side]) -> Place {
   next_match(removed) + place[removed.size..]
 }
 
+// The same shape, with none of its matches started.
+pub fn without_play(section: Bracket) -> Bracket {
+  claim is_untouched(result)
+  claim every id: Int { tally(result, :entry(id)) == tally(section, :entry(id)) }
+
+  :match(top, bottom, _) = section else return copy section
+  :match(without_play(top), without_play(bottom), :waiting)
+}
+
 // The match that a section feeds.
 pub fn next_match(place: [Side]) -> Place { place[..place.size - 1] }
 

@@ -1,0 +1,59 @@
+import ./night { Refusal }
+
+fn three_players() -> Journal {
+  Journal { roster: [Player { name: "Ana" }, Player { name: "Bo" }, Player { name: "Cy" }] }
+}
+
+test "a journal reads back, unless it breaks a rule" {
+  var journal = three_players()
+  journal.record([:rehearse, :start([:bottom], 1110), :decide([:bottom], :top, 1150)])
+  expect read_journal(json.encode(journal)) == journal
+  journal.changes.push(:start([], 1149))
+  expect read_journal(json.encode(journal)) is none
+  expect read_journal(`{"roster":[]}`) is none
+}
+
+test "changes are recorded together or not at all" {
+  var journal = three_players()
+  expect journal.record([:rehearse, :start([], 1110)]) fails Refusal.not_ready
+  expect journal.changes.is_empty()
+}
+
+test "the clock follows the device, but not back past a start" {
+  var journal = three_players()
+  midnight = Clock.now()
+  journal.record([:begin(midnight, 100), :start([:bottom], 120)])
+  expect journal.replay().now(midnight + 150m) == 150
+  expect journal.replay().now(midnight + 60m) == 120
+}
+
+test "going back to planning keeps the shape and clears the results" {
+  var journal = three_players()
+  journal.record([:swap([:top], [:bottom, :top])])
+  planned = journal.replay().night.tree
+  journal.record([:rehearse, :decide([:bottom], :top, 1150), :back_to_planning])
+  expect journal.replay().night.tree == planned
+}
+
+test "no mix of changes can panic, or leave a night that can't be finished" (
+  steps: List<(u8, u8, u8)>,
+) {
+  var evening = three_players().replay()
+  for now, (kind, first, second) in steps {
+    places = evening.night.tree.places()
+    (one, other) = (places[Int(first) % places.size], places[Int(second) % places.size])
+    change: Change = match kind % 8 {
+      0 | 1 => :add(Player { name: "N{now}" }, one)
+      2 => :withdraw(one)
+      3 => :swap(one, other)
+      4 => :move(one, other)
+      5 => :start(one, now)
+      6 => :decide(one, :bottom, now)
+      else => :set_tables(1 + Int(first % 3))
+    }
+
+    evening.apply(change) catch _ { continue }
+  }
+
+  expect forecast.usual_schedule(evening.night, steps.size, Pace {}).winner() is not none
+}
