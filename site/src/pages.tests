@@ -1,0 +1,24 @@
+// Helpers that the page tests share.
+import json
+import test_tabs { BrowserTab, css, open_blank_tab }
+import ./rules/journal { Change, Journal }
+import ./rules/players { Player }
+
+// Five equal players, so that every chance is a power of a half. The shape is
+// ((Ana (Di Ed)) (Bo Cy)): match 1 is Di against Ed, 2 is Ana's, 3 is Bo against Cy, and 4 the
+// final.
+pub fn open_five(changes: List<Change> = []) -> BrowserTab {
+  roster = ["Ana", "Bo", "Cy", "Di", "Ed"].map(name => Player { name })
+  tab = open_blank_tab()
+  tab.resize(1440, 900)
+  tab.visit("/")
+  tab.store(:local, "night", json.encode(Journal { roster, changes }))
+  tab
+}
+
+pub fn seated(tab: BrowserTab) -> Text { tab.texts(css(".seat .name")).join(" ") }
+pub fn title_chances(tab: BrowserTab) -> Text { tab.texts(css(".seat .chance")).join(" ") }
+
+pub fn sides(tab: BrowserTab, number: Int) -> Text {
+  tab.texts(css("[data-match='{number}'] .name")).join(" v ")
+}

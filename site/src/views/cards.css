@@ -1,0 +1,32 @@
+/* The cards are paper on felt in both light and dark, so they have their own colors. */
+.piece {
+  position: absolute; translate: 0 -50%; border-radius: 7px;
+  background: var(--paper); color: var(--ink); box-shadow: 0 2px 5px #0006;
+  font-size: 13px; line-height: 1.2; font-variant-numeric: tabular-nums;
+}
+@media (prefers-reduced-motion: no-preference) {
+  .piece { transition: top 0.25s, left 0.25s, opacity 0.15s; }
+}
+
+.name, small { overflow: hidden; text-overflow: ellipsis; white-space: nowrap; }
+
+.grip, .entrant {
+  display: flex; align-items: center; gap: 6px; width: 100%; min-width: 0; min-height: 0;
+  padding: 0 8px; border-radius: inherit; color: inherit; font: inherit; text-align: start;
+}
+
+.seat .grip { height: 39px; }
+.who { display: grid; flex: 1; min-width: 0; }
+.who .name { font-size: 14px; }
+small { color: var(--faded-ink); font-size: 11px; line-height: 1.3; }
+small :global(svg) { display: inline; width: 11px; height: 11px; margin: 0 3px 0 7px; vertical-align: -1px; }
+.chance { font-size: 14px; font-weight: 600; }
+
+.match header {
+  display: flex; align-items: center; height: 25px; border-radius: 7px 7px 0 0;
+  background: #e9e1cb; color: var(--faded-ink); font-size: 11px;
+}
+.entrant { justify-content: space-between; height: 25px; }
+.entrant .name { font-weight: 600; }
+.entrant.unknown .name { color: var(--faded-ink); font-weight: 400; }
+.odds { color: var(--faded-ink); font-size: 12px; }
