@@ -16,7 +16,7 @@
   --bad: light-dark(#b23a2a, #f28b7a);
 }
 
-body { background: light-dark(#f3efe4, #141714); }
+html, body { background: light-dark(#f3efe4, #141714); }
 
 .app { max-width: 104rem; margin: auto; padding: 1rem 1.25rem 2rem; outline: none; }
 
@@ -31,6 +31,15 @@ main { display: grid; grid-template-columns: minmax(0, 1fr) 22rem; gap: 1rem; al
   background: radial-gradient(ellipse at 50% 35%, #1a5643, var(--felt) 75%);
   box-shadow: inset 0 0 0 1px #0005, inset 0 0 40px #0004;
 }
+
+.column { display: grid; grid-template-columns: minmax(0, 1fr); gap: 1rem; }
+
+.panel {
+  display: grid; grid-template-columns: minmax(0, 1fr); gap: 0.6rem; padding: 1rem;
+  border: 1px solid var(--border); border-radius: 14px; background: var(--card);
+}
+.panel h2 { font-size: 1.15rem; line-height: 1.2; }
+.note { color: var(--muted-foreground); font-size: 0.8rem; line-height: 1.35; }
 
 @media (max-width: 68rem) {
   .app { padding-inline: 0.75rem; }

@@ -1,19 +1,40 @@
+import widgets/shortcuts { Command }
+import widgets/toasts
+import widgets/tooltips
 import ./desk
 import ./views/board { Board }
+import ./views/closing { ClosingPanel }
+import ./views/masthead { Masthead }
+
+type Shortcut = undo | redo
+
+fn run(shortcut: Shortcut) {
+  match shortcut {
+    :undo => desk.undo_step()
+    :redo => desk.redo_step()
+  }
+}
 
 view Page() {
-  <div class="app">
-    <header class="masthead">
-      <hgroup>
-        <h1>"Knockout Night"</h1>
-        <p>
-          "{desk.night.players.size} players · {desk.night.tables.with_noun("table", "tables")} · "
-          {desk.board.rounds.with_noun("round", "rounds")}
-        </p>
-      </hgroup>
-    </header>
+  var listener = shortcuts.Listener()
+  live commands = [
+    Command { id: Shortcut.undo, label: "Undo", keys: "mod+z" },
+    Command { id: Shortcut.redo, label: "Redo", keys: "mod+shift+z" },
+  ]
+
+  <div class="app" on.keydown={if @listener.press(event, @commands) is some(id) { run(id) }}>
+    <Masthead/>
     <main>
-      <section class="bracket dark" aria-label="Bracket"><Board/></section>
+      <div class="column">
+        <section class="bracket dark" aria-label="Bracket">
+          <Board/>
+        </section>
+      </div>
+      <div class="column">
+        <ClosingPanel/>
+      </div>
     </main>
+    <toasts.ToastList/>
+    <tooltips.Tooltips/>
   </div>
 }

@@ -1,5 +1,5 @@
 import test_tabs { css, open_tab }
-import ./pages { open_five, seated, sides, title_chances }
+import ./pages { enter, open_five, seated, shown, sides, title_chances }
 
 with test_tabs
 
@@ -18,4 +18,37 @@ test "each player's card has their chance of winning the night" {
   tab = open_five()
   expect seated(tab) == "Ana Di Ed Bo Cy" and title_chances(tab) == "25% 13% 13% 25% 25%"
   expect sides(tab, 2) == "Ana v Winner of 1"
+}
+
+test "the finish follows the tables, the pace and the hours" {
+  tab = open_five()
+  enter(tab, "Give or take", "0")
+  expect shown(tab, "#finish, #margin, #in-time") == "8:30 PM | 1 h 30 min to spare | 100% in time"
+  enter(tab, "Tables", "1")
+  enter(tab, "Match minutes", "60")
+  expect shown(tab, "#finish, #margin, #in-time") == "10:30 PM | 30 min past closing | 0% in time"
+  enter(tab, "Shop closes", "00:15")
+  enter(tab, "Planned start", "20:15")
+  expect shown(tab, "#finish, #margin") == "12:15 AM | Right at closing"
+  expect tab.is_visible("That closing time is on the next day.")
+}
+
+test "a change can be undone, redone and reloaded, and a bad one isn't made" {
+  tab = open_five()
+  enter(tab, "Tables", "0")
+  expect tab.is_disabled("Undo")
+  enter(tab, "Tables", "2")
+  tab.click("Undo")
+  expect tab.value("Tables") == "4"
+  tab.press("ctrl+shift+z")
+  tab.reload()
+  expect tab.value("Tables") == "2"
+}
+
+test "Undo doesn't erase another tab's work" {
+  (tab, other) = (open_five(), open_tab("/"))
+  enter(tab, "Tables", "2")
+  enter(other, "Match minutes", "25")
+  expect tab.value("Match minutes") == "25" and other.value("Tables") == "2"
+  expect tab.is_disabled("Undo")
 }

@@ -1,18 +1,58 @@
 // The organizer's desk: the saved night, and all that's worked out from it.
 import storage
+import extra/undo { History }
+import widgets/toasts
 import ./layout { Layout }
 import ./rules/bracket { Place }
-import ./rules/journal { Evening, Journal, read_journal }
+import ./rules/forecast { Forecast, usual_schedule }
+import ./rules/journal { Change, Evening, Journal, read_journal }
 import ./rules/odds
 import ./sample { sample_night }
 import ./words
 
-live saved = storage.slot("night", sample_night(), from_text: read_journal)
+var history = History<Journal>.new(max_steps: 200)
+
+// Undo mustn't erase what was done in another tab.
+live saved = storage.slot(
+  "night",
+  sample_night(),
+  from_text: read_journal,
+  on.outside_change: @history.clear(),
+)
+
+var moment = Clock.now()
 
 pub live evening = replay(@saved.value)
 pub live night = @evening.night
 pub live board = Layout(@night.tree)
 pub live prospects = odds.prospects(@night)
+pub live now = @evening.now(@moment)
+pub live schedule = usual_schedule(@night, @now, @evening.pace)
+pub live outlook = Forecast(@night, @now, @evening.pace)
+pub live can_undo = @history.can_undo()
+pub live can_redo = @history.can_redo()
+
+// Makes the changes as one step for Undo, or says why they're refused.
+pub fn make(changes: List<Change>) -> ignorable Bool {
+  before = copy @saved.value
+  @saved.change(it => it.record(changes)) catch refusal {
+    toasts.show(refusal.reason, kind: :warning)
+    return false
+  }
+
+  @history.record(before)
+  true
+}
+
+pub fn undo_step() {
+  var restored = copy @saved.value
+  if @history.undo(edit restored) { @saved.set(restored) }
+}
+
+pub fn redo_step() {
+  var restored = copy @saved.value
+  if @history.redo(edit restored) { @saved.set(restored) }
+}
 
 fn replay(checked: Journal) -> Evening {
   checked.replay() catch _ { panic("a journal is checked as it's read or written") }

@@ -22,3 +22,13 @@ pub fn title_chances(tab: BrowserTab) -> Text { tab.texts(css(".seat .chance")).
 pub fn sides(tab: BrowserTab, number: Int) -> Text {
   tab.texts(css("[data-match='{number}'] .name")).join(" v ")
 }
+
+// All the text that a selector finds. A browser may put a narrow space in a time.
+pub fn shown(tab: BrowserTab, selector: Str) -> Text {
+  tab.texts(css(selector)).join(" | ").replace("\u{202f}", " ")
+}
+
+pub fn enter(tab: BrowserTab, field: Str, text: Str) {
+  tab.type(field, text)
+  tab.press("enter")
+}

@@ -21,6 +21,13 @@ pub fn time_of_day(minute: Minute) -> time.TimeOfDay {
 
 pub fn clock(minute: Minute) -> Text { locale.time(time_of_day(minute)) }
 
+pub fn duration(minutes: Int) -> Text {
+  if minutes < 60 { return "{minutes} min" }
+  if minutes % 60 == 0 { "{minutes / 60} h" } else { "{minutes / 60} h {minutes % 60} min" }
+}
+
+expect [59, 60, 135].map(duration) == ["59 min", "1 h", "2 h 15 min"]
+
 pub fn round_name(round: Int, rounds: Int) -> Text {
   match rounds - round {
     0 => "Final"

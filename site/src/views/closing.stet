@@ -1,0 +1,102 @@
+// Whether the final will end before the shop closes, and the settings that decide it.
+import time { TimeOfDay }
+import ../desk
+import ../rules/forecast { Pace, trials }
+import ../rules/hours { Hours, MinuteOfDay }
+import ../words { clock, percent, time_of_day }
+import ./finish_chart { FinishChart }
+
+pub view ClosingPanel() {
+  live closes = desk.evening.hours.closes()
+  live finish = desk.outlook.likely_finish()
+  live is_over = desk.night.tree.winner() is not none
+
+  <section class="panel">
+    <h2>"Done before closing?"</h2>
+    <div class="verdict" class.late={@finish > @closes}>
+      <p>
+        <small>
+          if @is_over { "The final ended at" } else { "Likely finish" }
+        </small>
+        <strong id="finish">{clock(@finish)}</strong>
+      </p>
+      <p>
+        <small id="margin">{margin(@closes - @finish)}</small>
+        if not @is_over {
+          <b id="in-time">"{percent(desk.outlook.chance_by(@closes))} in time"</b>
+        }
+      </p>
+    </div>
+    if not @is_over {
+      <FinishChart finishes={desk.outlook.finishes} closes={@closes}/>
+      <p id="range" class="note">
+        "Of {trials} simulated nights, 9 in 10 are over by {clock(desk.outlook.finish_by(90))}."
+      </p>
+    }
+    <Settings/>
+  </section>
+}
+
+fn margin(spare: Int) -> Text {
+  if spare == 0 { return "Right at closing" }
+  if spare > 0 {
+    "{words.duration(spare)} to spare"
+  } else {
+    "{words.duration(-spare)} past closing"
+  }
+}
+
+fn minute_of(time: TimeOfDay) -> MinuteOfDay { time.ms_since_midnight() / 60_000 }
+
+view Settings() {
+  (times, pace) = (desk.evening.hours, desk.evening.pace)
+
+  <div class="settings">
+    <label class="half">
+      "Planned start"
+      <input
+        type="time"
+        disabled={desk.evening.phase != :planning}
+        value={time_of_day(times.start)}
+        on.change={desk.make([:set_hours(Hours { ..times, start: minute_of(value) })])}
+      />
+    </label>
+    <label class="half">
+      "Shop closes"
+      <input
+        type="time"
+        value={time_of_day(times.closing)}
+        on.change={desk.make([:set_hours(Hours { ..times, closing: minute_of(value) })])}
+      />
+    </label>
+    <label>
+      "Tables"
+      <input
+        type="number"
+        min="1"
+        max="32"
+        value={desk.night.tables}
+        on.change={desk.make([:set_tables(value)])}
+      />
+    </label>
+    <label>
+      "Match minutes"
+      <input
+        type="number"
+        min="1"
+        value={pace.usual}
+        on.change={desk.make([:set_pace(Pace { ..pace, usual: value })])}
+      />
+    </label>
+    <label>
+      "Give or take"
+      <input
+        type="number"
+        min="0"
+        value={pace.spread}
+        on.change={desk.make([:set_pace(Pace { ..pace, spread: value })])}
+      />
+    </label>
+  </div>
+  if times.closing < times.start { <p class="note">"That closing time is on the next day."</p> }
+}
