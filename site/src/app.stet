@@ -2,16 +2,19 @@ import widgets/shortcuts { Command }
 import widgets/toasts
 import widgets/tooltips
 import ./desk
+import ./hand
 import ./views/board { Board }
 import ./views/closing { ClosingPanel }
 import ./views/masthead { Masthead }
+import ./views/toolbar { Toolbar }
 
-type Shortcut = undo | redo
+type Shortcut = undo | redo | let_go
 
 fn run(shortcut: Shortcut) {
   match shortcut {
     :undo => desk.undo_step()
     :redo => desk.redo_step()
+    :let_go => hand.let_go()
   }
 }
 
@@ -20,6 +23,7 @@ view Page() {
   live commands = [
     Command { id: Shortcut.undo, label: "Undo", keys: "mod+z" },
     Command { id: Shortcut.redo, label: "Redo", keys: "mod+shift+z" },
+    Command { id: Shortcut.let_go, label: "Let go", keys: "escape" },
   ]
 
   <div class="app" on.keydown={if @listener.press(event, @commands) is some(id) { run(id) }}>
@@ -27,6 +31,7 @@ view Page() {
     <main>
       <div class="column">
         <section class="bracket dark" aria-label="Bracket">
+          <Toolbar/>
           <Board/>
         </section>
       </div>

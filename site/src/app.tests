@@ -1,5 +1,6 @@
 import test_tabs { css, open_tab }
 import ./pages { enter, open_five, seated, shown, sides, title_chances }
+import ./rules/forecast { Pace }
 
 with test_tabs
 
@@ -51,4 +52,41 @@ test "Undo doesn't erase another tab's work" {
   enter(other, "Match minutes", "25")
   expect tab.value("Match minutes") == "25" and other.value("Tables") == "2"
   expect tab.is_disabled("Undo")
+}
+
+test "a move is previewed, and then does what the preview said" {
+  tab = open_five(changes: [:set_pace(Pace { spread: 0 })])
+  tab.click("Select Bo")
+  tab.click("Move")
+  tab.focus("Play Ed")
+  expect shown(tab, ".preview li")
+    == "Cy 25% → 50% | Bo 25% → 6% | Ed 13% → 6% | Finish 8:30 PM → 9:10 PM"
+  tab.press("enter")
+  expect seated(tab) == "Ana Di Ed Bo Cy" and title_chances(tab) == "25% 13% 6% 6% 50%"
+  expect sides(tab, 1) == "Ed v Bo" and shown(tab, "#finish") == "9:10 PM"
+}
+
+test "each bye takes one win off a player's road, until only the final is left" {
+  tab = open_five()
+  for wins in ["3 wins", "2 wins"] {
+    tab.click("Select Ed")
+    expect shown(tab, ".say") == "Ed needs {wins} to take the night."
+    tab.click("Give a bye")
+  }
+
+  tab.click("Select Ed")
+  expect sides(tab, 4) == "Winner of 3 v Ed" and not tab.is_visible("Give a bye")
+}
+
+test "a move that's interrupted is dropped" {
+  tab = open_five()
+  tab.click("Select Ed")
+  tab.click("Give a bye")
+  tab.click("Select Di")
+  tab.click("Move")
+  expect tab.is_visible("Swap with Bo")
+  tab.press(each("escape", "ctrl+z"))
+  expect not tab.is_visible("Swap with Bo")
+  tab.press("ctrl+shift+z")
+  expect not tab.is_visible("Swap with Bo")
 }

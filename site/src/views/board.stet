@@ -3,6 +3,7 @@ import ../desk
 import ../layout { Node, gap, match_width, round_left }
 import ../words
 import ./cards { MatchCard, SeatCard }
+import ./landings { Landings }
 
 pub view Board() {
   live seats = desk.night.tree.seats()
@@ -11,6 +12,7 @@ pub view Board() {
     <div
       id="board"
       class="board"
+      tabindex="-1"
       style.height="{desk.board.height}px"
       style.min-width="{desk.board.width * 0.86}px"
       style.max-width="{desk.board.width * 1.3}px"
@@ -25,6 +27,7 @@ pub view Board() {
       for node in desk.board.nodes.values().sorted_by(it => it.number) if node.round > 0 {
         <MatchCard node={node}/>
       }
+      <Landings/>
     </div>
   </div>
 }

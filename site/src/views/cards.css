@@ -30,3 +30,13 @@ small :global(svg) { display: inline; width: 11px; height: 11px; margin: 0 3px 0
 .entrant .name { font-weight: 600; }
 .entrant.unknown .name { color: var(--faded-ink); font-weight: 400; }
 .odds { color: var(--faded-ink); font-size: 12px; }
+.match-number {
+  flex: none; min-width: 17px; margin-left: -3px; border-radius: 9px;
+  background: var(--felt); color: var(--paper); line-height: 17px; text-align: center;
+}
+.match .grip { gap: 5px; height: 100%; padding-right: 2px; }
+
+.piece.selected { box-shadow: 0 0 0 3px var(--gold); }
+.piece.lifted { opacity: 0.45; }
+.grip:hover { background: #00000010; }
+.piece button:focus-visible { outline: 3px solid var(--sky); outline-offset: 1px; }

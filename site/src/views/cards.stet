@@ -1,14 +1,18 @@
 // The cards on the board: one for each player, and one for each match.
 import icons { Icon }
 import ../desk
+import ../hand
 import ../layout { Node }
 import ../rules/bracket { Side }
 import ../rules/odds { Prospect }
+import ../rules/schedule
 import ../words
 
 view Card(node: Node, children: view(), ...div) {
   <div
     class="piece"
+    class.selected={hand.selected is some(place) and node.place.starts_with(place)}
+    class.lifted={hand.held is some(place) and node.place.starts_with(place)}
     style.left="{desk.board.across(node.left())}%"
     style.width="{desk.board.across(node.width())}%"
     style.top="{node.y}px"
@@ -18,11 +22,24 @@ view Card(node: Node, children: view(), ...div) {
   </div>
 }
 
+// While something is held, Tab skips the cards and goes to the places where it can land.
+view Grip(node: Node, children: view()) {
+  <button
+    class="plain grip"
+    aria-label="Select {desk.section_name(node.place)}"
+    aria-pressed={hand.selected == node.place}
+    tabindex={if hand.held is none { 0 } else { -1 }}
+    on.click={hand.select(node.place)}
+  >
+    children()
+  </button>
+}
+
 pub view SeatCard(node: Node, prospect: Prospect) {
   player = desk.night.players.get(prospect.id) else return
 
   <Card node={node} class="seat">
-    <div class="grip">
+    <Grip node={node}>
       <span class="who">
         <b class="name">{player.name}</b>
         <small>
@@ -31,15 +48,25 @@ pub view SeatCard(node: Node, prospect: Prospect) {
         </small>
       </span>
       <span class="chance">{prospect.title.map(words.percent) else "out"}</span>
-    </div>
+    </Grip>
   </Card>
 }
 
 pub view MatchCard(node: Node) {
   <Card node={node} class="match" data-match="{node.number}">
-    <header><b>"{node.number}"</b></header>
+    <header>
+      <Grip node={node}>
+        <b class="match-number">"{node.number}"</b>
+        <small class="when">{when(node)}</small>
+      </Grip>
+    </header>
     for side in Side.all { <MatchSide node={node} side={side}/> }
   </Card>
+}
+
+fn when(node: Node) -> Text {
+  booked = schedule.booking(desk.schedule, node.place) else return "No table used"
+  "{words.clock(booked.from)} · table {booked.table}"
 }
 
 view MatchSide(node: Node, side: Side) {

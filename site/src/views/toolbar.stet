@@ -1,0 +1,56 @@
+// The strip above the bracket, which says what can be done with whatever is selected.
+import icons { Icon }
+import ../desk
+import ../hand
+import ../rules/bracket { Place }
+import ../rules/reshaping { can_lift }
+import ../rules/targets { bye_target }
+import ./preview { Preview }
+
+pub view Toolbar() {
+  <div class="toolbar" tabindex="-1">
+    if hand.held is some(place) {
+      <Moving place={place}/>
+    } else if hand.selected is some(place) {
+      <Selected place={place}/>
+    } else {
+      <p class="say">"Drag a player, or a match with all that feeds it, to reshape the bracket."</p>
+    }
+  </div>
+}
+
+view Moving(place: Place) {
+  <div class="say" role="status">
+    if hand.aimed is some(target) {
+      <Preview from={place} target={target}/>
+    } else {
+      "Put {desk.section_name(place)} on a card to swap, or on a + for a new match there."
+    }
+  </div>
+  <button class="small" on.click={hand.let_go()}>"Cancel"</button>
+}
+
+fn standing(place: Place) -> Text {
+  if place.is_empty() { return "is the final." }
+  if not can_lift(desk.night.tree, place) { return "stays put, since play there has begun." }
+  wins = place.size.with_noun("win", "wins")
+  if desk.night.tree.at(place) is some(:seat(_)) { return "needs {wins} to take the night." }
+  "leaves its winner {wins} from the title."
+}
+
+fn begin_move(place: Place) {
+  hand.lift(place)
+  Window.focus("board")
+}
+
+view Selected(place: Place) {
+  <p class="say"><b>{desk.section_name(place)}</b>" {standing(place)}"</p>
+  if can_lift(desk.night.tree, place) {
+    <button class="small" on.click={begin_move(place)}><Icon name={icons.move}/>"Move"</button>
+  }
+  if bye_target(desk.night.tree, place) is some(target) {
+    <button class="small" on.click={hand.put_down(target)}>
+      <Icon name={icons.chevrons_right}/>"Give a bye"
+    </button>
+  }
+}
