@@ -1,10 +1,12 @@
 // Where each seat and match is drawn. Players are in a column on the left, and each round has a
 // column after that, so a bye shows as a line that crosses a round without stopping.
 import ./rules/bracket { Bracket, Place, Side }
+import ./rules/targets { Target }
 
 const seat_width = 184.0
 pub const match_width = 146.0
 pub const gap = 36.0
+const match_height = 80.0
 const row_height = 46.0
 const heading_height = 34.0
 
@@ -56,6 +58,18 @@ pub fn Layout.node(self, place: Place) -> read Node {
 // The match that a node feeds. The final has none.
 pub fn Layout.next(self, node: Node) -> read Node? {
   if node.place.is_empty() { none } else { @nodes.get(node.place[..node.place.size - 1]) }
+}
+
+// A card is a target for a swap, and the gap on its right is one for a challenge.
+pub fn Layout.target_at(self, x: F64, y: F64) -> Target? {
+  for place, node in @nodes {
+    reach = (if node.round == 0 { row_height } else { match_height }) / 2.0
+    if (y - node.y).abs() <= reach and node.left() <= x < node.right() + gap {
+      return Target { landing: if x < node.right() { :swap } else { :challenge }, place }
+    }
+  }
+
+  none
 }
 
 // The board stretches to fit its box, so distances across it are given to CSS as percentages.

@@ -4,11 +4,12 @@ import ../layout { Node, gap, match_width, round_left }
 import ../words
 import ./cards { MatchCard, SeatCard }
 import ./landings { Landings }
+import ./pointer
 
 pub view Board() {
   live seats = desk.night.tree.seats()
 
-  <div id="felt" class="felt">
+  <div id="felt" class="felt" on.touchmove={if pointer.is_dragging { event.prevent_default() }}>
     <div
       id="board"
       class="board"
@@ -29,6 +30,7 @@ pub view Board() {
       }
       <Landings/>
     </div>
+    <pointer.Ghost/>
   </div>
 }
 

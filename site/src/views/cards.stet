@@ -7,6 +7,7 @@ import ../rules/bracket { Side }
 import ../rules/odds { Prospect }
 import ../rules/schedule
 import ../words
+import ./pointer
 
 view Card(node: Node, children: view(), ...div) {
   <div
@@ -29,6 +30,7 @@ view Grip(node: Node, children: view()) {
     aria-label="Select {desk.section_name(node.place)}"
     aria-pressed={hand.selected == node.place}
     tabindex={if hand.held is none { 0 } else { -1 }}
+    on.pointerdown={pointer.press(node.place, event)}
     on.click={hand.select(node.place)}
   >
     children()

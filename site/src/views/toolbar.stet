@@ -5,6 +5,7 @@ import ../hand
 import ../rules/bracket { Place }
 import ../rules/reshaping { can_lift }
 import ../rules/targets { bye_target }
+import ./pointer
 import ./preview { Preview }
 
 pub view Toolbar() {
@@ -21,7 +22,7 @@ pub view Toolbar() {
 
 view Moving(place: Place) {
   <div class="say" role="status">
-    if hand.aimed is some(target) {
+    if not pointer.is_dragging and hand.aimed is some(target) {
       <Preview from={place} target={target}/>
     } else {
       "Put {desk.section_name(place)} on a card to swap, or on a + for a new match there."

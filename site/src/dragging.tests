@@ -1,0 +1,48 @@
+import test_tabs { BrowserTab, css, open_tab }
+import ./app
+import ./pages { open_five, seated, shown, sides, title_chances }
+
+with test_tabs
+
+fn pick_up(tab: BrowserTab, name: Str) {
+  tab.point_at("Select {name}", 10, 10)
+  tab.pointer_down()
+  tab.point_at("Select {name}", 40, 12)
+}
+
+test "a player dropped on another swaps with them" {
+  tab = open_five()
+  pick_up(tab, "Ed")
+  tab.point_at("Swap with Ana", 20, 20)
+  expect shown(tab, ".held b") == "Swap with Ana"
+  tab.pointer_up()
+  expect seated(tab) == "Ed Di Ana Bo Cy" and tab.count(css(".held, .selected")) == 0
+}
+
+test "a match dropped on a plus takes both of its players there" {
+  tab = open_five()
+  pick_up(tab, "Match 1")
+  tab.point_at("Play Cy", 15, 20)
+  tab.pointer_up()
+  expect seated(tab) == "Ana Bo Cy Di Ed" and title_chances(tab) == "50% 25% 13% 6% 6%"
+  expect sides(tab, 2) == "Cy v Winner of 1"
+}
+
+test "a drag that's canceled, or dropped on nothing, changes nothing" {
+  tab = open_five()
+  pick_up(tab, "Ed")
+  tab.point_at("Swap with Ana", 20, 20)
+  if each(true, false) { tab.press("escape") } else { tab.point_at(css("h1"), 5, 5) }
+  tab.pointer_up()
+  expect tab.is_disabled("Undo") and tab.count(css(".held, .landing")) == 0
+}
+
+test "a drag is dropped if another tab changes the tree" {
+  (tab, other) = (open_five(), open_tab("/"))
+  pick_up(tab, "Ed")
+  tab.point_at("Swap with Ana", 20, 20)
+  other.click("Select Bo")
+  other.click("Give a bye")
+  tab.pointer_up()
+  expect seated(tab) == "Ana Di Ed Cy Bo"
+}

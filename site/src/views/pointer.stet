@@ -1,0 +1,69 @@
+// Dragging with a mouse or a finger.
+import browser
+import page
+import extra/sortable/dragging
+import ../desk
+import ../hand
+import ../rules/bracket { Place }
+import ../rules/reshaping { can_lift }
+import ./preview { Preview }
+
+live drag = dragging.drag<Place>(
+  on.lift: hand.lift(value),
+  on.follow: aim(),
+  on.drop: drop(),
+  on.cancel: hand.let_go(),
+)
+
+pub live is_dragging = @drag.is_lifted
+
+pub fn press(place: Place, event: PointerEvent) {
+  if can_lift(desk.night.tree, place) { @drag.begin(place, event.handle) }
+}
+
+fn aim() {
+  box = page.rect("#board") else return
+  x = (@drag.pointer.x - box.x) * desk.board.width / box.width
+  under = desk.board.target_at(x, @drag.pointer.y - box.y)
+  target = hand.open_targets.first_where(open => open == under)
+  if target != hand.aimed { hand.aim(target) }
+}
+
+fn drop() {
+  if copy hand.aimed is some(target) { hand.put_down(target) } else { hand.let_go() }
+}
+
+// If the tree changes under a press, its place may have become someone else's.
+task drop_stale_press {
+  restart on desk.night.tree
+
+  @drag.stop()
+}
+
+task scroll_at_edges {
+  run while @is_dragging
+
+  felt = document.get_element_by_id("felt")?.as<HTMLElement>() else return
+  var last_frame = await Window.next_frame()
+  loop {
+    frame = await Window.next_frame()
+    @drag.scroll_near_edges(felt, frame - last_frame)
+    last_frame = frame
+    aim()
+  }
+}
+
+// The card that follows the pointer.
+pub view Ghost() {
+  if @is_dragging and hand.held is some(place) {
+    <div
+      class="held"
+      style.left="{@drag.pointer.x}px"
+      style.top="{@drag.pointer.y}px"
+      aria-hidden="true"
+    >
+      <strong>{desk.section_name(place)}</strong>
+      if hand.aimed is some(target) { <Preview from={place} target={target}/> }
+    </div>
+  }
+}
