@@ -6,6 +6,7 @@ import ./hand
 import ./views/board { Board }
 import ./views/closing { ClosingPanel }
 import ./views/masthead { Masthead }
+import ./views/meetings { HouseholdsPanel, MeetingPanel }
 import ./views/toolbar { Toolbar }
 
 type Shortcut = undo | redo | let_go
@@ -37,6 +38,8 @@ view Page() {
       </div>
       <div class="column">
         <ClosingPanel/>
+        <HouseholdsPanel/>
+        <MeetingPanel/>
       </div>
     </main>
     <toasts.ToastList/>

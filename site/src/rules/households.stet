@@ -50,20 +50,22 @@ pub fn suggest(night: Night, pair: Housemates) -> Swap? {
     .first_where(swap => reshaping.can_swap(night.tree, swap.one, swap.other))
 }
 
-// Those that do the most for all households come first. Ties go to the swap that changes the draw
-// least, which is between players with the same byes and the nearest ratings.
+// Those that put the pair's meeting latest come first, and then those that do the most for all
+// households. Ties go to the swap that changes the draw least, which is between players with the
+// same byes and the nearest ratings.
 fn helpful_swaps(night: Night, pair: Housemates) -> List<Swap> {
   (field, rounds) = (entrants(night), night.tree.rounds())
   [one, other] = field.filter(it => it.id == pair.one or it.id == pair.other) else return []
   no_effect = List.filled(rounds, 0)
-  var ranked = List<((List<Int>, Int, Int), Swap)>()
+  var ranked = List<((Int, List<Int>, Int, Int), Swap)>()
   for (mover, stayer) in [(one, other), (other, one)] {
     for partner in field {
-      if junction(partner.seat, stayer.seat).size >= pair.place.size { continue }
+      rounds_before_final = junction(partner.seat, stayer.seat).size
+      if rounds_before_final >= pair.place.size { continue }
       effect = effect_of_swap(field, rounds, mover, partner)
       if effect >= no_effect { continue }
       byes_moved = (mover.seat.size - partner.seat.size).abs()
-      rank = (effect, byes_moved, (mover.rating - partner.rating).abs())
+      rank = (rounds_before_final, effect, byes_moved, (mover.rating - partner.rating).abs())
       ranked.push((rank, Swap { one: mover.seat, other: partner.seat }))
     }
   }

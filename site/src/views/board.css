@@ -15,3 +15,5 @@ path { fill: none; stroke: var(--felt-line); stroke-width: 1.5; vector-effect: n
   border: 1px dashed var(--gold); border-radius: 1rem; background: var(--felt);
   color: var(--gold); font-size: 11px; font-weight: 600;
 }
+
+path.traced { stroke: var(--sky); stroke-width: 3.5; }

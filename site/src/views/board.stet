@@ -1,5 +1,6 @@
 // The bracket, laid out on the felt.
 import ../desk
+import ../friends
 import ../layout { Node, gap, match_width, round_left }
 import ../words
 import ./cards { MatchCard, SeatCard }
@@ -54,7 +55,7 @@ view Lines() {
   >
     for _, node in desk.board.nodes key node.place {
       next = desk.board.next(node) else continue
-      <path d={road(node, next)}/>
+      <path class.traced={friends.is_traced(node.place)} d={road(node, next)}/>
     }
   </svg>
 }

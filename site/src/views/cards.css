@@ -36,6 +36,7 @@ small :global(svg) { display: inline; width: 11px; height: 11px; margin: 0 3px 0
 }
 .match .grip { gap: 5px; height: 100%; padding-right: 2px; }
 
+.piece.junction { box-shadow: 0 0 0 3px var(--sky), 0 0 18px var(--sky); }
 .piece.selected { box-shadow: 0 0 0 3px var(--gold); }
 .piece.lifted { opacity: 0.45; }
 .grip:hover { background: #00000010; }

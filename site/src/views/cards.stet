@@ -1,6 +1,7 @@
 // The cards on the board: one for each player, and one for each match.
 import icons { Icon }
 import ../desk
+import ../friends
 import ../hand
 import ../layout { Node }
 import ../rules/bracket { Side }
@@ -12,6 +13,7 @@ import ./pointer
 view Card(node: Node, children: view(), ...div) {
   <div
     class="piece"
+    class.junction={friends.meeting?.place == node.place}
     class.selected={hand.selected is some(place) and node.place.starts_with(place)}
     class.lifted={hand.held is some(place) and node.place.starts_with(place)}
     style.left="{desk.board.across(node.left())}%"
@@ -23,6 +25,11 @@ view Card(node: Node, children: view(), ...div) {
   </div>
 }
 
+fn select(node: Node) {
+  hand.select(node.place)
+  if desk.night.tree.at(node.place) is some(:seat(id)) { friends.include(id) }
+}
+
 // While something is held, Tab skips the cards and goes to the places where it can land.
 view Grip(node: Node, children: view()) {
   <button
@@ -31,7 +38,7 @@ view Grip(node: Node, children: view()) {
     aria-pressed={hand.selected == node.place}
     tabindex={if hand.held is none { 0 } else { -1 }}
     on.pointerdown={pointer.press(node.place, event)}
-    on.click={hand.select(node.place)}
+    on.click={select(node)}
   >
     children()
   </button>

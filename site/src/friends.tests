@@ -1,0 +1,40 @@
+import test_tabs { css, open_tab }
+import ./pages { open_five, shown, sides }
+import ./rules/players { Player }
+
+with test_tabs
+
+test "two players' meeting is described, and traced on the bracket" {
+  tab = open_five()
+  tab.click("Select Ana")
+  tab.click("Select Ed")
+  expect shown(tab, "#meeting")
+    == "Semifinal, Match 2, at about 7:10 PM. The chance that both get there is 50%."
+  expect tab.count(css("path.traced")) == 3 and shown(tab, ".junction .match-number") == "2"
+  tab.type("First player", "Bo")
+  expect shown(tab, "#meeting")
+    == "Final, Match 4, at about 7:50 PM. The chance that both get there is 13%."
+  tab.type("Second player", "Bo")
+  expect tab.has_text(css("#meeting"), "two different") and tab.count(css("path.traced")) == 0
+}
+
+test "the suggested swaps leave every household in opposite halves" {
+  tab = open_tab("/")
+  expect shown(tab, ".housemates .link") == "Lucía & Mateo | Mina & Jun | Chidi & Ada"
+  expect shown(tab, ".housemates .badge") == "Round 1 | Quarterfinal | Not until the final"
+  expect shown(tab, ".remedy .note") == "→ Final | → Final"
+  tab.click("Swap Lucía and Sam")
+  tab.click("Swap Jun and Priya")
+  expect sides(tab, 1) == "Priya v Walt" and sides(tab, 3) == "Sam v Mateo"
+  expect tab.count(css(".housemates .success")) == 3 and tab.count(css(".remedy")) == 0
+}
+
+test "no swap is offered into or out of a match that has started" {
+  tab = open_five(changes: [
+    :revise(0, Player { name: "Ana", household: "Lee" }),
+    :revise(3, Player { name: "Di", household: "Lee" }),
+    :rehearse,
+    :start([:bottom], 1110),
+  ])
+  expect shown(tab, ".remedy") == "No swap of players who haven't started would help."
+}

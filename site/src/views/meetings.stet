@@ -1,0 +1,125 @@
+// When any two players could meet, and advice on keeping housemates apart.
+import icons { Icon }
+import ../desk
+import ../friends
+import ../rules/bracket { Place, PlayerId }
+import ../rules/households { Housemates, Swap }
+import ../rules/odds { Meeting }
+import ../rules/schedule
+import ../words
+
+const pairs_shown = 5
+
+fn round_of(place: Place) -> Text {
+  words.round_name(desk.board.rounds - place.size, desk.board.rounds)
+}
+
+pub view MeetingPanel() {
+  <section class="panel">
+    <h2>"When could they meet?"</h2>
+    <div class="pair">
+      <PlayerSelect
+        label="First player"
+        chosen={friends.first}
+        on.pick={friends.compare(value, friends.second)}
+      />
+      <PlayerSelect
+        label="Second player"
+        chosen={friends.second}
+        on.pick={friends.compare(friends.first, value)}
+      />
+    </div>
+    <p id="meeting" role="status" class.note={friends.meeting is none}>
+      {
+        friends.meeting.map(it => describe(it))
+          else "Choose two different players, here or on the bracket."
+      }
+    </p>
+  </section>
+}
+
+fn describe(meeting: Meeting) -> Text {
+  chance = meeting.chance else return "They can't meet any more."
+  name = "{round_of(meeting.place)}, {desk.section_name(meeting.place)}"
+  booked = schedule.booking(desk.schedule, meeting.place) else return "{name}, which is decided."
+  start = words.clock(booked.from)
+  match desk.night.tree.at(meeting.place) {
+    some(:match(_, _, :waiting)) =>
+      "{name}, at about {start}. The chance that both get there is {words.percent(chance)}."
+    else => "{name}, which began at {start}."
+  }
+}
+
+view PlayerSelect(label: Str, chosen: PlayerId?, on.pick: PlayerId?) {
+  live names = desk.night.players.map((id, player) => (copy player.name, id)).sorted()
+
+  <select aria-label={label} value={chosen} on.change={on.pick(value)}>
+    <option value="">"Choose…"</option>
+    for (name, id) in @names key id { <option value="{id}">{name}</option> }
+  </select>
+}
+
+pub view HouseholdsPanel() {
+  live pairs = households.pairs(desk.night)
+
+  <section class="panel" tabindex="-1">
+    <h2>"Keep households apart"</h2>
+    if @pairs.is_empty() {
+      <p class="note">"No two players who are still in share a household."</p>
+    } else {
+      <ul>
+        for pair in @pairs[..min(@pairs.size, pairs_shown)] key (pair.one, pair.other) {
+          <Advice pair={pair}/>
+        }
+      </ul>
+    }
+    if @pairs.size > pairs_shown {
+      <p class="note">
+        "And {@pairs.size - pairs_shown} more, who can't meet any sooner than these."
+      </p>
+    }
+  </section>
+}
+
+view Advice(pair: Housemates) {
+  one = desk.night.players.get(pair.one) else return
+  other = desk.night.players.get(pair.other) else return
+
+  <li class="housemates">
+    <button class="link" on.click={friends.compare(pair.one, pair.other)}>
+      "{one.name} & {other.name}"
+    </button>
+    if pair.place.is_empty() {
+      <span class="badge success">"Not until the final"</span>
+    } else {
+      <span class="badge warning">{round_of(pair.place)}</span>
+      if households.suggest(desk.night, pair) is some(swap) {
+        <Suggestion pair={pair} swap={swap}/>
+      } else {
+        <p class="note remedy">"No swap of players who haven't started would help."</p>
+      }
+    }
+  </li>
+}
+
+fn meeting_after(pair: Housemates, swap: Swap) -> Meeting? {
+  var night = copy desk.night
+  night.swap(swap.one, swap.other) catch _ { return none }
+  odds.meeting(night, pair.one, pair.other)
+}
+
+view Suggestion(pair: Housemates, swap: Swap) {
+  later = meeting_after(pair, swap) else return
+
+  <p class="remedy">
+    // The next suggestion moves up under the pointer, so a double click must not take it too.
+    <button
+      class="small"
+      on.click={if event.click_count <= 1 { desk.make([:swap(swap.one, swap.other)]) }}
+    >
+      <Icon name={icons.arrow_up_down}/>
+      "Swap {desk.section_name(swap.one)} and {desk.section_name(swap.other)}"
+    </button>
+    <span class="note">"→ {round_of(later.place)}"</span>
+  </p>
+}
