@@ -24,7 +24,7 @@ html, body { background: light-dark(#f3efe4, #141714); }
 .masthead hgroup { flex: 1 0 auto; }
 h1 { font-size: 1.9rem; line-height: 1.1; }
 
-main { display: grid; grid-template-columns: minmax(0, 1fr) 22rem; gap: 1rem; align-items: start; }
+main { display: grid; grid-template-columns: minmax(0, 1fr) 22rem; grid-template-rows: auto 1fr; gap: 1rem; align-items: start; }
 
 .bracket {
   border-radius: 14px; color: var(--paper);
@@ -33,6 +33,7 @@ main { display: grid; grid-template-columns: minmax(0, 1fr) 22rem; gap: 1rem; al
 }
 
 .column { display: grid; grid-template-columns: minmax(0, 1fr); gap: 1rem; }
+.questions { grid-row: span 2; }
 
 .panel {
   display: grid; grid-template-columns: minmax(0, 1fr); gap: 0.6rem; padding: 1rem;
@@ -43,5 +44,6 @@ main { display: grid; grid-template-columns: minmax(0, 1fr) 22rem; gap: 1rem; al
 
 @media (max-width: 68rem) {
   .app { padding-inline: 0.75rem; }
-  main { grid-template-columns: minmax(0, 1fr); }
+  main { grid-template: none / minmax(0, 1fr); }
+  .questions { grid-row: auto; grid-template-columns: repeat(auto-fit, minmax(18rem, 1fr)); }
 }

@@ -4,9 +4,11 @@ import widgets/tooltips
 import ./desk
 import ./hand
 import ./views/board { Board }
+import ./views/chances { ChancesPanel }
 import ./views/closing { ClosingPanel }
 import ./views/masthead { Masthead }
 import ./views/meetings { HouseholdsPanel, MeetingPanel }
+import ./views/timetable { Timetable }
 import ./views/toolbar { Toolbar }
 
 type Shortcut = undo | redo | let_go
@@ -30,16 +32,18 @@ view Page() {
   <div class="app" on.keydown={if @listener.press(event, @commands) is some(id) { run(id) }}>
     <Masthead/>
     <main>
-      <div class="column">
-        <section class="bracket dark" aria-label="Bracket">
-          <Toolbar/>
-          <Board/>
-        </section>
-      </div>
-      <div class="column">
+      <section class="bracket dark" aria-label="Bracket">
+        <Toolbar/>
+        <Board/>
+      </section>
+      <div class="column questions">
         <ClosingPanel/>
         <HouseholdsPanel/>
         <MeetingPanel/>
+      </div>
+      <div class="column">
+        <Timetable/>
+        <ChancesPanel/>
       </div>
     </main>
     <toasts.ToastList/>

@@ -90,3 +90,27 @@ test "a move that's interrupted is dropped" {
   tab.press("ctrl+shift+z")
   expect not tab.is_visible("Swap with Bo")
 }
+
+test "the timetable puts each match on a table, after its feeders" {
+  tab = open_five(changes: [:set_tables(2), :set_pace(Pace { usual: 60 })])
+  expect shown(tab, "[data-table='1'] .slot b") == "1 | 2 | 4"
+  expect shown(tab, "[data-table='2'] .slot span") == "Bo v Cy"
+  expect shown(tab, ".when")
+    == "6:30 PM · table 1 | 7:30 PM · table 1 | 6:30 PM · table 2 | 8:30 PM · table 1"
+  expect shown(tab, ".slot.late b") == ""
+
+  // On one table, the final runs from 9:30 to 10:30, so closing time cuts it in half.
+  enter(tab, "Tables", "1")
+  expect shown(tab, ".slot.late b") == "4"
+  (final, closing) = (tab.bounding_box(css(".slot.late")), tab.bounding_box(css(".marker.closes")))
+  expect closing.x.is_near(final.x + final.width / 2.0, 2.0)
+}
+
+test "the table of chances says what each bye is worth" {
+  tab = open_five()
+  expect shown(tab, "#chances tbody :is(td, th)")
+    .replace(" | ", " ")
+    .contains(
+      "Ana 1500 1 +12.5 points 25% Bo 1500 1 +12.5 points 25% Cy 1500 1 +12.5 points 25% Di 1500 0 – 13% Ed 1500 0 – 13%"
+    )
+}

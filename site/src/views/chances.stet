@@ -1,0 +1,71 @@
+// Everyone's chance of winning the night, and how much of it comes from byes.
+import fields
+import extra/data_table { column }
+import ../desk
+import ../rules/odds { Prospect }
+import ../words { percent }
+
+pub data Standing { name: Text, rating: Int, byes: Int, owed: F64, title: F64? }
+pub Standing is fields.Fields
+
+fn standing(prospect: Prospect) -> Standing {
+  player = desk.night.player(prospect.id)
+  Standing {
+    name: player.name,
+    rating: player.rating,
+    byes: prospect.byes,
+    owed: prospect.owed_to_byes,
+    title: prospect.title,
+  }
+}
+
+fn points(chance: F64) -> Text {
+  if chance == 0.0 { return "–" }
+  if chance < 0.0005 { "<0.1 points" } else { "+{(chance * 100.0).to_fixed(1)} points" }
+}
+
+pub view ChancesPanel() {
+  live columns = [
+    column("name", "Player"),
+    column("rating", "Rating"),
+    column("byes", "Byes"),
+    column("owed", "Gain from byes"),
+    column("title", "Wins the night"),
+  ]
+  live rows = desk.prospects.map(it => standing(it))
+  live table =
+    data_table.table(@rows, row => row.name, @columns, default_sort: "-title", is_paged: false)
+
+  <section id="chances" class="panel">
+    <h2>"Who gains from the byes?"</h2>
+    <p class="note">
+      "The gold part of a player's chance is what they would lose if each of their byes were a match against someone picked at random from the field."
+    </p>
+    <data_table.Table
+      table={@table}
+      label="Winning chances"
+      class="pin-first"
+      cards={false}
+      style.max-height="40rem"
+    >
+      view cell(row, field) {
+        match field {
+          "rating" => "{row.rating}"
+          "owed" => "{points(row.owed)}"
+          "title" => <ChanceBar row={row}/>
+          else => "{@table.cell_text(row, field)}"
+        }
+      }
+    </data_table.Table>
+  </section>
+}
+
+view ChanceBar(row: Standing) {
+  <div class="chance-bar">
+    <span class="track">
+      <i style.width="{100.0 * ((row.title else 0.0) - row.owed)}%"></i>
+      <i class="owed" style.width="{100.0 * row.owed}%"></i>
+    </span>
+    <b>{row.title.map(percent) else "out"}</b>
+  </div>
+}

@@ -1,0 +1,82 @@
+// Which match is on which table, and when.
+import ../desk
+import ../hand
+import ../layout { Node }
+import ../rules/bracket { Minute, Side }
+import ../rules/schedule { Booking, booking }
+import ../words { clock }
+
+// The stretch of time that's drawn.
+data Axis { from: Minute, to: Minute }
+
+fn Axis.percent(self, minute: Minute) -> F64 { 100.0 * F64(minute - @from) / F64(@to - @from) }
+
+fn Axis.ticks(self) -> List<Minute> {
+  step = 30 * (@to - @from).ceil_div(30 * 8)
+  first = @from.ceil_div(step)
+  List.filled_by(@to.ceil_div(step) - first, index => (first + index) * step)
+}
+
+fn axis_around(bookings: [Booking], closes: Minute) -> Axis {
+  from = min(bookings.map(it => it.from).min() else closes, closes - 10)
+  last = max(bookings.map(it => it.to).max() else closes, closes)
+  Axis { from, to: last + (last - from).ceil_div(20) }
+}
+
+pub view Timetable() {
+  live booked = desk.board.nodes.values()
+    .filter_map(node => some((node, try booking(desk.schedule, node.place))))
+  live closes = desk.evening.hours.closes()
+  live axis = axis_around(@booked.map(it => it.1), @closes)
+  live tables_used = @booked.map(it => it.1.table).max() else 0
+
+  <section class="panel">
+    <h2>"At the tables"</h2>
+    <p class="note">
+      "The plan if each match takes exactly {words.duration(desk.evening.pace.usual)}. Those farthest from the final go first."
+    </p>
+    <div class="scroller">
+      <div class="plan" style.min-width="{max(46, 2 * @booked.size / max(@tables_used, 1))}rem">
+        for tick in @axis.ticks() {
+          <span class="tick" style.left="{@axis.percent(tick)}%"><span>{clock(tick)}</span></span>
+        }
+        for table in 1..=@tables_used {
+          <div class="lane" data-table="{table}">
+            <b>"Table {table}"</b>
+            for (node, slot) in @booked.sorted_by(it => it.1.from) key node.place {
+              if slot.table == table {
+                <Slot node={node} slot={slot} axis={@axis} closes={@closes}/>
+              }
+            }
+          </div>
+        }
+        <span class="marker closes" style.left="{@axis.percent(@closes)}%">
+          <span>"Closing"</span>
+        </span>
+        if desk.evening.phase != :planning and @axis.from <= desk.now <= @axis.to {
+          <span class="marker" style.left="{@axis.percent(desk.now)}%"><span>"Now"</span></span>
+        }
+      </div>
+    </div>
+  </section>
+}
+
+view Slot(node: Node, slot: Booking, axis: Axis, closes: Minute) {
+  some(:match(_, _, progress)) = desk.night.tree.at(node.place) else return
+  who = Side.all.map(side => desk.entrant_name(node.place + [side])).join(" v ")
+  label = "Match {node.number}, {who}, {clock(slot.from)} to {clock(slot.to)}"
+
+  <button
+    class="plain slot {progress.name}"
+    class.late={slot.to > closes}
+    aria-pressed={hand.selected == node.place}
+    aria-label={label}
+    data-tip={label}
+    style.left="{axis.percent(slot.from)}%"
+    style.width="{axis.percent(slot.to) - axis.percent(slot.from)}%"
+    on.click={hand.select(node.place)}
+  >
+    <b>"{node.number}"</b>
+    <span>{who}</span>
+  </button>
+}
