@@ -24,6 +24,10 @@ html, body { background: light-dark(#f3efe4, #141714); }
 .masthead hgroup { flex: 1 0 auto; }
 h1 { font-size: 1.9rem; line-height: 1.1; }
 
+.clock { display: grid; padding-inline: 0.5rem; line-height: 1.1; text-align: end; }
+.clock small { color: var(--muted-foreground); }
+.clock b { font-size: 1.3rem; font-variant-numeric: tabular-nums; }
+
 main { display: grid; grid-template-columns: minmax(0, 1fr) 22rem; grid-template-rows: auto 1fr; gap: 1rem; align-items: start; }
 
 .bracket {

@@ -32,6 +32,15 @@ pub live outlook = Forecast(@night, @now, @evening.pace)
 pub live can_undo = @history.can_undo()
 pub live can_redo = @history.can_redo()
 
+task keep_time {
+  run while @evening.phase is :underway(_)
+
+  loop {
+    @moment = Clock.now()
+    await sleep(1s)
+  }
+}
+
 // Makes the changes as one step for Undo, or says why they're refused.
 pub fn make(changes: List<Change>) -> ignorable Bool {
   before = copy @saved.value

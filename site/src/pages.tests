@@ -11,6 +11,7 @@ pub fn open_five(changes: List<Change> = []) -> BrowserTab {
   roster = ["Ana", "Bo", "Cy", "Di", "Ed"].map(name => Player { name })
   tab = open_blank_tab()
   tab.resize(1440, 900)
+  tab.set_time_zone("Asia/Tokyo")
   tab.visit("/")
   tab.store(:local, "night", json.encode(Journal { roster, changes }))
   tab

@@ -23,7 +23,7 @@ pub type Change =
   | begin(midnight: Moment, now: Minute)
   | back_to_planning
   | start(Place, Minute)
-  | unstart(Place)
+  | reset(Place)
   | decide(Place, Side, Minute)
 
 pub Change is Json
@@ -71,7 +71,7 @@ pub fn Evening.apply(edit self, change: Change) {
       @phase = :planning
     }
     :start(place, now) => @night.start(place, now)
-    :unstart(place) => @night.unstart(place)
+    :reset(place) => @night.reset(place)
     :decide(place, winner, now) => @night.decide(place, winner, now)
   }
 

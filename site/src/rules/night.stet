@@ -17,7 +17,7 @@ pub table Refusal | reason: Str {
   not_ready       | "That match is still waiting for its players."
   no_free_table   | "Every table is taken."
   table_in_use    | "A match is being played on a table that would go."
-  not_playing     | "That match isn't being played."
+  no_such_match   | "That match has gone."
 }
 
 pub type Night {
@@ -141,9 +141,9 @@ pub fn Night.start(edit self, place: [Side], now: Minute) {
   @tree.put(place, :match(top, bottom, :playing(table, now)))
 }
 
-// Takes back a start that was a mistake.
-pub fn Night.unstart(edit self, place: [Side]) {
-  some(:match(top, bottom, :playing(_, _))) = @tree.at(place) else fail Refusal.not_playing
+// Takes back a start or a result that was a mistake.
+pub fn Night.reset(edit self, place: [Side]) {
+  some(:match(top, bottom, _)) = @tree.at(place) else fail Refusal.no_such_match
   if not @tree.is_open(place) { fail Refusal.locked }
   @tree.put(place, :match(top, bottom, :waiting))
 }
@@ -155,7 +155,7 @@ pub fn Night.decide(edit self, place: [Side], winner: Side, now: Minute) {
     @tree.at(place) is some(:match(_, _, after)) and after.winner() == winner
   }
 
-  some(:match(top, bottom, progress)) = @tree.at(place) else fail Refusal.not_playing
+  some(:match(top, bottom, progress)) = @tree.at(place) else fail Refusal.no_such_match
   if not @tree.is_open(place) { fail Refusal.locked }
   if not top.is_settled_by(now) or not bottom.is_settled_by(now) { fail Refusal.not_ready }
   decided: Progress = match progress {

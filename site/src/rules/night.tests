@@ -55,7 +55,7 @@ test "a table can't be taken away from under a match" {
   night.start([:top], 0)
   night.start([:bottom], 0)
   expect night.set_tables(1) fails Refusal.table_in_use
-  night.unstart([:bottom])
+  night.reset([:bottom])
   night.set_tables(1)
 }
 

@@ -28,7 +28,8 @@ small :global(svg) { display: inline; width: 11px; height: 11px; margin: 0 3px 0
 }
 .entrant { justify-content: space-between; height: 25px; }
 .entrant .name { font-weight: 600; }
-.entrant.unknown .name { color: var(--faded-ink); font-weight: 400; }
+.entrant .beaten { text-decoration: line-through; }
+.entrant :is(.unknown, .beaten) { color: var(--faded-ink); font-weight: 400; }
 .odds { color: var(--faded-ink); font-size: 12px; }
 .match-number {
   flex: none; min-width: 17px; margin-left: -3px; border-radius: 9px;
@@ -41,3 +42,21 @@ small :global(svg) { display: inline; width: 11px; height: 11px; margin: 0 3px 0
 .piece.lifted { opacity: 0.45; }
 .grip:hover { background: #00000010; }
 .piece button:focus-visible { outline: 3px solid var(--sky); outline-offset: 1px; }
+.movable :is(.grip, div.entrant) { cursor: grab; }
+
+.seat.out { --faded-ink: var(--felt-text); background: #0d2f25; color: var(--felt-text); }
+.match.playing header { --faded-ink: var(--ink); background: var(--gold); }
+button.entrant { background: none; cursor: pointer; }
+button.entrant:hover { background: #cfe9d9; }
+
+.start {
+  flex: none; height: 100%; min-height: 0; padding: 0 10px; border-radius: 0 7px 0 0;
+  background: #1f7f5d; color: white; font-size: 12px; font-weight: 600;
+}
+.start:hover { background: #17644a; }
+
+.champion {
+  position: absolute; inset: auto 0 calc(100% + 10px); display: grid; justify-items: center; gap: 4px;
+  color: var(--gold); font: 700 1.2rem/1.15 var(--font-heading); text-align: center; overflow-wrap: anywhere;
+}
+.champion :global(svg) { width: 40px; height: 40px; }

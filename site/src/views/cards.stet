@@ -4,8 +4,9 @@ import ../desk
 import ../friends
 import ../hand
 import ../layout { Node }
-import ../rules/bracket { Side }
+import ../rules/bracket { Progress, Side }
 import ../rules/odds { Prospect }
+import ../rules/reshaping { can_lift }
 import ../rules/schedule
 import ../words
 import ./pointer
@@ -13,6 +14,7 @@ import ./pointer
 view Card(node: Node, children: view(), ...div) {
   <div
     class="piece"
+    class.movable={can_lift(desk.night.tree, node.place)}
     class.junction={friends.meeting?.place == node.place}
     class.selected={hand.selected is some(place) and node.place.starts_with(place)}
     class.lifted={hand.held is some(place) and node.place.starts_with(place)}
@@ -47,7 +49,7 @@ view Grip(node: Node, children: view()) {
 pub view SeatCard(node: Node, prospect: Prospect) {
   player = desk.night.players.get(prospect.id) else return
 
-  <Card node={node} class="seat">
+  <Card node={node} class={if prospect.title is none { "seat out" } else { "seat" }}>
     <Grip node={node}>
       <span class="who">
         <b class="name">{player.name}</b>
@@ -61,30 +63,84 @@ pub view SeatCard(node: Node, prospect: Prospect) {
   </Card>
 }
 
+// Both players are known, and the winner's next match hasn't started.
+fn can_decide(node: Node) -> Bool {
+  desk.evening.phase != :planning
+    and desk.night.tree.is_open(node.place)
+    and Side.all.all(side => desk.night.tree.at(node.place + [side])?.winner() is not none)
+}
+
+fn when(node: Node, progress: Progress) -> Text {
+  booked = schedule.booking(desk.schedule, node.place) else return "No table used"
+  match progress {
+    :waiting => "{words.clock(booked.from)} · table {booked.table}"
+    :playing(table, from) => "Table {table} · {words.duration(desk.now - from)} in"
+    else => "Ended {words.clock(booked.to)}"
+  }
+}
+
 pub view MatchCard(node: Node) {
-  <Card node={node} class="match" data-match="{node.number}">
+  some(:match(_, _, progress)) = desk.night.tree.at(node.place) else return
+  can_start =
+    progress == :waiting and can_decide(node) and desk.night.free_table(desk.now) is not none
+
+  <Card node={node} class="match {progress.name}" data-match="{node.number}">
     <header>
       <Grip node={node}>
         <b class="match-number">"{node.number}"</b>
-        <small class="when">{when(node)}</small>
+        <small class="when">
+          if can_start { "Ready" } else { {when(node, progress)} }
+        </small>
       </Grip>
+      if can_start {
+        <button
+          class="plain start"
+          aria-label="Start match {node.number}"
+          on.click={desk.make([:start(node.place, desk.now)])}
+        >
+          "Start"
+        </button>
+      }
     </header>
-    for side in Side.all { <MatchSide node={node} side={side}/> }
+    for side in Side.all {
+      <MatchSide node={node} side={side} winner={progress.winner()}/>
+    }
+    if node.place.is_empty() and progress.winner() is not none {
+      <p class="champion" role="status">
+        <Icon name={icons.trophy}/>"{desk.entrant_name([])} wins the night"
+      </p>
+    }
   </Card>
 }
 
-fn when(node: Node) -> Text {
-  booked = schedule.booking(desk.schedule, node.place) else return "No table used"
-  "{words.clock(booked.from)} · table {booked.table}"
+view MatchSide(node: Node, side: Side, winner: Side?) {
+  if can_decide(node) {
+    <button
+      class="plain entrant"
+      aria-label="{desk.entrant_name(node.place + [side])} wins match {node.number}"
+      aria-pressed={winner == side}
+      on.click={if winner != side { desk.make([:decide(node.place, side, desk.now)]) }}
+    >
+      <Entrant node={node} side={side} winner={winner}/>
+    </button>
+  } else {
+    <div class="entrant" on.pointerdown={pointer.press(node.place, event)}>
+      <Entrant node={node} side={side} winner={winner}/>
+    </div>
+  }
 }
 
-view MatchSide(node: Node, side: Side) {
+view Entrant(node: Node, side: Side, winner: Side?) {
   place = node.place + [side]
   own = desk.night.tree.at(place) else return
   opponent = desk.night.tree.at(node.place + [side.opposite()]) else return
 
-  <div class="entrant" class.unknown={own.winner() is none}>
-    <span class="name">{desk.entrant_name(place)}</span>
+  <span class="name" class.unknown={own.winner() is none} class.beaten={winner == side.opposite()}>
+    {desk.entrant_name(place)}
+  </span>
+  if winner is none {
     <span class="odds">{words.percent(odds.section_chance(desk.night, own, opponent))}</span>
-  </div>
+  } else if winner == side {
+    <span class="odds">"won"</span>
+  }
 }

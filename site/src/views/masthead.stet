@@ -1,5 +1,6 @@
 import icons { Icon }
 import ../desk
+import ./clock { NightControls }
 
 pub view Masthead() {
   <header class="masthead">
@@ -13,6 +14,7 @@ pub view Masthead() {
     <div class="row">
       <UndoButtons/>
     </div>
+    <div class="row"><NightControls/></div>
   </header>
 }
 

@@ -4,6 +4,7 @@ import ../desk
 import ../hand
 import ../rules/bracket { Place }
 import ../rules/reshaping { can_lift }
+import ../rules/running
 import ../rules/targets { bye_target }
 import ./pointer
 import ./preview { Preview }
@@ -14,10 +15,30 @@ pub view Toolbar() {
       <Moving place={place}/>
     } else if hand.selected is some(place) {
       <Selected place={place}/>
+    } else if desk.evening.phase != :planning {
+      <Running/>
     } else {
       <p class="say">"Drag a player, or a match with all that feeds it, to reshape the bracket."</p>
     }
   </div>
+}
+
+view Running() {
+  live starts = running.seating(desk.night, desk.now)
+
+  <p class="say">
+    if desk.night.tree.winner() is none {
+      "Start a match as its players sit down, and click the winner's name when it ends."
+    } else {
+      "Every match is decided."
+    }
+  </p>
+  if not @starts.is_empty() {
+    <button class="small" on.click={desk.make(@starts)}>
+      <Icon name={icons.play}/>
+      "Start {@starts.size.with_noun("match", "matches")}"
+    </button>
+  }
 }
 
 view Moving(place: Place) {
@@ -48,6 +69,13 @@ view Selected(place: Place) {
   <p class="say"><b>{desk.section_name(place)}</b>" {standing(place)}"</p>
   if can_lift(desk.night.tree, place) {
     <button class="small" on.click={begin_move(place)}><Icon name={icons.move}/>"Move"</button>
+  }
+  if desk.night.tree.is_open(place)
+      and desk.night.tree.at(place) is some(:match(_, _, progress))
+      and progress != :waiting {
+    <button class="small" on.click={desk.make([:reset(place)])}>
+      <Icon name={icons.rotate_ccw}/>"Reset match"
+    </button>
   }
   if bye_target(desk.night.tree, place) is some(target) {
     <button class="small" on.click={hand.put_down(target)}>

@@ -1,0 +1,45 @@
+// Steps of a night that are made of several changes.
+import random
+import ./bracket { Minute, Side }
+import ./forecast { usual_schedule }
+import ./journal { Change, Evening }
+import ./night { Night }
+import ./odds
+import ./schedule { booking, next_up }
+
+// Fills the free tables, in the order that the schedule assumes.
+pub fn seating(take night: Night, now: Minute) -> List<Change> {
+  var starts = List<Change>()
+  while next_up(night.tree, now) is some(place) {
+    night.start(place, now) catch _ { break }
+    starts.push(:start(place, now))
+  }
+
+  starts
+}
+
+// One step of a rehearsal. It fills any free tables, or else ends the matches that are due next,
+// with winners who are drawn by their ratings.
+pub fn play_on(evening: Evening, seed: Int) -> List<Change> {
+  (night, now) = (evening.night, evening.latest)
+  starts = seating(night, now)
+  if not starts.is_empty() { return starts }
+
+  planned = usual_schedule(night, now, evening.pace)
+  playing =
+    night.tree.places().filter(place => night.tree.at(place) is some(:match(_, _, :playing(_, _))))
+  due = playing.filter_map(place => booking(planned, place)?.to).min() else return []
+  var rng = random.new(seed), results = List<Change>()
+  for place in playing.filter(it => booking(planned, it)?.to == due) {
+    some(:match(top, bottom, _)) = night.tree.at(place) else continue
+    winner = if rng.chance(odds.section_chance(night, top, bottom)) {
+      Side.top
+    } else {
+      Side.bottom
+    }
+
+    results.push(:decide(place, winner, due))
+  }
+
+  results
+}
