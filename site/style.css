@@ -22,6 +22,7 @@ html, body { background: light-dark(#f3efe4, #141714); }
 
 .masthead { display: flex; flex-wrap: wrap; align-items: center; gap: 0.5rem 1rem; margin-bottom: 1rem; }
 .masthead hgroup { flex: 1 0 auto; }
+.masthead .tools { gap: 0; }
 h1 { font-size: 1.9rem; line-height: 1.1; }
 
 .clock { display: grid; padding-inline: 0.5rem; line-height: 1.1; text-align: end; }

@@ -9,6 +9,7 @@ import ./views/chances { ChancesPanel }
 import ./views/closing { ClosingPanel }
 import ./views/masthead { Masthead }
 import ./views/meetings { HouseholdsPanel, MeetingPanel }
+import ./views/player_form { PlayerDialog }
 import ./views/timetable { Timetable }
 import ./views/toolbar { Toolbar }
 
@@ -47,6 +48,7 @@ view Page() {
         <ChancesPanel/>
       </div>
     </main>
+    <PlayerDialog/>
     <dialog.ConfirmDialog/>
     <toasts.ToastList/>
     <tooltips.Tooltips/>

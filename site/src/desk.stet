@@ -53,6 +53,11 @@ pub fn make(changes: List<Change>) -> ignorable Bool {
   true
 }
 
+pub fn replace_night(fresh: Journal) {
+  @history.record(@saved.value)
+  @saved.set(fresh)
+}
+
 pub fn undo_step() {
   var restored = copy @saved.value
   if @history.undo(edit restored) { @saved.set(restored) }

@@ -1,6 +1,6 @@
 // Ready-made shapes to start from.
 import json { Json }
-import ./bracket { Bracket, PlayerId }
+import ./bracket { Bracket, Place, PlayerId }
 import ./night { Night, Refusal }
 import ./players { Player }
 
@@ -32,6 +32,19 @@ fn ladder(seeds: [PlayerId]) -> Bracket {
 
 pub fn strongest_first(night: Night) -> List<PlayerId> {
   night.players.keys().sorted_by(id => (-night.player(id).rating, id))
+}
+
+// A latecomer plays someone who still has a bye, or else whoever has the shortest road left. Of
+// several such players, it's the lowest rated.
+pub fn place_for_newcomer(night: Night) -> Place {
+  tree = night.tree
+  rivals =
+    tree.places().filter(it => tree.is_open(it) and tree.at(it) is not some(:match(_, _, :waiting)))
+  rivals.min_by(place => {
+    rating = tree.at(place)?.winner().map(id => night.player(id).rating)
+    has_bye = tree.at(place) is some(:seat(_)) and place.size < tree.rounds()
+    (not has_bye, place.size, rating else Int.max_value())
+  }) else panic("every road ends at a seat or at a match that has started")
 }
 
 // A night for these players, seeded by rating.

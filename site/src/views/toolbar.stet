@@ -6,6 +6,7 @@ import ../rules/bracket { Place }
 import ../rules/reshaping { can_lift }
 import ../rules/running
 import ../rules/targets { bye_target }
+import ./player_form { edit_player }
 import ./pointer
 import ./preview { Preview }
 
@@ -81,5 +82,13 @@ view Selected(place: Place) {
     <button class="small" on.click={hand.put_down(target)}>
       <Icon name={icons.chevrons_right}/>"Give a bye"
     </button>
+  }
+  if desk.night.tree.at(place) is some(:seat(id)) {
+    <button class="small" on.click={edit_player(id)}><Icon name={icons.pencil}/>"Edit"</button>
+    if can_lift(desk.night.tree, place) {
+      <button class="small" on.click={desk.make([:withdraw(place)])}>
+        <Icon name={icons.user_minus}/>"Withdraw"
+      </button>
+    }
   }
 }
