@@ -23,6 +23,7 @@ html, body { background: light-dark(#f3efe4, #141714); }
 .masthead { display: flex; flex-wrap: wrap; align-items: center; gap: 0.5rem 1rem; margin-bottom: 1rem; }
 .masthead hgroup { flex: 1 0 auto; }
 .masthead .tools { gap: 0; }
+.masthead button:not(.ghost, .primary, dialog *, [role="menuitem"]) { border: 1px solid var(--input); background: var(--card); }
 h1 { font-size: 1.9rem; line-height: 1.1; }
 
 .clock { display: grid; padding-inline: 0.5rem; line-height: 1.1; text-align: end; }
@@ -44,8 +45,18 @@ main { display: grid; grid-template-columns: minmax(0, 1fr) 22rem; grid-template
   display: grid; grid-template-columns: minmax(0, 1fr); gap: 0.6rem; padding: 1rem;
   border: 1px solid var(--border); border-radius: 14px; background: var(--card);
 }
-.panel h2 { font-size: 1.15rem; line-height: 1.2; }
+.panel :is(h2, p), .masthead p { margin: 0; }
+.panel h2 { font: 700 1.25rem/1.2 var(--font-heading); letter-spacing: 0; }
 .note { color: var(--muted-foreground); font-size: 0.8rem; line-height: 1.35; }
+
+@media (min-width: 68.01rem) and (min-height: 52rem) {
+  .questions { position: sticky; top: 1rem; }
+}
+
+@media (max-width: 30rem) {
+  .masthead .tools > button { padding-inline: 0.4rem; font-size: 0.8rem; }
+  .masthead .tools > button:not(.icon) svg { display: none; }
+}
 
 @media (max-width: 68rem) {
   .app { padding-inline: 0.75rem; }

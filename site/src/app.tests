@@ -108,9 +108,17 @@ test "the timetable puts each match on a table, after its feeders" {
 
 test "the table of chances says what each bye is worth" {
   tab = open_five()
+  expect shown(tab, "#who-gains").starts_with("Ana gains most from byes, with +12.5 points")
   expect shown(tab, "#chances tbody :is(td, th)")
     .replace(" | ", " ")
     .contains(
       "Ana 1500 1 +12.5 points 25% Bo 1500 1 +12.5 points 25% Cy 1500 1 +12.5 points 25% Di 1500 0 – 13% Ed 1500 0 – 13%"
     )
+}
+
+test "the page fits a phone, and a Start button fits its card" {
+  tab = open_five(changes: [:rehearse])
+  tab.resize(390, 800)
+  expect not tab.overflows_horizontally(css("html"))
+  expect not tab.overflows_horizontally(css("[data-match='1'] header"))
 }

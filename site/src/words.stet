@@ -15,6 +15,12 @@ pub fn percent(chance: F64) -> Text {
 
 expect [0.0, 0.001, 0.125, 0.999, 1.0].map(percent) == ["0%", "<1%", "13%", ">99%", "100%"]
 
+// A gain in chance, in percentage points.
+pub fn points(gain: F64) -> Text {
+  if gain == 0.0 { return "–" }
+  if gain < 0.0005 { "<0.1 points" } else { "+{(gain * 100.0).to_fixed(1)} points" }
+}
+
 pub fn time_of_day(minute: Minute) -> time.TimeOfDay {
   time.TimeOfDay.from_ms_since_midnight(minute.floor_mod(hours.day) * 60_000)
 }

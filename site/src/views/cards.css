@@ -35,7 +35,7 @@ small :global(svg) { display: inline; width: 11px; height: 11px; margin: 0 3px 0
   flex: none; min-width: 17px; margin-left: -3px; border-radius: 9px;
   background: var(--felt); color: var(--paper); line-height: 17px; text-align: center;
 }
-.match .grip { gap: 5px; height: 100%; padding-right: 2px; }
+.match .grip { flex: 1 1 0; justify-content: start; gap: 5px; height: 100%; padding-right: 2px; }
 
 .piece.junction { box-shadow: 0 0 0 3px var(--sky), 0 0 18px var(--sky); }
 .piece.selected { box-shadow: 0 0 0 3px var(--gold); }

@@ -1,7 +1,11 @@
-section :global(td) { height: auto; padding-block: 0.3rem; }
+section { --background: var(--card); }
+
+@media (min-width: 44rem) {
+  section :global(td) { height: auto; padding-block: 0.3rem; }
+}
 
 .chance-bar { display: flex; align-items: center; justify-content: end; gap: 0.5rem; }
-.chance-bar b { width: 2.8rem; }
-.track { display: flex; width: clamp(5rem, 24vw, 26rem); height: 12px; overflow: hidden; border-radius: 3px; background: var(--muted); }
+.chance-bar b { flex: none; width: 2.8rem; }
+.track { display: flex; flex: 1; min-width: 6rem; height: 12px; overflow: hidden; border-radius: 3px; background: var(--muted); }
 .track i { background: var(--good); transition: width 0.25s; }
 .track .owed { background: #e5ad28; }

@@ -3,7 +3,7 @@ import fields
 import extra/data_table { column }
 import ../desk
 import ../rules/odds { Prospect }
-import ../words { percent }
+import ../words { percent, points }
 
 pub data Standing { name: Text, rating: Int, byes: Int, owed: F64, title: F64? }
 pub Standing is fields.Fields
@@ -19,18 +19,13 @@ fn standing(prospect: Prospect) -> Standing {
   }
 }
 
-fn points(chance: F64) -> Text {
-  if chance == 0.0 { return "–" }
-  if chance < 0.0005 { "<0.1 points" } else { "+{(chance * 100.0).to_fixed(1)} points" }
-}
-
 pub view ChancesPanel() {
   live columns = [
     column("name", "Player"),
     column("rating", "Rating"),
     column("byes", "Byes"),
     column("owed", "Gain from byes"),
-    column("title", "Wins the night"),
+    column("title", "Wins the night", width: 340),
   ]
   live rows = desk.prospects.map(it => standing(it))
   live table =
@@ -41,13 +36,7 @@ pub view ChancesPanel() {
     <p class="note">
       "The gold part of a player's chance is what they would lose if each of their byes were a match against someone picked at random from the field."
     </p>
-    <data_table.Table
-      table={@table}
-      label="Winning chances"
-      class="pin-first"
-      cards={false}
-      style.max-height="40rem"
-    >
+    <data_table.Table table={@table} label="Winning chances" style.max-height="40rem">
       view cell(row, field) {
         match field {
           "rating" => "{row.rating}"

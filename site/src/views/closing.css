@@ -4,7 +4,7 @@
 .verdict p + p { text-align: end; }
 .verdict small { color: var(--muted-foreground); }
 .verdict strong { color: var(--tone); font: 700 2.1rem/1.05 var(--font-heading); }
-.verdict b { color: var(--tone); font-size: 1.1rem; }
+.verdict b { line-height: 1.6; color: var(--tone); font-size: 1.1rem; }
 
 .settings { display: grid; grid-template-columns: repeat(6, minmax(0, 1fr)); gap: 0.5rem; }
 .settings label { grid-column: span 2; gap: 2px; font-size: 0.78rem; }

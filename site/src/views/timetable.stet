@@ -33,7 +33,7 @@ pub view Timetable() {
   <section class="panel">
     <h2>"At the tables"</h2>
     <p class="note">
-      "The plan if each match takes exactly {words.duration(desk.evening.pace.usual)}. Those farthest from the final go first."
+      "The plan if each match takes exactly {words.duration(desk.evening.pace.usual)}. The likely finish lets their lengths vary, so it can differ."
     </p>
     <div class="scroller">
       <div class="plan" style.min-width="{max(46, 2 * @booked.size / max(@tables_used, 1))}rem">

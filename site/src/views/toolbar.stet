@@ -6,6 +6,7 @@ import ../rules/bracket { Place }
 import ../rules/reshaping { can_lift }
 import ../rules/running
 import ../rules/targets { bye_target }
+import ../words
 import ./player_form { edit_player }
 import ./pointer
 import ./preview { Preview }
@@ -19,9 +20,25 @@ pub view Toolbar() {
     } else if desk.evening.phase != :planning {
       <Running/>
     } else {
-      <p class="say">"Drag a player, or a match with all that feeds it, to reshape the bracket."</p>
+      <Planning/>
     }
   </div>
+}
+
+fn who_gains() -> Text {
+  var helped = desk.prospects.filter(it => it.byes > 0)
+  helped.sort_with((a, b) => a.owed_to_byes > b.owed_to_byes)
+  most = helped.first() else return "Nobody has a bye."
+  name = desk.night.player(most.id).name
+  "{name} gains most from byes, with {words.points(most.owed_to_byes)} on their chance to win."
+}
+
+view Planning() {
+  <p class="say">
+    <b>"Drag a player or a whole match to reshape the bracket, or click one for more."</b>
+    <br/>
+    <span id="who-gains">{who_gains()}</span>
+  </p>
 }
 
 view Running() {
