@@ -33,6 +33,11 @@ view Page() {
 
   <div class="app" on.keydown={if @listener.press(event, @commands) is some(id) { run(id) }}>
     <Masthead/>
+    if desk.is_save_unreadable {
+      <p class="alert warning" role="alert">
+        "The saved night couldn't be read, so this is the sample."
+      </p>
+    }
     <main>
       <section class="bracket dark" aria-label="Bracket">
         <Toolbar/>

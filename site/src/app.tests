@@ -122,3 +122,16 @@ test "the page fits a phone, and a Start button fits its card" {
   expect not tab.overflows_horizontally(css("html"))
   expect not tab.overflows_horizontally(css("[data-match='1'] header"))
 }
+
+test "a saved night that breaks a rule isn't loaded" {
+  tab = open_five(changes: [:rehearse, :start([], 1110)])
+  expect tab.is_visible("The saved night couldn't be read, so this is the sample.")
+  expect tab.count(css(".seat")) == 13
+}
+
+test "random clicks never break the page" {
+  set_time_limit(120s)
+  tab = open_five()
+  if each(false, true) { tab.click("Rehearse") }
+  tab.run_random_steps(80)
+}

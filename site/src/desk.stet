@@ -29,6 +29,7 @@ pub live prospects = odds.prospects(@night)
 pub live now = @evening.now(@moment)
 pub live schedule = usual_schedule(@night, @now, @evening.pace)
 pub live outlook = Forecast(@night, @now, @evening.pace)
+pub live is_save_unreadable = @saved.is_unreadable
 pub live can_undo = @history.can_undo()
 pub live can_redo = @history.can_redo()
 

@@ -1,4 +1,4 @@
-import test_tabs { BrowserTab, css, open_tab }
+import test_tabs { BrowserTab, css, open_blank_tab, open_tab, wait }
 import ./app
 import ./pages { open_five, seated, shown, sides, title_chances }
 
@@ -45,4 +45,23 @@ test "a drag is dropped if another tab changes the tree" {
   other.click("Give a bye")
   tab.pointer_up()
   expect seated(tab) == "Ana Di Ed Cy Bo"
+}
+
+test "a finger lifts a card by resting on it" {
+  tab = open_blank_tab()
+  tab.add_touch_screen()
+  tab.visit("/")
+  tab.finger_down("Select Jun", 20, 20)
+  wait(1s)
+  tab.finger_move("Swap with Theo", 20, 20)
+  tab.finger_up()
+  expect sides(tab, 1) == "Theo v Walt"
+}
+
+test "a player in a started match can't be dragged" {
+  tab = open_five(changes: [:rehearse, :start([:bottom], 1110)])
+  pick_up(tab, "Bo")
+  tab.point_at("Select Ana", 20, 20)
+  tab.pointer_up()
+  expect tab.is_disabled("Undo")
 }

@@ -6,6 +6,7 @@ import ../desk
 import ../hand
 import ../rules/bracket { Place }
 import ../rules/reshaping { can_lift }
+import ../rules/targets { Target }
 import ./preview { Preview }
 
 live drag = dragging.drag<Place>(
@@ -21,10 +22,21 @@ pub fn press(place: Place, event: PointerEvent) {
   if can_lift(desk.night.tree, place) { @drag.begin(place, event.handle) }
 }
 
-fn aim() {
-  box = page.rect("#board") else return
+fn is_over(selector: Str) -> Bool {
+  point = page.Rect { x: @drag.pointer.x, y: @drag.pointer.y, width: 1.0, height: 1.0 }
+  page.rect(selector)?.overlaps(point) == true
+}
+
+// A part of the board that has been scrolled out of sight takes no drops.
+fn target_under_pointer() -> Target? {
+  if not is_over("#felt") or is_over(".bracket .toolbar") { return none }
+  box = try page.rect("#board")
   x = (@drag.pointer.x - box.x) * desk.board.width / box.width
-  under = desk.board.target_at(x, @drag.pointer.y - box.y)
+  desk.board.target_at(x, @drag.pointer.y - box.y)
+}
+
+fn aim() {
+  under = target_under_pointer()
   target = hand.open_targets.first_where(open => open == under)
   if target != hand.aimed { hand.aim(target) }
 }
