@@ -162,13 +162,23 @@ pub spec fn tally(section: Bracket, fact: Fact) -> Int {
   here + tally(top, fact) + tally(bottom, fact)
 }
 
+// This is kept apart from `is_settled_by`, so that a slip there can't also weaken the rule.
+pub spec fn is_over_by(section: Bracket, minute: Minute) -> Bool {
+  :match(_, _, progress) = section else return true
+  match progress {
+    :waiting | :playing(_, _) => false
+    :played(_, _, to, _) => minute >= to
+    :awarded(at, _) => minute >= at
+  }
+}
+
 // No match began before both of the matches that feed it had ended, or ended before it began.
 pub spec fn is_in_order(bracket: Bracket) -> Bool {
   :match(top, bottom, progress) = bracket else return true
   is_in_order(top) and is_in_order(bottom) and match progress {
     :waiting => true
-    :playing(_, from) | :awarded(from, _) => top.is_settled_by(from) and bottom.is_settled_by(from)
-    :played(_, from, to, _) => top.is_settled_by(from) and bottom.is_settled_by(from) and from <= to
+    :playing(_, from) | :awarded(from, _) => is_over_by(top, from) and is_over_by(bottom, from)
+    :played(_, from, to, _) => is_over_by(top, from) and is_over_by(bottom, from) and from <= to
   }
 }
 

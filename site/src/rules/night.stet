@@ -133,6 +133,9 @@ pub fn Night.free_table(self, now: Minute) -> Int? {
 // Seats a match at the first free table.
 pub fn Night.start(edit self, place: [Side], now: Minute) {
   claim if fails { identical(self, old self) }
+  claim if succeeds {
+    @tree.at(place) is some(:match(_, _, :playing(_, from))) and from == now
+  }
 
   some(:match(top, bottom, :waiting)) = @tree.at(place) else fail Refusal.locked
   if not @tree.is_open(place) { fail Refusal.locked }

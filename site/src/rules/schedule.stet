@@ -9,6 +9,10 @@ type Running { place: Place, ends: Minute }
 // Who wins makes no difference to the times, so the winners in the result mean nothing.
 pub fn play_out(take night: Night, now: Minute, length: fn(Int) -> Int) -> Bracket {
   claim result is :seat(_) or (result is :match(_, _, final) and final.winner() is not none)
+  claim every id: Int {
+    tally(result, :entry(id)) == (if (old night).players.has(id) { 1 } else { 0 })
+  }
+
   claim is_in_order(result)
   claim every table: Int {
     every at: Minute { tally(result, :table_taken(table, at)) <= 1 }
