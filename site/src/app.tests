@@ -135,3 +135,22 @@ test "random clicks never break the page" {
   if each(false, true) { tab.click("Rehearse") }
   tab.run_random_steps(80)
 }
+
+test "the bars are drawn to the figures beside them" {
+  tab = open_five(changes: [:set_tables(1), :set_pace(Pace { usual: 60, spread: 0 })])
+  row = "#chances tr:has(.chance-bar)"
+  first = "{row}:not(tr:has(.chance-bar) ~ tr)"
+  (track, gold) = (tab.bounding_box(css("{first} .track")), tab.bounding_box(css("{first} .owed")))
+  expect (gold.x - track.x).is_near(track.width / 8.0, 1.0)
+    and gold.width.is_near(track.width / 8.0, 1.0)
+
+  // Every night ends half an hour late, so there's one full bar, beyond the closing line.
+  full = tab.bounding_box(css(".bars i.late[style*='100%']"))
+  expect full.x > tab.bounding_box(css(".bars .closing")).x
+}
+
+test "the sample's strongest player gains most from a bye, and heads the table" {
+  tab = open_tab("/")
+  expect shown(tab, "#who-gains").starts_with("Mina gains most")
+  expect shown(tab, "#chances tbody").starts_with("Mina")
+}

@@ -1,5 +1,6 @@
 import test_tabs
 import ./pages { open_five, seated, shown, sides, title_chances }
+import ./rules/players { Player }
 
 with test_tabs
 
@@ -54,4 +55,28 @@ test "a new night keeps the shop's tables, and can be redrawn and undone" {
   tab.click("Undo")
   tab.click("Undo")
   expect seated(tab) == "Ana Di Ed Bo Cy"
+}
+
+test "the largest night can be drawn from a hat, and takes nobody else" {
+  set_time_limit(120s)
+  tab = open_five(
+    changes: List.filled_by(59, n => :add(Player { name: "P{n}", household: "H{n % 2}" }, []))
+  )
+  tab.click("Redraw")
+  tab.click("Out of a hat")
+  expect tab.is_visible("64 players · 4 tables · 6 rounds") and tab.is_visible("Nobody has a bye.")
+
+  // Households of 30 and 29 have 435 and 406 pairs, of which five are listed.
+  expect tab.is_visible("And 836 more, who can't meet any sooner than these.")
+  tab.click("Add player")
+  tab.type("Name", "One too many")
+  tab.click("Save")
+  expect tab.is_visible("A night has room for 64 players.")
+}
+
+test "the byes can go to the underdogs" {
+  tab = test_tabs.open_tab("/")
+  tab.click("Redraw")
+  tab.click("By rating, with byes for the underdogs")
+  expect shown(tab, ".bye") == "Bye for Chidi | Bye for Mateo | Bye for Bea"
 }

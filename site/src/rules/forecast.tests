@@ -31,3 +31,8 @@ test "a match that overruns is never forecast to end in the past" {
 test "a spread that's longer than a match never turns time back" {
   expect Forecast(night_of(2), 0, Pace { usual: 2, spread: 60 }).finish_by(1) >= 1
 }
+
+test "the likely finish is the middle one" {
+  forecast = Forecast { finishes: [1, 2, 3, 4, 5, 6, 7, 8, 9, 100] }
+  expect forecast.likely_finish() == 5 and forecast.finish_by(90) == 9
+}
