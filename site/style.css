@@ -54,7 +54,8 @@ main { display: grid; grid-template-columns: minmax(0, 1fr) 22rem; grid-template
 }
 
 @media (max-width: 30rem) {
-  .masthead .tools > button { padding-inline: 0.4rem; font-size: 0.8rem; }
+  .clock { padding-left: 0; text-align: start; }
+  .masthead .row > button { padding-inline: 0.4rem; font-size: 0.8rem; }
   .masthead .tools > button:not(.icon) svg { display: none; }
 }
 

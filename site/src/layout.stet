@@ -17,6 +17,8 @@ pub fn round_left(round: Int) -> F64 {
   if round == 0 { 0.0 } else { seat_width + gap + F64(round - 1) * (match_width + gap) }
 }
 
+pub fn Node.side(self, side: Side) -> Place { @place + [side] }
+
 pub fn Node.left(self) -> F64 { round_left(@round) }
 
 pub fn Node.width(self) -> F64 {

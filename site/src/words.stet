@@ -6,7 +6,7 @@ import ./rules/bracket { Minute, Place }
 import ./rules/hours
 import ./rules/night { Night }
 
-// Only what's certain is written as 0% or 100%.
+// Nothing is rounded all the way to 0% or 100%.
 pub fn percent(chance: F64) -> Text {
   if 0.0 < chance < 0.005 { return "<1%" }
   if 0.995 <= chance < 1.0 { return ">99%" }

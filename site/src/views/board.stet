@@ -16,6 +16,7 @@ pub view Board() {
       class="board"
       tabindex="-1"
       style.height="{desk.board.height}px"
+      style.margin-bottom="{room_for_trophy()}px"
       style.min-width="{desk.board.width * 0.86}px"
       style.max-width="{desk.board.width * 1.3}px"
     >
@@ -33,6 +34,12 @@ pub view Board() {
     </div>
     <pointer.Ghost/>
   </div>
+}
+
+// The trophy hangs below the final, which in a small bracket is past the last player.
+fn room_for_trophy() -> F64 {
+  if desk.night.tree.winner() is none { return 0.0 }
+  max(desk.board.node([]).y + 160.0 - desk.board.height, 0.0)
 }
 
 view Headings() {

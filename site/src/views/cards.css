@@ -46,7 +46,8 @@ small :global(svg) { display: inline; width: 11px; height: 11px; margin: 0 3px 0
 
 .seat.out { --faded-ink: var(--felt-text); background: #0d2f25; color: var(--felt-text); }
 .match.playing header { --faded-ink: var(--ink); background: var(--gold); }
-button.entrant { background: none; cursor: pointer; }
+button.entrant { border-radius: 0; background: none; cursor: pointer; }
+button.entrant:last-of-type { border-radius: 0 0 7px 7px; }
 button.entrant:hover { background: #cfe9d9; }
 
 .start {
@@ -56,7 +57,7 @@ button.entrant:hover { background: #cfe9d9; }
 .start:hover { background: #17644a; }
 
 .champion {
-  position: absolute; inset: auto 0 calc(100% + 10px); display: grid; justify-items: center; gap: 4px;
+  position: absolute; inset: calc(100% + 10px) 0 auto; display: grid; justify-items: center; gap: 4px;
   color: var(--gold); font: 700 1.2rem/1.15 var(--font-heading); text-align: center; overflow-wrap: anywhere;
 }
 .champion :global(svg) { width: 40px; height: 40px; }

@@ -67,7 +67,7 @@ pub view SeatCard(node: Node, prospect: Prospect) {
 fn can_decide(node: Node) -> Bool {
   desk.evening.phase != :planning
     and desk.night.tree.is_open(node.place)
-    and Side.all.all(side => desk.night.tree.at(node.place + [side])?.winner() is not none)
+    and Side.all.all(side => desk.night.tree.at(node.side(side))?.winner() is not none)
 }
 
 fn when(node: Node, progress: Progress) -> Text {
@@ -117,7 +117,7 @@ view MatchSide(node: Node, side: Side, winner: Side?) {
   if can_decide(node) {
     <button
       class="plain entrant"
-      aria-label="{desk.entrant_name(node.place + [side])} wins match {node.number}"
+      aria-label="{desk.entrant_name(node.side(side))} wins match {node.number}"
       aria-pressed={winner == side}
       on.click={if winner != side { desk.make([:decide(node.place, side, desk.now)]) }}
     >
@@ -131,9 +131,9 @@ view MatchSide(node: Node, side: Side, winner: Side?) {
 }
 
 view Entrant(node: Node, side: Side, winner: Side?) {
-  place = node.place + [side]
+  place = node.side(side)
   own = desk.night.tree.at(place) else return
-  opponent = desk.night.tree.at(node.place + [side.opposite()]) else return
+  opponent = desk.night.tree.at(node.side(side.opposite())) else return
 
   <span class="name" class.unknown={own.winner() is none} class.beaten={winner == side.opposite()}>
     {desk.entrant_name(place)}

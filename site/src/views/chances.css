@@ -1,4 +1,4 @@
-section { --background: var(--card); }
+section :global(:is(tr, th, td)) { background: var(--card); }
 
 @media (min-width: 44rem) {
   section :global(td) { height: auto; padding-block: 0.3rem; }

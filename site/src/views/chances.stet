@@ -21,11 +21,11 @@ fn standing(prospect: Prospect) -> Standing {
 
 pub view ChancesPanel() {
   live columns = [
-    column("name", "Player"),
-    column("rating", "Rating"),
-    column("byes", "Byes"),
-    column("owed", "Gain from byes"),
-    column("title", "Wins the night", width: 340),
+    column("name", "Player", width: 190),
+    column("rating", "Rating", width: 90),
+    column("byes", "Byes", width: 80),
+    column("owed", "Gain from byes", width: 150),
+    column("title", "Wins the night", width: 300),
   ]
   live rows = desk.prospects.map(it => standing(it))
   live table =

@@ -37,7 +37,7 @@ fn target_under_pointer() -> Target? {
 
 fn aim() {
   under = target_under_pointer()
-  target = hand.open_targets.first_where(open => open == under)
+  target = copy hand.open_targets.first_where(open => open == under)
   if target != hand.aimed { hand.aim(target) }
 }
 

@@ -35,7 +35,8 @@ pub view Timetable() {
     <p class="note">
       "The plan if each match takes exactly {words.duration(desk.evening.pace.usual)}. The likely finish lets their lengths vary, so it can differ."
     </p>
-    <div class="scroller">
+    if @booked.is_empty() { <p>"Every match was decided without a table."</p> }
+    <div class="scroller" hidden={@booked.is_empty()}>
       <div class="plan" style.min-width="{max(46, 2 * @booked.size / max(@tables_used, 1))}rem">
         for tick in @axis.ticks() {
           <span class="tick" style.left="{@axis.percent(tick)}%"><span>{clock(tick)}</span></span>
@@ -63,7 +64,7 @@ pub view Timetable() {
 
 view Slot(node: Node, slot: Booking, axis: Axis, closes: Minute) {
   some(:match(_, _, progress)) = desk.night.tree.at(node.place) else return
-  who = Side.all.map(side => desk.entrant_name(node.place + [side])).join(" v ")
+  who = Side.all.map(side => desk.entrant_name(node.side(side))).join(" v ")
   label = "Match {node.number}, {who}, {clock(slot.from)} to {clock(slot.to)}"
 
   <button
