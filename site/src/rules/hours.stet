@@ -13,18 +13,23 @@ pub fn Hours.closes(self) -> Int {
   if @closing < @start { @closing + day } else { @closing }
 }
 
-// A time of day could be yesterday's, today's or tomorrow's. This is the one nearest to the night.
-pub fn Hours.nearest(self, time: MinuteOfDay) -> Int {
-  earliest = (@start + @closes() - day) / 2
+// A time of day could be yesterday's, today's or tomorrow's. Up to four hours after closing counts
+// as late, and any other time as early.
+pub fn Hours.minute_for(self, time: MinuteOfDay) -> Int {
+  earliest = min(@closes() + 4 * 60 - day, @start)
   earliest + (time - earliest).floor_mod(day)
 }
 
 test "a night can run past midnight" {
   late = Hours { start: 23 * 60, closing: 60 }
-  expect late.closes() == 25 * 60 and late.nearest(10) == day + 10
-  expect Hours { start: 10, closing: 200 }.nearest(day - 5) == -5
+  expect late.closes() == 25 * 60 and late.minute_for(10) == day + 10
+  expect Hours { start: 10, closing: 200 }.minute_for(day - 5) == -5
 }
 
 test "a night that begins after closing time is late, and not a day early" {
-  expect Hours {}.nearest(22 * 60 + 30) == Hours {}.closes() + 30
+  expect Hours {}.minute_for(22 * 60 + 30) == Hours {}.closes() + 30
+}
+
+test "a night that begins in the morning is early, and not a day late" {
+  expect Hours {}.minute_for(7 * 60) == 7 * 60
 }

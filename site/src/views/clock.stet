@@ -9,7 +9,7 @@ import ../words
 fn begin_night() {
   utc_minutes = Clock.now().ms().floor_div(60_000)
   local_time = (utc_minutes + Window.utc_offset_minutes()).floor_mod(hours.day)
-  now = desk.evening.hours.nearest(local_time)
+  now = desk.evening.hours.minute_for(local_time)
   midnight =
     Moment.checked_from_ms((utc_minutes - now) * 60_000) else panic("today is a valid date")
   desk.make([:begin(midnight, now)])
