@@ -154,3 +154,14 @@ test "the sample's strongest player gains most from a bye, and heads the table" 
   expect shown(tab, "#who-gains").starts_with("Mina gains most")
   expect shown(tab, "#chances tbody").starts_with("Mina")
 }
+
+test "a player's line runs from their card to their own side of their first match" {
+  tab = open_five()
+  (card, line) =
+    (tab.bounding_box("Select Ana"), tab.bounding_box(css(".board > svg > path:first-child")))
+  side = tab.bounding_box(css("[data-match='2'] header + .entrant"))
+  expect line.x.is_near(card.x + card.width, 4.0)
+    and line.y.is_near(card.y + card.height / 2.0, 4.0)
+  expect (line.x + line.width).is_near(side.x, 4.0)
+  expect (line.y + line.height).is_near(side.y + side.height / 2.0, 4.0)
+}

@@ -1,6 +1,7 @@
 import test_tabs { css, open_tab, wait }
 import ./pages { enter, open_five, shown, sides, title_chances }
 import ./rules/forecast { Pace }
+import ./rules/players { Player }
 
 with test_tabs
 
@@ -75,4 +76,37 @@ test "a rehearsal of the sample ends when its plan said" {
   expect shown(tab, "#finish") == "9:50 PM" and tab.is_disabled("Play on")
   tab.click("End rehearsal")
   expect sides(tab, 12) == "Winner of 10 v Winner of 11"
+}
+
+test "the cards and the plan say how far each match has got" {
+  tab = open_five(changes: [
+    :rehearse,
+    :start([:top, :bottom], 1110),
+    :start([:bottom], 1115),
+    :decide([:top, :bottom], :top, 1135),
+  ])
+  expect shown(tab, ".when") == "Ended 6:55 PM | Ready | Table 2 · 20 min in | 7:35 PM · table 1"
+  (playing, now) =
+    (tab.bounding_box(css(".slot.playing")), tab.bounding_box(css(".marker:not(.closes)")))
+  expect now.x.is_near(playing.x + playing.width / 2.0, 2.0)
+}
+
+test "with only the final left, the forecast is that match's own range" {
+  tab = open_five(changes: [:set_pace(Pace { spread: 1 }), :rehearse])
+  for step in ["Di wins match 1", "Di wins match 2", "Bo wins match 3"] { tab.click(step) }
+
+  // It takes 39, 40 or 41 minutes, each a third of the time.
+  expect shown(tab, "#finish") == "7:10 PM"
+  expect shown(tab, "#range") == "Of 200 simulated nights, 9 in 10 are over by 7:11 PM."
+}
+
+test "a rehearsal's winners follow the ratings" {
+  tab = open_five(changes: [
+    :revise(4, Player { name: "Ed", rating: 4000 }),
+    :revise(1, Player { name: "Bo", rating: 4000 }),
+    :rehearse,
+  ])
+  tab.click("Play on")
+  tab.click("Play on")
+  expect shown(tab, ".beaten") == "Di | Cy"
 }

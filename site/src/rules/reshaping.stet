@@ -61,6 +61,7 @@ pub fn swap(edit tree: Bracket, one: [Side], other: [Side]) {
     if has_started(tree, place) { are_apart(one, place) and are_apart(other, place) }
   } by {
     started_matches_are_elsewhere(tree, one, place)
+
     // The same argument covers the other end of the swap.
     started_matches_are_elsewhere(tree, other, place)
   }
