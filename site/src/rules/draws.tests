@@ -16,3 +16,25 @@ test "a night has from 2 to 64 players" {
   expect night_of(1) fails Refusal.too_few
   expect night_of(65) fails Refusal.too_many
 }
+
+// The usual seeding of a full bracket, from top to bottom, worked out a round at a time.
+fn seeding_order(size: Int) -> List<Int> {
+  var order: List<Int> = [0]
+  while order.size < size {
+    last = 2 * order.size - 1
+    order = order.flat_map(seed => [seed, last - seed])
+  }
+
+  order
+}
+
+// A saved night is drawn again at each loading, so this can never change.
+test "every size of night opens with the usual seeding, and with byes for its top seeds" {
+  count = each(2..=64)
+  (tree, order) = (night_of(count).tree, seeding_order(count))
+  expect tree.players() == order.filter(seed => seed < count)
+  expect (1 << tree.rounds()) == order.size
+  for seed, seat in tree.seats() {
+    expect tree.rounds() - seat.size == if seed < order.size - count { 1 } else { 0 }
+  }
+}

@@ -1,0 +1,120 @@
+// Saves as organizers already have them. If one of these tests fails, a change has altered their
+// nights, so mend the code and leave the text alone.
+import test_tabs { css, open_tab, wait }
+import ./app
+import ./pages { seated, shown, sides }
+import ./rules/bracket { Bracket }
+import ./rules/journal { read_journal }
+import ./rules/night { Night }
+
+// It has every kind of change but a redraw, which would hide the opening draw. Ana and Cy tie.
+const half_played = `
+  {"roster":[
+    {"name":"Ana","rating":1500,"household":"Lee"},
+    {"name":"Bo","rating":1700,"household":""},
+    {"name":"Cy","rating":1500,"household":""},
+    {"name":"Di","rating":1900,"household":""},
+    {"name":"Ed","rating":1300,"household":"Lee"},
+    {"name":"Flo","rating":1600,"household":""},
+    {"name":"Gus","rating":1400,"household":"Roy"}
+  ],"changes":[
+    {"set_tables":3},
+    {"set_hours":{"start":1140,"closing":1380}},
+    {"set_pace":{"usual":30,"spread":0}},
+    {"swap":[["top","bottom","bottom"],["bottom","bottom","bottom"]]},
+    {"add":[{"name":"Hal","rating":1550,"household":""},["top","top"]]},
+    {"withdraw":["bottom","top","bottom"]},
+    {"add":[{"name":"Ivo","rating":1500,"household":""},["bottom","top"]]},
+    {"revise":[8,{"name":"Ivy","rating":1450,"household":"Roy"}]},
+    {"move":[["top","top","top"],["top"]]},
+    "rehearse",
+    {"start":[["bottom","top"],1140]},
+    {"skip_to":1200},
+    {"decide":[["bottom","top"],"bottom",1200]},
+    "back_to_planning",
+    {"begin":["2027-02-28T15:00:00.000Z",1145]},
+    {"start":[["top","top","bottom"],1145]},
+    {"start":[["bottom","top"],1146]},
+    {"start":[["bottom","bottom"],1147]},
+    {"reset":["bottom","bottom"]},
+    {"decide":[["bottom","bottom"],"bottom",1150]},
+    {"decide":[["top","top","bottom"],"top",1170]},
+    {"decide":[["top","top","bottom"],"bottom",1171]},
+    {"start":[["top","top"],1175]}
+  ]}
+  `
+
+const ladder_rehearsal = `
+  {"roster":[{"name":"Ana"},{"name":"Bo"},{"name":"Cy"},{"name":"Di"}],"changes":[
+    {"redraw":["ladder",[2,0,3,1]]},
+    "rehearse",
+    {"start":[["bottom","bottom"],1110]},
+    {"skip_to":1120}
+  ]}
+  `
+
+const drawn_from_a_hat = `
+  {"roster":[
+    {"name":"Ana"},{"name":"Bo"},{"name":"Cy"},{"name":"Di"},{"name":"Ed"},{"name":"Flo"}
+  ],"changes":[{"redraw":["balanced",[4,2,5,0,3,1]]}]}
+  `
+
+// Writes a section with its players' names, and how far each match has got.
+fn story(night: Night, section: Bracket) -> Text {
+  :match(top, bottom, progress) = section else return night.player(section.players()[0]).name
+  state = match progress {
+    :waiting => ""
+    :playing(table, from) => ", table {table} from {from}"
+    :played(table, from, to, winner) => ", table {table} from {from} to {to}, {winner.name} won"
+    :awarded(at, winner) => ", {winner.name} walked over at {at}"
+  }
+
+  "({story(night, top)} v {story(night, bottom)}{state})"
+}
+
+// The night that's loaded, and the time on its clock if the device's is far behind.
+fn loaded(text: Str) -> (Text, Int)? {
+  evening = (try read_journal(text)).replay()
+  (story(evening.night, evening.night.tree), evening.now(Moment.epoch()))
+}
+
+test "a saved night comes back with the same players, tables, times and results" {
+  ana_v_gus = "(Ana v Gus, table 1 from 1145 to 1170, bottom won)"
+  upper = "((Hal v {ana_v_gus}, table 1 from 1175) v Di)"
+  lower = "((Bo v Ivy, table 2 from 1146) v (Flo v Cy, bottom walked over at 1150))"
+  expect loaded(half_played) == ("({upper} v {lower})", 1175)
+}
+
+test "a saved redraw comes back in the same shape" {
+  expect loaded(ladder_rehearsal) == ("(Cy v (Ana v (Di v Bo, table 1 from 1110)))", 1120)
+  expect loaded(drawn_from_a_hat) == ("((Ed v (Ana v Di)) v (Cy v (Flo v Bo)))", 1110)
+}
+
+test "the page shows a half-played night as it was left, and carries on with it" with test_tabs {
+  tab = open_tab("/")
+
+  // That's half a minute after 7:40 PM in Tokyo, where the night began.
+  wait(Moment.from_seconds(1_803_897_630) - Clock.now())
+  tab.store(:local, "night", half_played)
+  tab.reload()
+
+  expect tab.is_visible("8 players · 3 tables · 4 rounds")
+  expect seated(tab) == "Hal Ana Gus Di Bo Ivy Flo Cy"
+  expect shown(tab, ".seat small")
+    == "1550 | 1500Lee | 1400Roy | 1900 | 1700 | 1450Roy | 1600 | 1500"
+  expect shown(tab, ".beaten") == "Ana | Flo" and shown(tab, ".housemates .link") == "Gus & Ivy"
+  expect shown(tab, ".when").split_text(" | ").list() == [
+    "Ended 7:30 PM",
+    "Table 1 · 5 min in",
+    "Table 2 · 34 min in",
+    "No table used",
+    "8:05 PM · table 1",
+    "7:45 PM · table 2",
+    "8:35 PM · table 1",
+  ]
+  expect shown(tab, "#now, #finish, #margin") == "7:40 PM | 9:05 PM | 1 h 55 min to spare"
+
+  tab.click("Ivy wins match 3")
+  tab.reload()
+  expect sides(tab, 6) == "Ivy v Cy" and tab.count(css(".match.playing")) == 1
+}
