@@ -59,6 +59,10 @@ const drawn_from_a_hat = `
   ],"changes":[{"redraw":["balanced",[4,2,5,0,3,1]]}]}
   `
 
+fn three_players_with(changes: Str) -> Text {
+  `{"roster":[{"name":"A"},{"name":"B"},{"name":"C"}],"changes":[` + changes + "]}"
+}
+
 // Writes a section with its players' names, and how far each match has got.
 fn story(night: Night, section: Bracket) -> Text {
   :match(top, bottom, progress) = section else return night.player(section.players()[0]).name
@@ -117,4 +121,33 @@ test "the page shows a half-played night as it was left, and carries on with it"
   tab.click("Ivy wins match 3")
   tab.reload()
   expect sides(tab, 6) == "Ivy v Cy" and tab.count(css(".match.playing")) == 1
+}
+
+// Each of these once panicked the page.
+test "a save that the page could never have written isn't loaded" with test_tabs {
+  tab = open_tab("/")
+  for changes in [
+    `{"decide":[["bottom"],"top",1200]}`,
+    `"rehearse",{"decide":[["bottom"],"top",1200]},"rehearse"`,
+    `"rehearse",{"decide":[["bottom"],"top",1200]},{"begin":["2099-01-01T00:00:00.000Z",0]}`,
+    `"rehearse",{"skip_to":9223372036854775807}`,
+    `{"begin":["2027-02-28T15:00:00.000Z",9223372036854775807]}`,
+    `"rehearse",{"start":[["bottom"],-9223372036854775807]}`,
+    `"rehearse",{"decide":[["bottom"],"top",9223372036854775807]}`,
+    `{"redraw":["ladder",[` + "0,".repeat(50_000) + "0]]}",
+  ] {
+    tab.store(:local, "night", three_players_with(changes))
+    tab.reload()
+    expect tab.is_visible("The saved night couldn't be read, so this is the sample.")
+    expect tab.count(css(".seat")) == 13
+  }
+}
+
+test "a save with the farthest times that are allowed is drawn" with test_tabs {
+  tab = open_tab("/")
+  changes = `"rehearse",{"start":[["bottom"],-20000000000]},{"skip_to":20000000000}`
+  tab.store(:local, "night", three_players_with(changes))
+  expect shown(tab, ".match.playing .name") == "B | C"
+  tab.click("+10 min")
+  expect tab.is_visible("No clock could show that time.")
 }

@@ -140,6 +140,8 @@ pub type Fact =
   | in_play(table: Int)
   // A match that has started, together with all that led up to it.
   | started(Bracket)
+  // A match that has a start or a result later than this minute.
+  | recorded_after(Minute)
 
 // Whether the section's last match, or its one seat, is a case of the fact.
 pub spec fn shows(section: Bracket, fact: Fact) -> Bool {
@@ -150,6 +152,9 @@ pub spec fn shows(section: Bracket, fact: Fact) -> Bool {
     (:playing(used, _), :in_play(table)) => used == table
     (:playing(used, from), :table_taken(table, at)) => used == table and from <= at
     (:played(used, from, to, _), :table_taken(table, at)) => used == table and from <= at < to
+    (:playing(_, at), :recorded_after(minute)) => at > minute
+    (:played(_, from, to, _), :recorded_after(minute)) => max(from, to) > minute
+    (:awarded(at, _), :recorded_after(minute)) => at > minute
     else => false
   }
 }

@@ -1,7 +1,7 @@
 // Ready-made shapes to start from.
 import json { Json }
 import ./bracket { Bracket, Place, PlayerId }
-import ./night { Night, Refusal }
+import ./night { Night, Refusal, max_players }
 import ./players { Player }
 
 pub type Shape = balanced | ladder
@@ -10,6 +10,7 @@ pub Shape is Json
 // Those who come first in `seeds` get the byes and the easier opponents.
 pub fn draw(shape: Shape, seeds: [PlayerId]) -> Bracket {
   if seeds.is_empty() { fail Refusal.too_few }
+  if seeds.size > max_players { fail Refusal.too_many }
   match shape {
     :balanced => balanced(seeds, 0, 1)
     :ladder => ladder(seeds)

@@ -1,12 +1,13 @@
 // What's saved is the list of changes, and a night is loaded by making them again. So nothing in
 // storage can give the page a night that its rules wouldn't have allowed.
 import json { Json }
-import ./bracket { Minute, Place, PlayerId, Side }
+import ./bracket { Bracket, Minute, Place, PlayerId, Side, tally }
 import ./draws { Shape }
 import ./forecast { Pace }
 import ./hours { Hours }
-import ./night { Night, TableCount }
+import ./night { Night, Refusal, TableCount }
 import ./players { Player }
+import ./reshaping { is_untouched }
 
 pub type Change =
   | add(Player, against: Place)
@@ -34,17 +35,32 @@ pub Journal is Json
 // A rehearsal's clock only moves when it's told to, and a real night's follows the device's.
 pub type Phase = planning | rehearsal | underway(midnight: Moment)
 
+// No two Moments are this many minutes apart, so only a damaged save has a time beyond it.
+const farthest_minute = 20_000_000_000
+
+pub type ClockMinute = Minute where -farthest_minute <= it <= farthest_minute
+
 // `latest` is the last time at which anything was recorded.
-pub data Evening {
-  night: Night,
-  hours: Hours = Hours {},
-  pace: Pace = Pace {},
-  phase: Phase = :planning,
-  latest: Minute = 0,
+pub type Evening {
+  pub readonly night: Night,
+  pub readonly hours: Hours = Hours {},
+  pub readonly pace: Pace = Pace {},
+  pub readonly phase: Phase = :planning,
+  pub readonly latest: ClockMinute = 0,
 }
+  // Nothing is played while the night is being planned.
+  claim every section: Bracket {
+    if @phase == :planning { tally(@night.tree, :started(section)) == 0 }
+  }
+  // Nothing is recorded ahead of the night's clock.
+  claim every minute: Minute {
+    if @phase == :planning or minute >= @latest { tally(@night.tree, :recorded_after(minute)) == 0 }
+  }
 
 // The night's clock never falls behind what's been recorded, even if the device's is put back.
-pub fn Evening.now(self, moment: Moment) -> Minute {
+pub fn Evening.now(self, moment: Moment) -> ClockMinute {
+  claim tally(@night.tree, :recorded_after(result)) == 0
+
   match @phase {
     :planning => @hours.start
     :rehearsal => @latest
@@ -53,6 +69,17 @@ pub fn Evening.now(self, moment: Moment) -> Minute {
 }
 
 pub fn Evening.apply(edit self, change: Change) {
+  if @phase == :planning and change is :start(_, _) | :decide(_, _, _) { fail Refusal.not_begun }
+
+  // These set the clock, which could put it behind what has been played.
+  if change is :rehearse | :begin(_, _) and not is_untouched(@night.tree) {
+    fail Refusal.already_begun
+  }
+
+  if change is :skip_to(now) | :begin(_, now) | :start(_, now) | :decide(_, _, now) {
+    if ClockMinute.of(now) is none { fail Refusal.no_such_time }
+  }
+
   match change {
     :add(player, against) => @night.add(player, against)
     :revise(id, player) => @night.revise(id, player)

@@ -35,10 +35,21 @@ test "going back to planning keeps the shape and clears the results" {
   expect journal.replay().night.tree == planned
 }
 
+test "nothing is played before the night begins, and it can't begin again over its results" {
+  var journal = three_players()
+  expect journal.record([:start([:bottom], 1110)]) fails Refusal.not_begun
+  expect journal.record([:decide([:bottom], :top, 1110)]) fails Refusal.not_begun
+  journal.record([:rehearse, :decide([:bottom], :top, 1200)])
+  again = each(Change.rehearse, :begin(Clock.now(), 1110))
+  expect journal.record([again]) fails Refusal.already_begun
+  journal.record([:back_to_planning, again])
+}
+
 test "no mix of changes can panic, or leave a night that can't be finished" (
   steps: List<(u8, u8, u8)>,
 ) {
   var evening = three_players().replay()
+  evening.apply(:begin(Moment.epoch(), 0))
   for now, (kind, first, second) in steps {
     places = evening.night.tree.places()
     (one, other) = (places[Int(first) % places.size], places[Int(second) % places.size])

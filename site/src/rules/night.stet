@@ -18,6 +18,9 @@ pub table Refusal | reason: Str {
   no_free_table   | "Every table is taken."
   table_in_use    | "A match is being played on a table that would go."
   no_such_match   | "That match has gone."
+  not_begun       | "The night hasn't begun."
+  already_begun   | "The night has already begun."
+  no_such_time    | "No clock could show that time."
 }
 
 pub type Night {
