@@ -110,6 +110,7 @@ pub fn Bracket.is_table_free(self, table: Int, from: Minute) -> Bool {
   }
 
   claim if result { tally(self, :in_play(table)) == 0 }
+  claim result or tally(self, :in_play(table)) > 0 or tally(self, :recorded_after(from)) > 0
 
   :match(top, bottom, progress) = self else return true
   is_in_the_way = match progress {
@@ -126,6 +127,8 @@ pub fn Bracket.highest_busy_table(self) -> Int {
   claim every table: Int {
     if table > result { tally(self, :in_play(table)) == 0 }
   }
+
+  claim result == 0 or tally(self, :in_play(result)) > 0
 
   :match(top, bottom, progress) = self else return 0
   own = if progress is :playing(table, _) { table } else { 0 }
@@ -187,6 +190,43 @@ pub spec fn is_in_order(bracket: Bracket) -> Bool {
   }
 }
 
+// Every seat and match is the same in both, apart from how far the match at `place` has got.
+pub spec fn is_same_but_for(before: Bracket, after: Bracket, place: [Side]) -> Bool {
+  :match(top, bottom, progress) = before else return false
+  :match(new_top, new_bottom, new_progress) = after else return false
+  [side, ..] = place else return new_top == top and new_bottom == bottom
+  new_progress == progress and match side {
+    :top => is_same_but_for(top, new_top, place[1..]) and new_bottom == bottom
+    :bottom => is_same_but_for(bottom, new_bottom, place[1..]) and new_top == top
+  }
+}
+
+// Whether the place is the final's, or feeds a match that hasn't started.
+pub spec fn is_next_match_waiting(tree: Bracket, place: [Side]) -> Bool {
+  place.is_empty() or tree.at(place[..place.size - 1]) is some(:match(_, _, :waiting))
+}
+
+// A match can't start before those that feed it, so the next one speaks for all that follow.
+pub proof fn next_match_decides_if_open(tree: Bracket, place: [Side]) {
+  require is_in_order(tree)
+  claim tree.is_open(place) == (tree.at(place) is not none and is_next_match_waiting(tree, place))
+
+  if tree is :match(top, bottom, _) and place.size > 0 {
+    next_match_decides_if_open(if place[0] == :top { top } else { bottom }, place[1..])
+  }
+}
+
+pub proof fn unfinished_match_is_open(tree: Bracket, place: [Side]) {
+  require is_in_order(tree)
+  claim if tree.at(place) is some(:match(_, _, progress)) and progress.winner() is none {
+    tree.is_open(place)
+  }
+
+  if tree is :match(top, bottom, _) and place.size > 0 {
+    unfinished_match_is_open(if place[0] == :top { top } else { bottom }, place[1..])
+  }
+}
+
 // Whether neither place is inside the other.
 pub fn are_apart(one: [Side], other: [Side]) -> Bool {
   not one.starts_with(other) and not other.starts_with(one)
@@ -203,6 +243,7 @@ pub fn Bracket.put(edit self, place: [Side], take section: Bracket) {
   claim if is_in_order(old self) { is_in_order(replaced) }
   claim if is_in_order(old self) and is_in_order(old section) { is_in_order(self) }
   claim @at(place) == old section
+  claim if is_same_but_for(replaced, old section, []) { is_same_but_for(old self, self, place) }
   claim every other: Place {
     if are_apart(place, other) {
       @at(other) == (old self).at(other) and @is_open(other) == (old self).is_open(other)

@@ -1,5 +1,8 @@
 // A knockout night. Only this file can change one, and every change has to keep its claims.
-import ./bracket { Bracket, Fact, Minute, Place, PlayerId, Progress, Side, is_in_order, tally }
+import ./bracket {
+  Bracket, Minute, PlayerId, Progress, Side, is_in_order, is_next_match_waiting, is_over_by,
+  is_same_but_for, tally,
+}
 import ./players { Player, is_same_name }
 import ./reshaping
 
@@ -135,11 +138,22 @@ pub fn Night.free_table(self, now: Minute) -> Int? {
 
 // Seats a match at the first free table.
 pub fn Night.start(edit self, place: [Side], now: Minute) {
-  claim if fails { identical(self, old self) }
+  spec is_ready = old (@progress(place) == :waiting and are_feeders_over(@tree, place, now))
+  claim if fails { identical(self, old self) } else { is_ready and @changes_only(place, old self) }
   claim if succeeds {
-    @tree.at(place) is some(:match(_, _, :playing(_, from))) and from == now
+    @progress(place) is some(:playing(table, from))
+      and from == now
+      and 1 <= table <= @tables
+      and tally(old @tree, :in_play(table)) == 0
   }
 
+  // A ready match is only refused if every table is in use. The page's clock is never behind
+  // what's been recorded, as Evening claims.
+  claim if fails and is_ready and tally(@tree, :recorded_after(now)) == 0 {
+    every table in 1..=@tables { tally(@tree, :in_play(table)) > 0 }
+  }
+
+  proof bracket.unfinished_match_is_open(@tree, place)
   some(:match(top, bottom, :waiting)) = @tree.at(place) else fail Refusal.locked
   if not @tree.is_open(place) { fail Refusal.locked }
   if not top.is_settled_by(now) or not bottom.is_settled_by(now) { fail Refusal.not_ready }
@@ -149,6 +163,11 @@ pub fn Night.start(edit self, place: [Side], now: Minute) {
 
 // Takes back a start or a result that was a mistake.
 pub fn Night.reset(edit self, place: [Side]) {
+  claim succeeds == old (@progress(place) is not none and is_next_match_waiting(@tree, place))
+  claim if fails { identical(self, old self) } else { @changes_only(place, old self) }
+  claim if succeeds { @progress(place) == :waiting }
+
+  proof bracket.next_match_decides_if_open(@tree, place)
   some(:match(top, bottom, _)) = @tree.at(place) else fail Refusal.no_such_match
   if not @tree.is_open(place) { fail Refusal.locked }
   @tree.put(place, :match(top, bottom, :waiting))
@@ -156,11 +175,24 @@ pub fn Night.reset(edit self, place: [Side]) {
 
 // Records a result. One that was wrong can be corrected until the winner's next match starts.
 pub fn Night.decide(edit self, place: [Side], winner: Side, now: Minute) {
-  claim if fails { identical(self, old self) }
+  claim succeeds
+    == old (are_feeders_over(@tree, place, now) and is_next_match_waiting(@tree, place))
+  claim if fails { identical(self, old self) } else { @changes_only(place, old self) }
   claim if succeeds {
     @tree.at(place) is some(:match(_, _, after)) and after.winner() == winner
   }
 
+  // A result keeps the match's table and start, and a correction keeps its end too.
+  claim if succeeds and old @progress(place) is some(before) {
+    @progress(place) == match before {
+      :waiting => Progress.awarded(now, winner)
+      :playing(table, from) => :played(table, from, max(from, now), winner)
+      :played(table, from, to, _) => :played(table, from, to, winner)
+      :awarded(at, _) => :awarded(at, winner)
+    }
+  }
+
+  proof bracket.next_match_decides_if_open(@tree, place)
   some(:match(top, bottom, progress)) = @tree.at(place) else fail Refusal.no_such_match
   if not @tree.is_open(place) { fail Refusal.locked }
   if not top.is_settled_by(now) or not bottom.is_settled_by(now) { fail Refusal.not_ready }
@@ -175,6 +207,24 @@ pub fn Night.decide(edit self, place: [Side], winner: Side, now: Minute) {
 }
 
 pub fn Night.clear_results(edit self) { @tree = reshaping.without_play(@tree) }
+
+// How far the match at a place has got, if there's one there.
+pub spec fn Night.progress(self, place: [Side]) -> Progress? {
+  if @tree.at(place) is some(:match(_, _, progress)) { progress } else { none }
+}
+
+// The players, the tables, the shape and every other match are as they were before.
+pub spec fn Night.changes_only(self, place: [Side], before: Night) -> Bool {
+  identical(@players, before.players)
+    and @tables == before.tables
+    and is_same_but_for(before.tree, @tree, place)
+}
+
+pub spec fn are_feeders_over(tree: Bracket, place: [Side], minute: Minute) -> Bool {
+  tree.at(place) is some(:match(top, bottom, _))
+    and is_over_by(top, minute)
+    and is_over_by(bottom, minute)
+}
 
 // The same matches have started, with the same players, tables, times and results.
 spec fn has_same_play(one: Bracket, other: Bracket) -> Bool {
