@@ -190,6 +190,11 @@ pub spec fn is_in_order(bracket: Bracket) -> Bool {
   }
 }
 
+// The player whose seat is at a place, if it's a seat.
+pub spec fn Bracket.occupant(self, place: [Side]) -> PlayerId? {
+  if @at(place) is some(:seat(id)) { id } else { none }
+}
+
 // Every seat and match is the same in both, apart from how far the match at `place` has got.
 pub spec fn is_same_but_for(before: Bracket, after: Bracket, place: [Side]) -> Bool {
   :match(top, bottom, progress) = before else return false

@@ -1,7 +1,7 @@
 // A knockout night. Only this file can change one, and every change has to keep its claims.
 import ./bracket {
-  Bracket, Minute, PlayerId, Progress, Side, is_in_order, is_next_match_waiting, is_over_by,
-  is_same_but_for, tally,
+  Bracket, Fact, Minute, Place, PlayerId, are_apart, Progress, Side, is_in_order,
+  is_next_match_waiting, is_over_by, is_same_but_for, tally,
 }
 import ./players { Player, is_same_name }
 import ./reshaping
@@ -43,6 +43,7 @@ pub type Night {
     every at: Minute { tally(@tree, :table_taken(table, at)) <= 1 }
   }
   claim every table: Int { 1 <= table <= @tables or tally(@tree, :in_play(table)) == 0 }
+  claim @players.size <= max_players
   claim every id, _ in @players { id < @next_id }
 
 // Players are numbered from 0, in the order that they arrive.
@@ -58,9 +59,24 @@ pub fn Night.player(self, id: PlayerId) -> read Player {
 
 // The newcomer plays whoever comes out of the section at `against`.
 pub fn Night.add(edit self, take player: Player, against: [Side]) {
+  claim succeeds
+    == old (@players.size < max_players
+      and not @is_name_taken(player.name, @next_id)
+      and @tree.at(against) is not none
+      and is_next_match_waiting(@tree, against))
   claim if fails { identical(self, old self) }
-  claim has_same_play(@tree, old @tree)
+  claim has_same_play(@tree, old @tree) and @tables == old @tables
+  claim if succeeds {
+    @players.get(old @next_id) == old player and @has_same_players_but(old @next_id, old self)
+  }
 
+  claim if succeeds {
+    @tree.at(against) is some(:match(rival, :seat(id), :waiting))
+      and rival == (old @tree).at(against)
+      and id == old @next_id
+  }
+
+  proof bracket.next_match_decides_if_open(@tree, against)
   if @players.size >= max_players { fail Refusal.too_many }
   if @players.any((_, other) => is_same_name(other.name, player.name)) { fail Refusal.name_taken }
   if not @tree.is_open(against) { fail Refusal.locked }
@@ -70,6 +86,10 @@ pub fn Night.add(edit self, take player: Player, against: [Side]) {
 }
 
 pub fn Night.revise(edit self, id: PlayerId, take player: Player) {
+  claim succeeds == old (@players.has(id) and not @is_name_taken(player.name, id))
+  claim if fails { identical(self, old self) } else { @players.get(id) == old player }
+  claim @has_same_players_but(id, old self) and @tree == old @tree and @tables == old @tables
+
   if not @players.has(id) { fail Refusal.no_such_player }
   if @players.any((other_id, other) => other_id != id and is_same_name(other.name, player.name)) {
     fail Refusal.name_taken
@@ -79,9 +99,14 @@ pub fn Night.revise(edit self, id: PlayerId, take player: Player) {
 }
 
 pub fn Night.withdraw(edit self, seat: [Side]) {
+  claim succeeds == old (@players.size > 2 and reshaping.is_yet_to_play(@tree, seat))
   claim if fails { identical(self, old self) }
-  claim has_same_play(@tree, old @tree)
+  claim has_same_play(@tree, old @tree) and @tables == old @tables
+  claim if succeeds and (old @tree).at(seat) is some(:seat(id)) {
+    not @players.has(id) and @has_same_players_but(id, old self)
+  }
 
+  proof bracket.next_match_decides_if_open(@tree, seat)
   some(:seat(id)) = copy @tree.at(seat) else fail Refusal.no_such_player
   if @players.size <= 2 { fail Refusal.too_few }
   if not reshaping.can_lift(@tree, seat) { fail Refusal.locked }
@@ -91,7 +116,19 @@ pub fn Night.withdraw(edit self, seat: [Side]) {
 
 pub fn Night.swap(edit self, one: [Side], other: [Side]) {
   claim succeeds == reshaping.can_swap(old @tree, one, other)
-  claim reshaping.keeps_started_matches(old @tree, @tree)
+  claim reshaping.keeps_started_matches(old @tree, @tree) and has_same_play(@tree, old @tree)
+  claim identical(@players, old @players) and @tables == old @tables
+  claim if fails {
+    @tree == old @tree
+  } else {
+    @tree.at(one) == (old @tree).at(other) and @tree.at(other) == (old @tree).at(one)
+  }
+
+  claim every place: Place {
+    if are_apart(one, place) and are_apart(other, place) {
+      @tree.at(place) == (old @tree).at(place)
+    }
+  }
 
   if not reshaping.can_swap(@tree, one, other) { fail Refusal.locked }
   reshaping.swap(edit @tree, one, other)
@@ -99,7 +136,9 @@ pub fn Night.swap(edit self, one: [Side], other: [Side]) {
 
 pub fn Night.move(edit self, from: [Side], to: [Side]) {
   claim succeeds == reshaping.can_move(old @tree, from, to)
+  claim if fails { identical(self, old self) }
   claim has_same_play(@tree, old @tree)
+  claim identical(@players, old @players) and @tables == old @tables
 
   if not reshaping.can_move(@tree, from, to) { fail Refusal.locked }
   reshaping.move(edit @tree, from, to)
@@ -107,7 +146,9 @@ pub fn Night.move(edit self, from: [Side], to: [Side]) {
 
 // Takes a whole new draw, however it was made, if it seats the same players.
 pub fn Night.redraw(edit self, take draw: Bracket) {
+  claim if fails { identical(self, old self) } else { @tree == old draw }
   claim has_same_play(@tree, old @tree)
+  claim identical(@players, old @players) and @tables == old @tables
 
   if not reshaping.is_untouched(@tree) or not reshaping.is_untouched(draw) { fail Refusal.locked }
   (before, after) = (@tree.players(), draw.players())
@@ -119,6 +160,13 @@ pub fn Night.redraw(edit self, take draw: Bracket) {
 }
 
 pub fn Night.set_tables(edit self, tables: TableCount) {
+  claim succeeds == every table: Int { table <= tables or tally(old @tree, :in_play(table)) == 0 }
+  claim if fails {
+    identical(self, old self)
+  } else {
+    identical(self, Night { ..old self, tables })
+  }
+
   if @tree.highest_busy_table() > tables { fail Refusal.table_in_use }
   @tables = tables
 }
@@ -206,7 +254,24 @@ pub fn Night.decide(edit self, place: [Side], winner: Side, now: Minute) {
   @tree.put(place, :match(top, bottom, decided))
 }
 
-pub fn Night.clear_results(edit self) { @tree = reshaping.without_play(@tree) }
+pub fn Night.clear_results(edit self) {
+  claim identical(@players, old @players) and @tables == old @tables
+  claim every place: Place {
+    not reshaping.has_started(@tree, place) and @tree.occupant(place) == (old @tree).occupant(place)
+  }
+
+  @tree = reshaping.without_play(@tree)
+}
+
+spec fn Night.is_name_taken(self, name: Str, claimant: PlayerId) -> Bool {
+  any id, player in @players { id != claimant and is_same_name(player.name, name) }
+}
+
+spec fn Night.has_same_players_but(self, id: PlayerId, before: Night) -> Bool {
+  every other: PlayerId {
+    other == id or @players.get(other) == before.players.get(other)
+  }
+}
 
 // How far the match at a place has got, if there's one there.
 pub spec fn Night.progress(self, place: [Side]) -> Progress? {
@@ -228,7 +293,5 @@ pub spec fn are_feeders_over(tree: Bracket, place: [Side], minute: Minute) -> Bo
 
 // The same matches have started, with the same players, tables, times and results.
 spec fn has_same_play(one: Bracket, other: Bracket) -> Bool {
-  every section: Bracket {
-    tally(one, :started(section)) == tally(other, :started(section))
-  }
+  every fact: Fact { fact is :entry(_) or tally(one, fact) == tally(other, fact) }
 }

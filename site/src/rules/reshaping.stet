@@ -1,5 +1,7 @@
 // Swapping and moving sections. Each of these is proved to lose nothing and to repeat nothing.
-import ./bracket { Bracket, Fact, Place, Side, are_apart, is_in_order, tally }
+import ./bracket {
+  Bracket, Fact, Place, Side, are_apart, is_in_order, is_next_match_waiting, tally,
+}
 
 // Whether no match in the section has started. Only such a section can be picked up.
 pub fn is_untouched(section: Bracket) -> Bool {
@@ -25,6 +27,11 @@ pub spec fn keeps_started_matches(before: Bracket, after: Bracket) -> Bool {
   every place: Place {
     if has_started(before, place) { after.at(place) == before.at(place) }
   }
+}
+
+// It's the seat of a player whose first match hasn't started.
+pub spec fn is_yet_to_play(tree: Bracket, seat: [Side]) -> Bool {
+  tree.occupant(seat) is not none and not seat.is_empty() and is_next_match_waiting(tree, seat)
 }
 
 pub fn can_lift(tree: Bracket, place: [Side]) -> Bool {
@@ -56,6 +63,9 @@ pub fn swap(edit tree: Bracket, one: [Side], other: [Side]) {
   claim if is_in_order(old tree) { is_in_order(tree) }
   claim tree.at(one) == (old tree).at(other) and tree.at(other) == (old tree).at(one)
   claim keeps_started_matches(old tree, tree)
+  claim every place: Place {
+    if are_apart(one, place) and are_apart(other, place) { tree.at(place) == (old tree).at(place) }
+  }
 
   prove every place: Place {
     if has_started(tree, place) { are_apart(one, place) and are_apart(other, place) }
@@ -129,6 +139,7 @@ fn place_after_cut(place: [Side], removed: [Side]) -> Place {
 pub fn without_play(section: Bracket) -> Bracket {
   claim is_untouched(result)
   claim every id: Int { tally(result, :entry(id)) == tally(section, :entry(id)) }
+  claim every place: Place { result.occupant(place) == section.occupant(place) }
 
   :match(top, bottom, _) = section else return copy section
   :match(without_play(top), without_play(bottom), :waiting)
