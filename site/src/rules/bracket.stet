@@ -195,8 +195,20 @@ pub spec fn Bracket.occupant(self, place: [Side]) -> PlayerId? {
   if @at(place) is some(:seat(id)) { id } else { none }
 }
 
+// How far the match at a place has got, if there's one there.
+pub spec fn Bracket.progress_at(self, place: [Side]) -> Progress? {
+  if @at(place) is some(:match(_, _, progress)) { progress } else { none }
+}
+
 // Every seat and match is the same in both, apart from how far the match at `place` has got.
 pub spec fn is_same_but_for(before: Bracket, after: Bracket, place: [Side]) -> Bool {
+  claim every other: Place {
+    if result {
+      after.occupant(other) == before.occupant(other)
+        and (other == place or after.progress_at(other) == before.progress_at(other))
+    }
+  }
+
   :match(top, bottom, progress) = before else return false
   :match(new_top, new_bottom, new_progress) = after else return false
   [side, ..] = place else return new_top == top and new_bottom == bottom

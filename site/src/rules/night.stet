@@ -186,10 +186,10 @@ pub fn Night.free_table(self, now: Minute) -> Int? {
 
 // Seats a match at the first free table.
 pub fn Night.start(edit self, place: [Side], now: Minute) {
-  spec is_ready = old (@progress(place) == :waiting and are_feeders_over(@tree, place, now))
+  spec is_ready = old (@tree.progress_at(place) == :waiting and are_feeders_over(@tree, place, now))
   claim if fails { identical(self, old self) } else { is_ready and @changes_only(place, old self) }
   claim if succeeds {
-    @progress(place) is some(:playing(table, from))
+    @tree.progress_at(place) is some(:playing(table, from))
       and from == now
       and 1 <= table <= @tables
       and tally(old @tree, :in_play(table)) == 0
@@ -211,9 +211,10 @@ pub fn Night.start(edit self, place: [Side], now: Minute) {
 
 // Takes back a start or a result that was a mistake.
 pub fn Night.reset(edit self, place: [Side]) {
-  claim succeeds == old (@progress(place) is not none and is_next_match_waiting(@tree, place))
+  claim succeeds
+    == old (@tree.progress_at(place) is not none and is_next_match_waiting(@tree, place))
   claim if fails { identical(self, old self) } else { @changes_only(place, old self) }
-  claim if succeeds { @progress(place) == :waiting }
+  claim if succeeds { @tree.progress_at(place) == :waiting }
 
   proof bracket.next_match_decides_if_open(@tree, place)
   some(:match(top, bottom, _)) = @tree.at(place) else fail Refusal.no_such_match
@@ -231,8 +232,8 @@ pub fn Night.decide(edit self, place: [Side], winner: Side, now: Minute) {
   }
 
   // A result keeps the match's table and start, and a correction keeps its end too.
-  claim if succeeds and old @progress(place) is some(before) {
-    @progress(place) == match before {
+  claim if succeeds and (old @tree).progress_at(place) is some(before) {
+    @tree.progress_at(place) == match before {
       :waiting => Progress.awarded(now, winner)
       :playing(table, from) => :played(table, from, max(from, now), winner)
       :played(table, from, to, _) => :played(table, from, to, winner)
@@ -271,11 +272,6 @@ spec fn Night.has_same_players_but(self, id: PlayerId, before: Night) -> Bool {
   every other: PlayerId {
     other == id or @players.get(other) == before.players.get(other)
   }
-}
-
-// How far the match at a place has got, if there's one there.
-pub spec fn Night.progress(self, place: [Side]) -> Progress? {
-  if @tree.at(place) is some(:match(_, _, progress)) { progress } else { none }
 }
 
 // The players, the tables, the shape and every other match are as they were before.
