@@ -94,6 +94,10 @@ pub fn Bracket.is_settled_by(self, minute: Minute) -> Bool {
 
 // Who has come out of the section, if that's known.
 pub fn Bracket.winner(self) -> PlayerId? {
+  claim if is_in_order(self) {
+    (result is none) == (self is :match(_, _, :waiting | :playing(_, _)))
+  }
+
   match self {
     :seat(id) => id
     :match(top, bottom, progress) => match try progress.winner() {
@@ -135,12 +139,30 @@ pub fn Bracket.highest_busy_table(self) -> Int {
   max(own, max(top.highest_busy_table(), bottom.highest_busy_table()))
 }
 
+// This minute, or the last one at which anything was recorded if that's later.
+pub fn Bracket.caught_up(self, minute: Minute) -> Minute {
+  claim result >= minute
+  claim every later: Minute {
+    (tally(self, :recorded_after(later)) == 0 and later >= minute) == (later >= result)
+  }
+
+  :match(top, bottom, progress) = self else return minute
+  own = match progress {
+    :waiting => minute
+    :playing(_, at) | :awarded(at, _) => max(minute, at)
+    :played(_, from, to, _) => max(minute, max(from, to))
+  }
+
+  top.caught_up(bottom.caught_up(own))
+}
+
 // Something that can be counted in a bracket. The rules are stated as counts, since a count is
 // simply the sum of those in the sections, however they're arranged.
 pub type Fact =
   | entry(PlayerId)
   | table_taken(table: Int, minute: Minute)
   | in_play(table: Int)
+  | in_play_anywhere
   // A match that has started, together with all that led up to it.
   | started(Bracket)
   // A match that has a start or a result later than this minute.
@@ -153,6 +175,7 @@ pub spec fn shows(section: Bracket, fact: Fact) -> Bool {
     (:waiting, _) => false
     (_, :started(whole)) => whole == section
     (:playing(used, _), :in_play(table)) => used == table
+    (:playing(_, _), :in_play_anywhere) => true
     (:playing(used, from), :table_taken(table, at)) => used == table and from <= at
     (:played(used, from, to, _), :table_taken(table, at)) => used == table and from <= at < to
     (:playing(_, at), :recorded_after(minute)) => at > minute

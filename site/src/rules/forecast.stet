@@ -2,6 +2,7 @@
 import json { Json }
 import random
 import ./bracket { Bracket, Minute }
+import ./dry_run { Length }
 import ./night { Night }
 import ./schedule
 
@@ -27,7 +28,7 @@ pub fn usual_schedule(night: Night, now: Minute, pace: Pace) -> Bracket {
 }
 
 // Any length within the spread is as likely as any other, but no match takes under a minute.
-fn Pace.draw_length(self, so_far: Int, edit rng: random.Rng) -> Int {
+fn Pace.draw_length(self, so_far: Size, edit rng: random.Rng) -> Length {
   shortest = max(@usual - @spread, max(so_far, 1))
   longest = if so_far <= @usual + @spread { @usual + @spread } else { so_far + overtime }
   shortest + rng.below(longest - shortest + 1)

@@ -1,11 +1,12 @@
 // Steps of a night that are made of several changes.
 import random
 import ./bracket { Minute, Side }
+import ./dry_run { next_up }
 import ./forecast { usual_schedule }
 import ./journal { Change, Evening }
 import ./night { Night }
 import ./odds
-import ./schedule { booking, next_up }
+import ./schedule { booking }
 
 // Fills the free tables, in the order that the schedule assumes.
 pub fn seating(take night: Night, now: Minute) -> List<Change> {

@@ -20,6 +20,23 @@ test "a match that's being played keeps its table and its start" {
   expect booking(planned, []) == Booking { table: 1, from: 140, to: 170 }
 }
 
+test "a plan waits for a result that's recorded ahead of the clock" {
+  var night = night_of(3)
+  night.decide([:bottom], :top, 1200)
+  expect booking(play_out(night, 1110, _ => 30), []) == Booking { table: 1, from: 1200, to: 1230 }
+}
+
+test "a match that was played on a table that has since gone keeps it, and no other takes it" {
+  var night = night_of(8)
+  night.start([:top, :top], 0)
+  night.start([:top, :bottom], 0)
+  night.decide([:top, :bottom], :top, 10)
+  night.set_tables(1)
+  planned = play_out(night, 10, _ => 30)
+  expect booking(planned, [:top, :bottom]) == Booking { table: 2, from: 0, to: 10 }
+  expect booking(planned, []) == Booking { table: 1, from: 150, to: 180 }
+}
+
 test "with equal matches, no schedule could be shorter" (picks: [u8; 12], spare: u8) {
   var night = grown_night(picks)
   night.set_tables(1 + Int(spare % 5))

@@ -1,0 +1,222 @@
+// A night that's being played forward to make a schedule, by the same `start` and `decide` that the
+// organizer uses. Each step is proved to be accepted, and to bring the end nearer.
+import ./bracket {
+  Bracket, Minute, Place, Progress, Side, is_in_order, is_next_match_waiting, is_same_but_for,
+  tally,
+}
+import ./night { Night, are_feeders_over }
+
+// The minutes that a match takes in all.
+pub type Length = Int where it >= 1
+
+type Running { place: Place, ends: Minute }
+
+pub type DryRun { pub readonly night: Night, pub readonly minute: Minute, running: List<Running> }
+  claim tally(@night.tree, :recorded_after(@minute)) == 0
+  // `running` has each match that's being played, once, and none of them is overdue.
+  claim @running.size == tally(@night.tree, :in_play_anywhere)
+  claim every it in @running { it.ends >= @minute and is_playing(@night.tree, it.place) }
+  claim every later in 0..@running.size {
+    every earlier in 0..later { @running[earlier].place != @running[later].place }
+  }
+
+pub fn DryRun.new(take night: Night, now: Minute, length: fn(Size) -> Length) -> DryRun {
+  claim never panics except [end_time, "deep recursion"]
+  claim identical(result.night, old night) and result.minute >= now
+
+  (minute, places) = (night.tree.caught_up(now), places_in_play(night.tree))
+  var running = List<Running>()
+  for index, place in places {
+    invariant running.size == index
+    invariant every i in 0..index { running[i].place == places[i] and running[i].ends >= minute }
+
+    some(:match(_, _, :playing(_, from))) = night.tree.at(place) else panic("it's being played")
+    running.push(Running { place, ends: end_time(from, minute, length) })
+  }
+
+  DryRun { night, minute, running }
+}
+
+// Starts matches until no table is free, or no match is ready.
+pub fn DryRun.fill_tables(edit self, length: fn(Size) -> Length) {
+  claim terminates
+  claim never panics except [end_time, "deep recursion"]
+  claim is_on_course(old @night, @night, @minute) and @minute == old @minute
+  claim steps_left(@night.tree) <= steps_left(old @night.tree)
+  claim if (old @night.tree).winner() is none { tally(@night.tree, :in_play_anywhere) > 0 }
+
+  while @night.free_table(@minute) is not none and next_up(@night.tree, @minute) is some(place) {
+    invariant is_on_course(old @night, @night, @minute) and @minute == old @minute
+    invariant steps_left(@night.tree) <= steps_left(old @night.tree)
+    decreases steps_left(@night.tree)
+
+    @start(place, length)
+  }
+
+  proof idle_night_can_go_on(@night.tree, @minute)
+  prove is_on_course(old @night, @night, @minute)
+  prove @night.tree.occupant([]) == (old @night.tree).occupant([])
+  prove if (old @night.tree).winner() is none { not @night.tree.is_settled_by(@minute) }
+}
+
+fn DryRun.start(edit self, place: Place, length: fn(Size) -> Length) {
+  proved require @night.tree.progress_at(place) == :waiting
+    and are_feeders_over(@night.tree, place, @minute)
+  proved require @night.free_table(@minute) is not none
+  claim never panics except [end_time, "deep recursion"]
+  claim is_on_course(old @night, @night, @minute) and @minute == old @minute
+  claim steps_left(@night.tree) < steps_left(old @night.tree)
+
+  @night.start(place, @minute) catch _ { panic("the match is ready, and a table is free") }
+  proof counts_one_step(old @night.tree, @night.tree, place)
+  @running.push(Running { place, ends: end_time(@minute, @minute, length) })
+}
+
+// Moves the clock on to the next end of a match, and ends all that are due then.
+pub fn DryRun.end_next_matches(edit self) {
+  proved require tally(@night.tree, :in_play_anywhere) > 0
+  claim terminates
+  claim never panics except ["deep recursion"]
+  claim is_on_course(old @night, @night, old @minute) and @minute >= old @minute
+  claim steps_left(@night.tree) < steps_left(old @night.tree)
+
+  due = @running.map(it => it.ends).min() else panic("a match is being played")
+  proof nothing_is_recorded_later(@night.tree, @minute, due)
+  @minute = due
+  while @running.find_where(it => it.ends == due) is some(index) {
+    invariant is_on_course(old @night, @night, old @minute) and @minute == due
+    invariant steps_left(@night.tree) <= steps_left(old @night.tree)
+    invariant steps_left(@night.tree) < steps_left(old @night.tree)
+      or any it in @running { it.ends == due }
+    decreases steps_left(@night.tree)
+
+    @end(index)
+  }
+}
+
+fn DryRun.end(edit self, index: Int) {
+  proved require 0 <= index < @running.size
+  claim never panics except ["deep recursion"]
+  claim is_on_course(old @night, @night, @minute) and @minute == old @minute
+  claim steps_left(@night.tree) < steps_left(old @night.tree)
+
+  place = @running.remove(index).place
+  proof running_match_can_end(@night.tree, place, @minute)
+  @night.decide(place, :top, @minute) catch _ { panic("a running match can end") }
+  proof counts_one_step(old @night.tree, @night.tree, place)
+}
+
+// The ready match that's farthest from the final, since the most matches are waiting on it. If all
+// matches take equally long, no other order finishes sooner (Hu, 1961).
+pub fn next_up(section: Bracket, now: Minute) -> Place? {
+  claim if result is some(place) {
+    section.progress_at(place) == :waiting and are_feeders_over(section, place, now)
+  }
+
+  :match(top, bottom, :waiting) = section else return none
+  if top.is_settled_by(now) and bottom.is_settled_by(now) { return Place() }
+  match (next_up(top, now), next_up(bottom, now)) {
+    (some(upper), some(lower)) if lower.size > upper.size => [Side.bottom] + lower
+    (some(upper), _) => [Side.top] + upper
+    (none, some(lower)) => [Side.bottom] + lower
+    (none, none) => none
+  }
+}
+
+fn places_in_play(section: Bracket) -> List<Place> {
+  claim result.size == tally(section, :in_play_anywhere)
+  claim every place in result { is_playing(section, place) }
+  claim every later in 0..result.size {
+    every earlier in 0..later { result[earlier] != result[later] }
+  }
+
+  :match(top, bottom, progress) = section else return []
+  var found = places_in_play(top).map(place => [Side.top] + place)
+    + places_in_play(bottom).map(place => [Side.bottom] + place)
+  if progress is :playing(_, _) { found.push([]) }
+  found
+}
+
+// When a match that began at `from` will end. A time that's far beyond any clock overflows here.
+pub fn end_time(from: Minute, now: Minute, length: fn(Size) -> Length) -> Minute {
+  max(from + length(now - from), now)
+}
+
+// What a plan that's made now may do with a match that has got this far.
+pub spec fn is_plan_for(progress: Progress?, planned: Progress?, tables: Int, now: Minute) -> Bool {
+  match (progress, planned) {
+    (some(:waiting), some(:played(table, from, _, _))) => 1 <= table <= tables and from >= now
+    (some(:playing(used, began)), some(:played(table, from, to, _))) =>
+      table == used and from == began and to >= now
+    (some(:waiting), _) | (some(:playing(_, _)), _) => false
+    else => planned == progress
+  }
+}
+
+// The same, while the plan is still being made.
+pub spec fn is_on_course(night: Night, plan: Night, now: Minute) -> Bool {
+  identical(plan.players, night.players) and plan.tables == night.tables and every place: Place {
+    (progress, planned) = (night.tree.progress_at(place), plan.tree.progress_at(place))
+    plan.tree.occupant(place) == night.tree.occupant(place) and match (progress, planned) {
+      (some(:waiting), some(:playing(table, from))) => 1 <= table <= night.tables and from >= now
+      else => planned == progress or is_plan_for(progress, planned, night.tables, now)
+    }
+  }
+}
+
+spec fn is_playing(tree: Bracket, place: [Side]) -> Bool {
+  tree.progress_at(place) is some(:playing(_, _))
+}
+
+// How many starts and results are still to come.
+pub spec fn steps_left(tree: Bracket) -> Int {
+  claim result >= 0
+
+  :match(top, bottom, progress) = tree else return 0
+  steps_left(top) + steps_left(bottom) + steps_of(progress)
+}
+
+spec fn steps_of(progress: Progress?) -> Int {
+  match progress {
+    some(:waiting) => 2
+    some(:playing(_, _)) => 1
+    else => 0
+  }
+}
+
+proof fn counts_one_step(before: Bracket, after: Bracket, place: [Side]) {
+  require is_same_but_for(before, after, place)
+  claim steps_left(after) - steps_left(before)
+    == steps_of(after.progress_at(place)) - steps_of(before.progress_at(place))
+}
+
+proof fn running_match_can_end(tree: Bracket, place: [Side], minute: Minute) {
+  require is_in_order(tree)
+    and is_playing(tree, place)
+    and tally(tree, :recorded_after(minute)) == 0
+  claim are_feeders_over(tree, place, minute) and is_next_match_waiting(tree, place)
+
+  bracket.unfinished_match_is_open(tree, place)
+  bracket.next_match_decides_if_open(tree, place)
+  if tree is :match(top, bottom, _) and place.size > 0 {
+    running_match_can_end(if place[0] == :top { top } else { bottom }, place[1..], minute)
+  }
+}
+
+proof fn nothing_is_recorded_later(tree: Bracket, minute: Minute, later: Minute) {
+  require later >= minute and tally(tree, :recorded_after(minute)) == 0
+  claim tally(tree, :recorded_after(later)) == 0
+}
+
+proof fn idle_night_can_go_on(tree: Bracket, minute: Minute) {
+  require tally(tree, :recorded_after(minute)) == 0
+  claim if tally(tree, :in_play_anywhere) == 0 {
+    tree.is_table_free(1, minute)
+      and (tree.is_settled_by(minute) or next_up(tree, minute) is not none)
+  }
+
+  if tree is :match(top, bottom, _) {
+    idle_night_can_go_on(top, minute)
+    idle_night_can_go_on(bottom, minute)
+  }
+}
