@@ -3,7 +3,7 @@ import unicode
 import ./bracket { Place, PlayerId }
 import ./night { Night }
 import ./odds { junction }
-import ./reshaping
+import ./reshaping { is_yet_to_play }
 
 // `place` is that of the match where they could meet.
 pub data Housemates { one: PlayerId, other: PlayerId, place: Place }
@@ -46,38 +46,92 @@ pub fn pairs(night: Night) -> List<Housemates> {
 pub fn suggest(night: Night, pair: Housemates) -> Swap? {
   claim if result is some(swap) { reshaping.can_swap(night.tree, swap.one, swap.other) }
 
-  helpful_swaps(night, pair)
-    .first_where(swap => reshaping.can_swap(night.tree, swap.one, swap.other))
-}
-
-// Those that put the pair's meeting latest come first, and then those that do the most for all
-// households. Ties go to the swap that changes the draw least, which is between players with the
-// same byes and the nearest ratings.
-fn helpful_swaps(night: Night, pair: Housemates) -> List<Swap> {
-  (field, rounds) = (entrants(night), night.tree.rounds())
-  [one, other] = field.filter(it => it.id == pair.one or it.id == pair.other) else return []
-  no_effect = List.filled(rounds, 0)
-  var ranked = List<((Int, List<Int>, Int, Int), Swap)>()
-  for (mover, stayer) in [(one, other), (other, one)] {
-    for partner in field {
-      rounds_before_final = junction(partner.seat, stayer.seat).size
-      if rounds_before_final >= pair.place.size { continue }
-      effect = effect_of_swap(field, rounds, mover, partner)
-      if effect >= no_effect { continue }
-      byes_moved = (mover.seat.size - partner.seat.size).abs()
-      rank = (rounds_before_final, effect, byes_moved, (mover.rating - partner.rating).abs())
-      ranked.push((rank, Swap { one: mover.seat, other: partner.seat }))
+  // A suggestion puts the pair's meeting off, and there's one whenever that would harm nobody.
+  claim if entrants(night) returns field {
+    if field.filter(it => it.id == pair.one or it.id == pair.other) is [one, other] {
+      match result {
+        some(swap) => any partner in field {
+          swap.sends_away(one, other, partner) or swap.sends_away(other, one, partner)
+        }
+        none => not can_send_away(night, field, one, other)
+          and not can_send_away(night, field, other, one)
+      }
     }
   }
 
-  ranked.sorted_by(it => it.0).map(it => it.1)
+  field = entrants(night)
+  [one, other] = field.filter(it => it.id == pair.one or it.id == pair.other) else return none
+  rounds = night.tree.rounds()
+  ranked = helpful_swaps(field, rounds, one, other) + helpful_swaps(field, rounds, other, one)
+  ranked
+    .sorted_by(it => it.0)
+    .first_where(it => reshaping.can_swap(night.tree, it.1.one, it.1.other))?.1
+}
+
+// Swaps that put the pair's meeting latest come first, and then those that do the most for all
+// households. Ties go to the swap that changes the draw least, which is between players with the
+// same byes and the nearest ratings.
+type Rank = (Int, List<Int>, Int, Int)
+
+fn helpful_swaps(
+  field: [Entrant],
+  rounds: Int,
+  mover: Entrant,
+  stayer: Entrant,
+) -> List<(Rank, Swap)> {
+  claim every it in result {
+    any partner in field { it.1.sends_away(mover, stayer, partner) }
+  }
+
+  claim every partner in field {
+    if field.has(stayer)
+        and is_helped(stayer, mover, partner)
+        and harms_nobody(field, mover, partner) {
+      any it in result { it.1.sends_away(mover, stayer, partner) }
+    }
+  }
+
+  (meeting, no_effect) = (junction(stayer.seat, mover.seat), List.filled(rounds, 0))
+  var ranked = List<(Rank, Swap)>()
+  for index, partner in field {
+    invariant every it in ranked {
+      any seen in field { it.1.sends_away(mover, stayer, seen) }
+    }
+
+    invariant every seen in field[..index] {
+      if field.has(stayer) and is_helped(stayer, mover, seen) and harms_nobody(field, mover, seen) {
+        any it in ranked { it.1.sends_away(mover, stayer, seen) }
+      }
+    }
+
+    rounds_before_final = junction(stayer.seat, partner.seat).size
+    if rounds_before_final >= meeting.size { continue }
+    effect = effect_of_swap(field, rounds, mover, partner)
+    if effect >= no_effect { continue }
+    byes_moved = (mover.seat.size - partner.seat.size).abs()
+    rank = (rounds_before_final, effect, byes_moved, (mover.rating - partner.rating).abs())
+    ranked.push((rank, Swap { one: mover.seat, other: partner.seat }))
+  }
+
+  ranked
 }
 
 // How many more pairs of housemates could meet in each round, from the first to the final. A swap
 // only helps if the earliest round that changes has fewer, so advice can never go in a circle.
 fn effect_of_swap(field: [Entrant], rounds: Int, one: Entrant, other: Entrant) -> List<Int> {
+  claim if harms_nobody(field, one, other) and field.any(third => is_helped(third, one, other)) {
+    result < List.filled(rounds, 0)
+  }
+
   var effect = List.filled(rounds, 0)
-  for third in field {
+  for index, third in field {
+    invariant effect.size == rounds
+    invariant if harms_nobody(field, one, other) {
+      effect < List.filled(rounds, 0)
+        or (effect == List.filled(rounds, 0)
+          and not field[..index].any(it => is_helped(it, one, other)))
+    }
+
     if third.id == one.id or third.id == other.id { continue }
     gain =
       (if third.lives_with(one) { 1 } else { 0 }) - (if third.lives_with(other) { 1 } else { 0 })
@@ -87,4 +141,38 @@ fn effect_of_swap(field: [Entrant], rounds: Int, one: Entrant, other: Entrant) -
   }
 
   effect
+}
+
+// The swap sends the mover to the partner's seat, from where they'd meet the stayer later.
+spec fn Swap.sends_away(self, mover: Entrant, stayer: Entrant, partner: Entrant) -> Bool {
+  @one == mover.seat and @other == partner.seat and meets_later(stayer, partner, mover)
+}
+
+spec fn can_send_away(night: Night, field: [Entrant], mover: Entrant, stayer: Entrant) -> Bool {
+  any partner in field {
+    is_yet_to_play(night.tree, mover.seat)
+      and is_yet_to_play(night.tree, partner.seat)
+      and is_helped(stayer, mover, partner)
+      and harms_nobody(field, mover, partner)
+  }
+}
+
+// Whether the player would meet `far` in a later round than `near`.
+spec fn meets_later(player: Entrant, far: Entrant, near: Entrant) -> Bool {
+  junction(player.seat, far.seat).size < junction(player.seat, near.seat).size
+}
+
+// Whether a swap would send a housemate of this player farther away.
+spec fn is_helped(player: Entrant, mover: Entrant, partner: Entrant) -> Bool {
+  player.id != partner.id and player.lives_with(mover) and meets_later(player, partner, mover)
+}
+
+// Swapping these two wouldn't bring either of them closer to a housemate.
+spec fn harms_nobody(field: [Entrant], one: Entrant, other: Entrant) -> Bool {
+  every third in field {
+    if third.id != one.id and third.id != other.id {
+      not (third.lives_with(one) and meets_later(third, one, other))
+        and not (third.lives_with(other) and meets_later(third, other, one))
+    }
+  }
 }

@@ -71,6 +71,11 @@ fn everyone_but(night: Night, id: PlayerId) -> Map<PlayerId, F64> {
 // Two roads to the final join just once, so the earliest that two players can meet is also the
 // only match where they can.
 pub fn junction(one: [Side], other: [Side]) -> Place {
+  claim terminates
+  claim never panics
+  claim one.starts_with(result) and other.starts_with(result)
+  claim result.size == min(one.size, other.size) or one[result.size] != other[result.size]
+
   var shared = 0
   while shared < min(one.size, other.size) and one[shared] == other[shared] { shared += 1 }
   one[..shared]

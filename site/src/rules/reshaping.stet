@@ -57,6 +57,28 @@ pub fn can_swap(tree: Bracket, one: [Side], other: [Side]) -> Bool {
   can_lift(tree, one) and can_lift(tree, other) and are_apart(one, other)
 }
 
+// Two players who are yet to play can always be swapped.
+pub proof fn players_can_swap(tree: Bracket, one: [Side], other: [Side]) {
+  about is_yet_to_play(tree, one), is_yet_to_play(tree, other)
+
+  require is_in_order(tree) and is_yet_to_play(tree, one) and is_yet_to_play(tree, other)
+
+  claim one == other or can_swap(tree, one, other)
+
+  bracket.next_match_decides_if_open(tree, one)
+  bracket.next_match_decides_if_open(tree, other)
+  seats_are_apart(tree, one, other)
+}
+
+proof fn seats_are_apart(tree: Bracket, one: [Side], other: [Side]) {
+  require tree.occupant(one) is not none and tree.occupant(other) is not none
+  claim one == other or are_apart(one, other)
+
+  if tree is :match(top, bottom, _) and one[0] == other[0] {
+    seats_are_apart(if one[0] == :top { top } else { bottom }, one[1..], other[1..])
+  }
+}
+
 pub fn swap(edit tree: Bracket, one: [Side], other: [Side]) {
   proved require can_swap(tree, one, other)
   claim every fact: Fact { tally(tree, fact) == tally(old tree, fact) }
