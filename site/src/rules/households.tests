@@ -1,5 +1,6 @@
+import ./bracket { Bracket }
 import ./players { Player }
-import ./samples { grown_night, night_of }
+import ./samples { grown_night, half_played_night, night_of, survivors }
 
 // The shape is (((0 7) (3 4)) ((1 6) (2 5))).
 fn eight_with(homes: [(PlayerId, Str)]) -> Night {
@@ -37,8 +38,7 @@ test "advice goes round the matches that have started" {
   expect pairs(night).is_empty()
 }
 
-test "each swap puts its pair's meeting off, and taking them all comes to an end" (picks: [u8; 8]) {
-  var night = grown_night(picks)
+fn take_all_advice(edit night: Night) {
   for _ in 0..100 {
     pair = pairs(night).first_where(it => suggest(night, it) is not none) else return
     swap = suggest(night, pair) else panic("it was just found")
@@ -48,4 +48,64 @@ test "each swap puts its pair's meeting off, and taking them all comes to an end
   }
 
   panic("the advice never ran out")
+}
+
+test "each swap puts its pair's meeting off, and taking them all comes to an end" (
+  picks: [u8; 8],
+  seed: u16,
+) {
+  var fresh = grown_night(picks), half_played = half_played_night(picks, seed).0
+  take_all_advice(edit fresh)
+  take_all_advice(edit half_played)
+}
+
+// Each pair of housemates who are still in, and how many rounds before the final they could meet.
+fn clashes(night: Night, section: Bracket, depth: Int) -> List<(PlayerId, PlayerId, Int)> {
+  :match(top, bottom, _) = section else return []
+  still_in = survivors(night.tree)
+  var found = clashes(night, top, depth + 1) + clashes(night, bottom, depth + 1)
+  for one in top.players().filter(id => still_in.has(id)) {
+    for other in bottom.players().filter(id => still_in.has(id)) {
+      home = night.player(one).household
+      if home != "" and home == night.player(other).household { found.push((one, other, depth)) }
+    }
+  }
+
+  found
+}
+
+// How soon the pair could meet, and then how many pairs could in each round. Less is better.
+fn score(night: Night, pair: Housemates) -> (Int, List<Int>) {
+  (found, rounds) = (clashes(night, night.tree, 0), night.tree.rounds())
+  own = found.first_where(it => [it.0, it.1].sorted() == [pair.one, pair.other].sorted())
+  (
+    own?.2 else panic("they're housemates"),
+    List.filled_by(rounds, round => found.count(it => it.2 == rounds - 1 - round)),
+  )
+}
+
+fn score_after(take night: Night, pair: Housemates, swap: Swap) -> (Int, List<Int>)? {
+  night.swap(swap.one, swap.other) catch _ { return none }
+  score(night, pair)
+}
+
+test "the advice is the best that's found by trying every swap" (picks: [u8; 7], seed: u16) {
+  for night in [grown_night(picks), half_played_night(picks, seed).0] {
+    (listed, seats) = (pairs(night), night.tree.seats())
+    expect listed.map(it => (it.one, it.other, it.place.size)).sorted()
+      == clashes(night, night.tree, 0).sorted()
+    expect listed.map(it => -it.place.size).is_sorted()
+    for pair in listed[..min(listed.size, 5)] {
+      before = score(night, pair)
+      tried = [pair.one, pair.other].filter_map(id => seats.get(id)).flat_map(one => {
+        seats.values().filter_map(other => score_after(copy night, pair, Swap { one, other }))
+      })
+
+      best = tried.filter(after => after.0 < before.0 and after.1 < before.1).min()
+      match suggest(night, pair) {
+        some(swap) => expect best is not none and score_after(copy night, pair, swap) == best
+        none => expect best is none
+      }
+    }
+  }
 }

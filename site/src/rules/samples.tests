@@ -1,5 +1,6 @@
 // Helpers that the tests of the rules share.
-import ./bracket { Bracket }
+import random
+import ./bracket { Bracket, Minute, PlayerId, Side }
 import ./draws
 import ./night { Night }
 import ./players { Player }
@@ -29,4 +30,40 @@ pub fn grown_night(picks: [u8]) -> Night {
   }
 
   night
+}
+
+// A night of any shape on one to four tables, some way through, and the time on its clock. Matches
+// are started, won or conceded in any order, and up to two minutes apart.
+pub fn half_played_night(picks: [u8], seed: u16) -> (Night, Minute) {
+  var night = grown_night(picks), now = 0, rng = random.new(Int(seed) + picks.sum(it => Int(it)))
+  night.set_tables(1 + rng.below(4))
+  for _ in 0..rng.below(picks.size + 3) {
+    ready = night.tree.places().filter(place => {
+      some(:match(top, bottom, progress)) = night.tree.at(place) else return false
+      progress.winner() is none and top.winner() is not none and bottom.winner() is not none
+    })
+
+    if ready.is_empty() { break }
+
+    (place, winner) = (ready[rng.below(ready.size)], Side.all[rng.below(2)])
+    now += rng.below(3)
+    is_waiting = night.tree.at(place) is some(:match(_, _, :waiting))
+    if is_waiting and night.free_table(now) is not none and rng.chance(0.8) {
+      night.start(place, now)
+    } else {
+      night.decide(place, winner, now)
+    }
+  }
+
+  (night, now)
+}
+
+// The players who haven't lost in the section.
+pub fn survivors(section: Bracket) -> List<PlayerId> {
+  match section {
+    :seat(id) => [id]
+    :match(top, _, :played(_, _, _, :top) | :awarded(_, :top)) => survivors(top)
+    :match(_, bottom, :played(_, _, _, :bottom) | :awarded(_, :bottom)) => survivors(bottom)
+    :match(top, bottom, _) => survivors(top) + survivors(bottom)
+  }
 }

@@ -1,5 +1,5 @@
 import ./night { TableCount }
-import ./samples { grown_night, night_of }
+import ./samples { grown_night, half_played_night, night_of }
 
 fn finish(players: Int, tables: TableCount) -> Minute? {
   var night = night_of(players)
@@ -52,4 +52,39 @@ test "with equal matches, no schedule could be shorter" (picks: [u8; 12], spare:
   })
 
   expect end_of(planned) == bounds.max()
+}
+
+// The earliest that the final could end, found by seating the matches that are left in every order.
+// `ends` has the sections whose ends are known, and `tables` says when each is next free.
+fn soonest_end(left: [Place], ends: Map<Place, Minute>, tables: [Minute], length: Int) -> Minute? {
+  if left.is_empty() { return copy ends.get([]) }
+  left
+    .filter_map(place => {
+      (top, bottom) = (try ends.get(place + [Side.top]), try ends.get(place + [Side.bottom]))
+      var now_known = copy ends, free_at = tables.sorted()
+      free_at[0] = max(free_at[0], max(top, bottom)) + length
+      now_known[place] = free_at[0]
+      soonest_end(left.filter(it => it != place), now_known, free_at, length)
+    })
+    .min()
+}
+
+test "part of the way through a night, no schedule could be shorter" (picks: [u8; 8], seed: u16) {
+  ((night, now), length) = (half_played_night(picks, seed), 6)
+  var left = List<Place>(), ends = Map<Place, Minute>(), tables = List.filled(night.tables, now)
+  for place in night.tree.places() {
+    match night.tree.at(place) {
+      some(:match(_, _, :waiting)) => left.push(place)
+      some(:match(_, _, :playing(table, from))) => {
+        tables[table - 1] = max(from + length, now)
+        ends[place] = tables[table - 1]
+      }
+      some(:match(_, _, :played(_, _, end, _) | :awarded(end, _))) => ends[place] = end
+      else => ends[place] = now
+    }
+  }
+
+  planned = play_out(night, now, _ => length)
+  expect end_of(planned) == soonest_end(left, ends, tables, length)
+  expect left.all(place => booking(planned, place) is some(it) and it.to - it.from == length)
 }
