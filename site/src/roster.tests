@@ -17,6 +17,23 @@ test "a latecomer fills a bye, and leaves a started match alone" {
   expect sides(tab, 1) == "Ana v Flo" and shown(tab, ".match.playing .name") == "Bo | Cy"
 }
 
+test "nobody joins once the final has started, even from a form that was already open" {
+  tab = open_five(changes: [
+    :rehearse,
+    :decide([:top, :bottom], :top, 1110),
+    :decide([:top], :top, 1110),
+    :decide([:bottom], :top, 1110),
+  ])
+  other = test_tabs.open_tab("/")
+  tab.click("Add player")
+  tab.type("Name", "Flo")
+  other.click("Start match 4")
+  expect other.is_disabled("Add player")
+  tab.click("Save")
+  expect seated(other) == "Ana Di Ed Bo Cy"
+  expect tab.is_visible("Nobody can join once the final has started.")
+}
+
 test "a new rating changes the chances, and an abandoned form changes nothing" {
   tab = open_five()
   tab.click("Select Ana")

@@ -94,6 +94,13 @@ test "a saved redraw comes back in the same shape" {
   expect loaded(drawn_from_a_hat) == ("((Ed v (Ana v Di)) v (Cy v (Flo v Bo)))", 1110)
 }
 
+test "a night that someone joined during the final, as was once possible, still loads" {
+  changes =
+    `"rehearse",{"decide":[["bottom"],"top",1110]},{"start":[[],1110]},{"add":[{"name":"D"},[]]}`
+  expect loaded(three_players_with(changes))?.0
+    == "((A v (B v C, top walked over at 1110), table 1 from 1110) v D)"
+}
+
 test "the page shows a half-played night as it was left, and carries on with it" with test_tabs {
   tab = open_tab("/")
 

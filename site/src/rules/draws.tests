@@ -1,4 +1,4 @@
-import ./samples { night_of, shape }
+import ./samples { half_played_night, night_of, shape }
 
 test "the top seeds get the byes, and are kept apart" {
   expect shape(night_of(2).tree) == "(0 1)"
@@ -37,4 +37,32 @@ test "every size of night opens with the usual seeding, and with byes for its to
   for seed, seat in tree.seats() {
     expect tree.rounds() - seat.size == if seed < order.size - count { 1 } else { 0 }
   }
+}
+
+test "a latecomer plays someone who still has a bye, or else has the shortest road left" (
+  picks: [u8; 6],
+  seed: u16,
+) {
+  var night = half_played_night(picks, seed).0
+  tree = copy night.tree
+  if tree is not :match(_, _, :waiting) { return }
+
+  // Those who are waiting for a match, or playing for a place in one.
+  rivals = tree.places().filter(place => {
+    tree.at(place) is not some(:match(_, _, :waiting))
+      and tree.at(place[..place.size - 1]) is some(:match(_, _, :waiting))
+  })
+
+  with_byes =
+    rivals.filter(place => tree.at(place) is some(:seat(_)) and place.size < tree.rounds())
+  (chosen, choices) =
+    (place_for_newcomer(night), if with_byes.is_empty() { rivals } else { with_byes })
+  expect choices.has(chosen) and choices.all(place => place.size >= chosen.size)
+  night.add(Player { name: "Late" }, chosen)
+}
+
+test "of several players who would do, a latecomer plays the lowest rated" {
+  (five, four) = (night_of(5), night_of(4))
+  expect five.tree.at(place_for_newcomer(five)) == Bracket.seat(2)
+  expect four.tree.at(place_for_newcomer(four)) == Bracket.seat(3)
 }

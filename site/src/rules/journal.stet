@@ -113,8 +113,19 @@ pub fn Journal.replay(self) -> Evening {
 
 // Records all of the changes, or fails and records none of them.
 pub fn Journal.record(edit self, changes: [Change]) {
+  claim identical(self, Journal { ..old self, changes: @changes })
+  claim identical(@changes, if fails { old @changes } else { old @changes + changes })
+
   var evening = @replay()
-  for change in changes { evening.apply(change) }
+  for change in changes {
+    // This isn't in `apply`, since the page once let it happen, and those nights must still load.
+    if change is :add(_, _) and evening.night.tree is not :match(_, _, :waiting) {
+      fail Refusal.too_late
+    }
+
+    evening.apply(change)
+  }
+
   @changes.extend(changes)
 }
 

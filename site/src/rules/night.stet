@@ -23,6 +23,7 @@ pub table Refusal | reason: Str {
   no_such_match   | "That match has gone."
   not_begun       | "The night hasn't begun."
   already_begun   | "The night has already begun."
+  too_late        | "Nobody can join once the final has started."
   no_such_time    | "No clock could show that time."
 }
 
