@@ -1,13 +1,13 @@
 // What's saved is the list of changes, and a night is loaded by making them again. So nothing in
 // storage can give the page a night that its rules wouldn't have allowed.
 import json { Json }
-import ./bracket { Bracket, Minute, Place, PlayerId, Side, tally }
+import ./bracket { Minute, Place, PlayerId, Side, tally }
 import ./draws { Shape }
 import ./forecast { Pace }
 import ./hours { Hours }
 import ./night { Night, Refusal, TableCount }
 import ./players { Player }
-import ./reshaping { is_untouched }
+import ./reshaping { has_no_play, is_untouched }
 
 pub type Change =
   | add(Player, against: Place)
@@ -49,9 +49,7 @@ pub type Evening {
   pub readonly latest: ClockMinute = 0,
 }
   // Nothing is played while the night is being planned.
-  claim every section: Bracket {
-    if @phase == :planning { tally(@night.tree, :started(section)) == 0 }
-  }
+  claim if @phase == :planning { has_no_play(@night.tree) }
   // Nothing is recorded ahead of the night's clock.
   claim every minute: Minute {
     if @phase == :planning or minute >= @latest { tally(@night.tree, :recorded_after(minute)) == 0 }

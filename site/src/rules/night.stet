@@ -137,7 +137,12 @@ pub fn Night.swap(edit self, one: [Side], other: [Side]) {
 
 pub fn Night.move(edit self, from: [Side], to: [Side]) {
   claim succeeds == reshaping.can_move(old @tree, from, to)
-  claim if fails { identical(self, old self) }
+  claim if fails {
+    identical(self, old self)
+  } else {
+    reshaping.has_moved(old @tree, @tree, from, to)
+  }
+
   claim has_same_play(@tree, old @tree)
   claim identical(@players, old @players) and @tables == old @tables
 
@@ -147,6 +152,10 @@ pub fn Night.move(edit self, from: [Side], to: [Side]) {
 
 // Takes a whole new draw, however it was made, if it seats the same players.
 pub fn Night.redraw(edit self, take draw: Bracket) {
+  claim succeeds
+    == old (reshaping.has_no_play(@tree)
+      and reshaping.has_no_play(draw)
+      and every id: PlayerId { tally(draw, :entry(id)) == tally(@tree, :entry(id)) })
   claim if fails { identical(self, old self) } else { @tree == old draw }
   claim has_same_play(@tree, old @tree)
   claim identical(@players, old @players) and @tables == old @tables

@@ -6,6 +6,7 @@ import ./bracket {
 // Whether no match in the section has started. Only such a section can be picked up.
 pub fn is_untouched(section: Bracket) -> Bool {
   claim if result { is_in_order(section) }
+  claim result or not has_no_play(section)
   claim every fact: Fact {
     if result and fact is not :entry(_) { tally(section, fact) == 0 }
   }
@@ -16,6 +17,10 @@ pub fn is_untouched(section: Bracket) -> Bool {
 
   :match(top, bottom, progress) = section else return true
   progress == :waiting and is_untouched(top) and is_untouched(bottom)
+}
+
+pub spec fn has_no_play(tree: Bracket) -> Bool {
+  every section: Bracket { tally(tree, :started(section)) == 0 }
 }
 
 pub spec fn has_started(tree: Bracket, place: [Side]) -> Bool {
@@ -111,6 +116,9 @@ pub fn graft(edit tree: Bracket, place: [Side], newcomer: Bracket) {
   }
 
   claim if is_in_order(old tree) and is_in_order(newcomer) { is_in_order(tree) }
+  claim tree.at(place) is some(:match(rival, added, :waiting))
+    and rival == (old tree).at(place)
+    and added == newcomer
 
   tree.put(place, :match(section_at(tree, place), newcomer, :waiting))
 }
@@ -124,6 +132,11 @@ pub fn cut(edit tree: Bracket, place: [Side]) -> Bracket {
   }
 
   claim if is_in_order(old tree) { is_in_order(tree) }
+  claim every other: Place {
+    if (old tree).is_open(other) and are_apart(place, other) {
+      tree.at(place_after_cut(other, place)) == (old tree).at(other)
+    }
+  }
 
   if place.size > 1 {
     :match(top, bottom, _) = edit tree else panic("an open place exists")
@@ -144,11 +157,21 @@ pub fn move(edit tree: Bracket, from: [Side], to: [Side]) {
   proved require can_move(tree, from, to)
   claim every fact: Fact { tally(tree, fact) == tally(old tree, fact) }
   claim if is_in_order(old tree) { is_in_order(tree) }
+  claim has_moved(old tree, tree, from, to)
 
   section = cut(edit tree, from)
   target = place_after_cut(to, from)
   if not tree.is_open(target) { panic("a cut closes no place") }
   graft(edit tree, target, section)
+}
+
+// The section has a new match against the one that it was dropped on, or what's left of that.
+pub spec fn has_moved(before: Bracket, after: Bracket, from: [Side], to: [Side]) -> Bool {
+  any place: Place {
+    after.at(place) is some(:match(rival, section, :waiting))
+      and section == before.at(from)
+      and (from.starts_with(to) or rival == before.at(to))
+  }
 }
 
 // Everything on the opponent's side of a cut is one step nearer to the final afterward.
