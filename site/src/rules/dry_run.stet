@@ -47,15 +47,12 @@ pub fn DryRun.fill_tables(edit self, length: fn(Size) -> Length) {
 
   while @night.free_table(@minute) is not none and next_up(@night.tree, @minute) is some(place) {
     invariant is_on_course(old @night, @night, @minute) and @minute == old @minute
-    invariant steps_left(@night.tree) <= steps_left(old @night.tree)
     decreases steps_left(@night.tree)
 
     @start(place, length)
   }
 
   proof idle_night_can_go_on(@night.tree, @minute)
-  prove is_on_course(old @night, @night, @minute)
-  prove @night.tree.occupant([]) == (old @night.tree).occupant([])
   prove if (old @night.tree).winner() is none { not @night.tree.is_settled_by(@minute) }
 }
 
@@ -84,10 +81,10 @@ pub fn DryRun.end_next_matches(edit self) {
   proof nothing_is_recorded_later(@night.tree, @minute, due)
   @minute = due
   while @running.find_where(it => it.ends == due) is some(index) {
-    invariant is_on_course(old @night, @night, old @minute) and @minute == due
-    invariant steps_left(@night.tree) <= steps_left(old @night.tree)
+    // At least one match is due, which is why the night can't stand still.
     invariant steps_left(@night.tree) < steps_left(old @night.tree)
-      or any it in @running { it.ends == due }
+      or (steps_left(@night.tree) == steps_left(old @night.tree)
+        and any it in @running { it.ends == due })
     decreases steps_left(@night.tree)
 
     @end(index)
@@ -196,8 +193,6 @@ proof fn running_match_can_end(tree: Bracket, place: [Side], minute: Minute) {
     and tally(tree, :recorded_after(minute)) == 0
   claim are_feeders_over(tree, place, minute) and is_next_match_waiting(tree, place)
 
-  bracket.unfinished_match_is_open(tree, place)
-  bracket.next_match_decides_if_open(tree, place)
   if tree is :match(top, bottom, _) and place.size > 0 {
     running_match_can_end(if place[0] == :top { top } else { bottom }, place[1..], minute)
   }

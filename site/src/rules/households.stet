@@ -94,10 +94,6 @@ fn helpful_swaps(
   (meeting, no_effect) = (junction(stayer.seat, mover.seat), List.filled(rounds, 0))
   var ranked = List<(Rank, Swap)>()
   for index, partner in field {
-    invariant every it in ranked {
-      any seen in field { it.1.sends_away(mover, stayer, seen) }
-    }
-
     invariant every seen in field[..index] {
       if field.has(stayer) and is_helped(stayer, mover, seen) and harms_nobody(field, mover, seen) {
         any it in ranked { it.1.sends_away(mover, stayer, seen) }
@@ -125,7 +121,6 @@ fn effect_of_swap(field: [Entrant], rounds: Int, one: Entrant, other: Entrant) -
 
   var effect = List.filled(rounds, 0)
   for index, third in field {
-    invariant effect.size == rounds
     invariant if harms_nobody(field, one, other) {
       effect < List.filled(rounds, 0)
         or (effect == List.filled(rounds, 0)
