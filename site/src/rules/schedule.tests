@@ -69,7 +69,7 @@ fn soonest_end(left: [Place], ends: Map<Place, Minute>, tables: [Minute], length
     .min()
 }
 
-test "part of the way through a night, no schedule could be shorter" (picks: [u8; 8], seed: u16) {
+test "part of the way through a night, no schedule could be shorter" (picks: [u8; 10], seed: u16) {
   ((night, now), length) = (half_played_night(picks, seed), 6)
   var left = List<Place>(), ends = Map<Place, Minute>(), tables = List.filled(night.tables, now)
   for place in night.tree.places() {
