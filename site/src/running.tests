@@ -50,10 +50,15 @@ test "a wrong result can be corrected or taken back, until the next match starts
   expect sides(tab, 2) == "Ana v Winner of 1"
 }
 
+// By the clocks of Tokyo, where `open_five` puts the device.
+fn wait_for_hour(hour: Int) {
+  tokyo = (Clock.now().ms() / 60_000 + 9 * 60) % (24 * 60)
+  wait(1m * (hour * 60 - tokyo).floor_mod(24 * 60))
+}
+
 test "a real night keeps the device's time, through a reload" {
   tab = open_five(changes: [:set_pace(Pace { spread: 0 })])
-  tokyo = (Clock.now().ms() / 60_000 + 9 * 60) % (24 * 60)
-  wait(1m * (19 * 60 - tokyo).floor_mod(24 * 60))
+  wait_for_hour(19)
   tab.click("Start the night")
   expect shown(tab, "#now, #finish") == "7:00 PM | 9:00 PM"
   tab.reload()
@@ -66,6 +71,19 @@ test "a real night keeps the device's time, through a reload" {
   tab.click("Back to planning")
   tab.click("Clear results")
   expect sides(tab, 2) == "Ana v Winner of 1" and shown(tab, "#finish") == "8:30 PM"
+}
+
+test "a closing time that's set during an afternoon's play is that afternoon's" {
+  tab = open_five(changes: [:set_pace(Pace { spread: 0 })])
+  wait_for_hour(13)
+  tab.click("Start the night")
+  enter(tab, "Shop closes", "14:00")
+  expect shown(tab, "#finish, #margin, #in-time") == "3:00 PM | 1 h past closing | 0% in time"
+  expect shown(tab, ".slot.late b") == "2 | 4"
+  expect not tab.is_visible("That closing time is on the next day.")
+  enter(tab, "Shop closes", "01:00")
+  expect shown(tab, "#margin") == "10 h to spare"
+  expect tab.is_visible("That closing time is on the next day.")
 }
 
 test "a rehearsal of the sample ends when its plan said" {
