@@ -34,7 +34,7 @@ pub live can_undo = @history.can_undo()
 pub live can_redo = @history.can_redo()
 
 task keep_time {
-  run while @evening.phase is :underway(_)
+  run while @evening.phase is :underway(_, _)
 
   loop {
     @moment = Clock.now()

@@ -123,7 +123,7 @@ fn Model.after(self, change: Change) -> Model? {
     :set_hours(chosen) => Model { ..self, hours: chosen }
     :set_pace(pace) => Model { ..self, pace }
     :rehearse => @begun(:rehearsal, @hours.start)
-    :begin(midnight, now) => @begun(:underway(midnight), now)
+    :begin(midnight, now) => @begun(:underway(midnight, now), now)
     :skip_to(now) => Model { ..self, clock: max(@clock, now) }
     :back_to_planning => Model { ..self, tree: cleared(@tree), phase: :planning }
     :reset(place) => {

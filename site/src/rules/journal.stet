@@ -4,7 +4,7 @@ import json { Json }
 import ./bracket { Minute, Place, PlayerId, Side, tally }
 import ./draws { Shape }
 import ./forecast { Pace }
-import ./hours { Hours }
+import ./hours { Hours, day }
 import ./night { Night, Refusal, TableCount }
 import ./players { Player }
 import ./reshaping { has_no_play, is_untouched }
@@ -33,7 +33,7 @@ pub data Journal { roster: List<Player>, changes: List<Change> = [] }
 pub Journal is Json
 
 // A rehearsal's clock only moves when it's told to, and a real night's follows the device's.
-pub type Phase = planning | rehearsal | underway(midnight: Moment)
+pub type Phase = planning | rehearsal | underway(midnight: Moment, began: ClockMinute)
 
 // No two Moments are this many minutes apart, so only a damaged save has a time beyond it.
 const farthest_minute = 20_000_000_000
@@ -62,8 +62,28 @@ pub fn Evening.now(self, moment: Moment) -> ClockMinute {
   match @phase {
     :planning => @hours.start
     :rehearsal => @latest
-    :underway(midnight) => max(@latest, (moment - midnight).ms().floor_div(60_000))
+    :underway(midnight, _) => max(@latest, (moment - midnight).ms().floor_div(60_000))
   }
+}
+
+// When a real night began, or else when it's planned to.
+pub fn Evening.start(self) -> ClockMinute {
+  if @phase is :underway(_, began) { began } else { @hours.start }
+}
+
+// When the shop closes, on the night's clock.
+pub fn Evening.closes(self) -> Minute {
+  claim result.floor_mod(day) == @hours.closing
+
+  // A closing time in the twenty hours after the start is never taken for another day's.
+  claim every minute in @start()..=(@start() + 20 * 60) {
+    if minute.floor_mod(day) == @hours.closing { result == minute }
+  }
+
+  claim @start() - 4 * 60 < result < @start() + day
+  claim if @phase is not :underway(_, _) { result >= @hours.start }
+
+  @hours.closes()
 }
 
 pub fn Evening.apply(edit self, change: Change) {
@@ -90,7 +110,7 @@ pub fn Evening.apply(edit self, change: Change) {
     :set_pace(pace) => @pace = pace
     :rehearse => (@phase, @latest) = (:rehearsal, @hours.start)
     :skip_to(_) => {}
-    :begin(midnight, now) => (@phase, @latest) = (:underway(midnight), now)
+    :begin(midnight, now) => (@phase, @latest) = (:underway(midnight, now), now)
     :back_to_planning => {
       @night.clear_results()
       @phase = :planning

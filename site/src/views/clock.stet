@@ -49,7 +49,7 @@ pub view NightControls() {
         <Icon name={icons.dices}/>"Play on"
       </button>
     }
-    :underway(_) => {
+    :underway(_, _) => {
       <Face label="Now"/>
       <button on.click={back_to_planning()}>"Back to planning"</button>
     }

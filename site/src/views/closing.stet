@@ -7,7 +7,7 @@ import ../words { clock, percent, time_of_day }
 import ./finish_chart { FinishChart }
 
 pub view ClosingPanel() {
-  live closes = desk.evening.hours.closes()
+  live closes = desk.evening.closes()
   live finish = desk.outlook.likely_finish()
   live is_over = desk.night.tree.winner() is not none
 

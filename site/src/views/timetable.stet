@@ -26,7 +26,7 @@ fn axis_around(bookings: [Booking], closes: Minute) -> Axis {
 pub view Timetable() {
   live booked = desk.board.nodes.values()
     .filter_map(node => some((node, try booking(desk.schedule, node.place))))
-  live closes = desk.evening.hours.closes()
+  live closes = desk.evening.closes()
   live axis = axis_around(@booked.map(it => it.1), @closes)
   live tables_used = @booked.map(it => it.1.table).max() else 0
 
