@@ -9,7 +9,7 @@ pub data Hours { start: MinuteOfDay = 18 * 60 + 30, closing: MinuteOfDay = 22 * 
 pub Hours is Json
 
 // A closing time that's before the start is on the next day.
-pub fn Hours.closes(self) -> Int {
+fn Hours.closes(self) -> Int {
   if @closing < @start { @closing + day } else { @closing }
 }
 
@@ -18,6 +18,11 @@ pub fn Hours.closes(self) -> Int {
 pub fn Hours.minute_for(self, time: MinuteOfDay) -> Int {
   earliest = min(@closes() + 4 * 60 - day, @start)
   earliest + (time - earliest).floor_mod(day)
+}
+
+// When the shop closes on a night that began at this minute, whichever day that falls on.
+pub fn Hours.closes_for(self, began: Int) -> Int {
+  began + (@closes() - @minute_for(began.floor_mod(day)))
 }
 
 test "a night can run past midnight" {
@@ -32,4 +37,9 @@ test "a night that begins after closing time is late, and not a day early" {
 
 test "a night that begins in the morning is early, and not a day late" {
   expect Hours {}.minute_for(7 * 60) == 7 * 60
+}
+
+test "a night that begins after midnight has the same time left, whichever day it's counted in" {
+  began = each(30, day + 30)
+  expect Hours { closing: 120 }.closes_for(began) == began + 90
 }

@@ -83,7 +83,7 @@ pub fn Evening.closes(self) -> Minute {
   claim @start() - 4 * 60 < result < @start() + day
   claim if @phase is not :underway(_, _) { result >= @hours.start }
 
-  @hours.closes()
+  @hours.closes_for(@start())
 }
 
 pub fn Evening.apply(edit self, change: Change) {

@@ -2,7 +2,7 @@
 import time { TimeOfDay }
 import ../desk
 import ../rules/forecast { Pace, trials }
-import ../rules/hours { Hours, MinuteOfDay }
+import ../rules/hours { Hours, MinuteOfDay, day }
 import ../words { clock, percent, time_of_day }
 import ./finish_chart { FinishChart }
 
@@ -98,5 +98,7 @@ view Settings() {
       />
     </label>
   </div>
-  if times.closing < times.start { <p class="note">"That closing time is on the next day."</p> }
+  if desk.evening.closes().floor_div(day) > desk.evening.start().floor_div(day) {
+    <p class="note">"That closing time is on the next day."</p>
+  }
 }
