@@ -7,13 +7,17 @@ import ./rules/players { Player }
 // Five equal players, so that every chance is a power of a half. The shape is
 // ((Ana (Di Ed)) (Bo Cy)): match 1 is Di against Ed, 2 is Ana's, 3 is Bo against Cy, and 4 the
 // final.
-pub fn open_five(changes: List<Change> = []) -> BrowserTab {
+pub fn save_of_five(changes: List<Change>) -> Text {
   roster = ["Ana", "Bo", "Cy", "Di", "Ed"].map(name => Player { name })
+  json.encode(Journal { roster, changes })
+}
+
+pub fn open_five(changes: List<Change> = []) -> BrowserTab {
   tab = open_blank_tab()
   tab.resize(1440, 900)
   tab.set_time_zone("Asia/Tokyo")
   tab.visit("/")
-  tab.store(:local, "night", json.encode(Journal { roster, changes }))
+  tab.store(:local, "night", save_of_five(changes))
   tab
 }
 
