@@ -31,3 +31,48 @@ test "a click in a tab that was frozen doesn't give the win to someone else" {
   tab.click("Di wins match 1")
   expect sides(tab, 1) == "Ana v Ed" and sides(tab, 2) == "Di v Winner of 1"
 }
+
+// Every way of saving: a change, a change from a form, Undo, Redo and a new night.
+const ways_to_save: List<List<Text>> = [
+  ["Start match 3"],
+  ["Bo wins match 3"],
+  ["Play on"],
+  ["End rehearsal"],
+  ["Select Bo", "Withdraw"],
+  ["Select Bo", "Give a bye"],
+  ["Select Bo", "Edit", "Save"],
+  ["Undo"],
+  ["Redo"],
+  ["New night", "Use the sample"],
+]
+
+test "a tab saves only over the night that it shows, and otherwise catches up and says so" {
+  (steps, is_behind) = (ways_to_save[each(0..ways_to_save.size)], each(false, true))
+  tab = open_five()
+  for step in ["Rehearse", "+10 min", "Undo"] { tab.click(step) }
+
+  if is_behind {
+    miss_a_save(tab, [:rehearse, :decide([:top, :bottom], :top, 1110)])
+  }
+
+  before = tab.stored(:local, "night")
+  for step in steps { tab.click(step) }
+
+  expect (tab.stored(:local, "night") == before) == is_behind
+  expect tab.is_visible("Another tab has changed the night, so check it and try again.")
+    == is_behind
+  if is_behind {
+    expect shown(tab, ".beaten") == "Ed" and tab.is_disabled("Undo") and tab.is_disabled("Redo")
+  }
+}
+
+test "changes that couldn't be saved aren't taken for another tab's" {
+  tab = open_five(changes: [:rehearse])
+  tab.set_storage_full(true)
+  for step in ["Di wins match 1", "Cy wins match 3", "Undo", "Bo wins match 3"] { tab.click(step) }
+
+  tab.set_storage_full(false)
+  tab.click("Di wins match 2")
+  tab.reload()
+  expect shown(tab, ".beaten") == "Ed | Ana | Cy"
+}
