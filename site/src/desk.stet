@@ -44,29 +44,48 @@ task keep_time {
 
 // Makes the changes as one step for Undo, or says why they're refused.
 pub fn make(changes: List<Change>) -> ignorable Bool {
-  before = copy @saved.value
-  @saved.change(it => it.record(changes)) catch refusal {
+  var changed = copy @saved.value
+  changed.record(changes) catch refusal {
     toasts.show(refusal.reason, kind: :warning)
     return false
   }
 
+  replace_night(changed)
+}
+
+pub fn replace_night(fresh: Journal) -> ignorable Bool {
+  before = copy @saved.value
+  if not save(fresh) { return false }
   @history.record(before)
   true
 }
 
-pub fn replace_night(fresh: Journal) {
-  @history.record(@saved.value)
-  @saved.set(fresh)
-}
-
 pub fn undo_step() {
   var restored = copy @saved.value
-  if @history.undo(edit restored) { @saved.set(restored) }
+  if @history.undo(edit restored) { save(restored) }
 }
 
 pub fn redo_step() {
   var restored = copy @saved.value
-  if @history.redo(edit restored) { @saved.set(restored) }
+  if @history.redo(edit restored) { save(restored) }
+}
+
+type Outdated {}
+
+// A frozen tab misses what other tabs save. Its places may then be other players', and its Undo
+// would erase their results, so it only ever saves over the night that it shows.
+fn save(next: Journal) -> ignorable Bool {
+  shown = copy @saved.value
+  @saved.change(newest => {
+    if newest != shown { fail Outdated {} }
+    newest = copy next
+  }) catch _ {
+    @saved.read_again()
+    toasts.show("Another tab has changed the night, so check it and try again.", kind: :warning)
+    return false
+  }
+
+  true
 }
 
 fn replay(checked: Journal) -> Evening {

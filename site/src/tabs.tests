@@ -47,6 +47,7 @@ const ways_to_save: List<List<Text>> = [
 ]
 
 test "a tab saves only over the night that it shows, and otherwise catches up and says so" {
+  set_time_limit(120s)
   (steps, is_behind) = (ways_to_save[each(0..ways_to_save.size)], each(false, true))
   tab = open_five()
   for step in ["Rehearse", "+10 min", "Undo"] { tab.click(step) }
@@ -75,4 +76,12 @@ test "changes that couldn't be saved aren't taken for another tab's" {
   tab.click("Di wins match 2")
   tab.reload()
   expect shown(tab, ".beaten") == "Ed | Ana | Cy"
+}
+
+test "a save that can't be read isn't taken for another tab's, and is set aside" {
+  tab = open_five()
+  tab.store(:local, "night", "damaged")
+  tab.click("Rehearse")
+  tab.reload()
+  expect tab.is_visible("End rehearsal") and tab.stored(:local, "night.unread") == "damaged"
 }

@@ -11,7 +11,7 @@ pub view NewNightDialog(on.close) {
   var problem: Text? = none
 
   fn open(fresh: Journal) {
-    desk.replace_night(fresh)
+    if not desk.replace_night(fresh) { return }
     friends.compare(none, none)
     on.close()
   }
