@@ -1,7 +1,7 @@
 // One night that's open in several tabs.
-import test_tabs { BrowserTab }
+import test_tabs { BrowserTab, open_tab }
 import ./app
-import ./pages { open_five, save_of_five, shown, sides }
+import ./pages { open_five, save_of_five, seated, shown, sides }
 import ./rules/journal { Change }
 
 with test_tabs
@@ -84,4 +84,15 @@ test "a save that can't be read isn't taken for another tab's, and is set aside"
   tab.click("Rehearse")
   tab.reload()
   expect tab.is_visible("End rehearsal") and tab.stored(:local, "night.unread") == "damaged"
+}
+
+test "a form that's open on one player doesn't overwrite another" {
+  (tab, other) = (open_five(), open_tab("/"))
+  tab.click("Select Ana")
+  tab.click("Edit")
+  other.click("New night")
+  other.type("Players", "Jo\nKit\nLu")
+  other.click("Draw the bracket")
+  tab.press_in("Name", "enter")
+  expect seated(other) == "Jo Kit Lu"
 }
