@@ -2,7 +2,8 @@
 import test_tabs { BrowserTab, open_tab }
 import ./app
 import ./pages { open_five, save_of_five, seated, shown, sides }
-import ./rules/journal { Change }
+import ./rules/journal { Change, read_journal }
+import ./rules/players { Player }
 
 with test_tabs
 
@@ -95,4 +96,34 @@ test "a form that's open on one player doesn't overwrite another" {
   other.click("Draw the bracket")
   tab.press_in("Name", "enter")
   expect seated(other) == "Jo Kit Lu"
+}
+
+test "a form changes only what was typed in it, whatever another tab does meanwhile" {
+  ana = Player { name: "Ana" }
+  meanwhile: Change = each(
+    :revise(0, Player { ..ana, name: "Jo" }),
+    :revise(0, Player { ..ana, rating: 1900 }),
+    :revise(0, Player { ..ana, household: "Roy" }),
+    :withdraw([:top, :top]),
+    :revise(1, Player { name: "Jo" }),
+    :swap([:top, :top], [:bottom, :top]),
+    :rehearse,
+  )
+  tab = open_five()
+  for step in ["Select Ana", "Edit"] { tab.click(step) }
+
+  tab.type("Household", "Lee")
+  tab.store(:local, "night", save_of_five([meanwhile]))
+  var expected = saved_players(tab)
+  is_as_opened = expected.get(0) == ana
+  if is_as_opened { expected[0] = Player { ..ana, household: "Lee" } }
+  tab.press_in("Household", "enter")
+  expect saved_players(tab) == expected
+  expect tab.is_visible("Another tab has changed this player, so cancel and look again.")
+    != is_as_opened
+}
+
+fn saved_players(tab: BrowserTab) -> Map<Int, Player> {
+  journal = read_journal(tab.stored(:local, "night") else "") else panic("a night is saved")
+  journal.replay().night.players
 }
