@@ -24,6 +24,10 @@ view Form(id: PlayerId?, known: Player?) {
   var name: Text = known?.name else ""
   var rating: Rating? = known?.rating else usual_rating
   var household: Text = known?.household else ""
+  var as_opened: Player? = known
+
+  // By now the id may even be someone else's, in a new night.
+  live is_outdated = known != @as_opened
   live title = if id is none { "Add a player" } else { "Edit player" }
   live is_taken =
     desk.night.players.any((other, it) => other != id and is_same_name(it.name, @name.trim()))
@@ -48,7 +52,11 @@ view Form(id: PlayerId?, known: Player?) {
     <form on.submit={save()}>
       <h2>{@title}</h2>
       <label>"Name"<input autofocus autocomplete="off" value={edit @name}/></label>
-      if @is_taken {
+      if @is_outdated {
+        <p class="danger" role="alert">
+          "Another tab has changed this player, so cancel and look again."
+        </p>
+      } else if @is_taken {
         <p class="danger" role="alert">"Someone already has that name."</p>
       }
       <label>
@@ -66,7 +74,10 @@ view Form(id: PlayerId?, known: Player?) {
       </datalist>
       <footer>
         <button type="button" on.click={@subject = none}>"Cancel"</button>
-        <button class="primary" disabled={@name.is_blank() or @rating is none or @is_taken}>
+        <button
+          class="primary"
+          disabled={@name.is_blank() or @rating is none or @is_taken or @is_outdated}
+        >
           "Save"
         </button>
       </footer>
