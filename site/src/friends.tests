@@ -1,5 +1,7 @@
+import json
 import test_tabs { css, open_tab }
 import ./pages { open_five, shown, sides }
+import ./rules/journal { Journal }
 import ./rules/players { Player }
 
 with test_tabs
@@ -37,4 +39,28 @@ test "no swap is offered into or out of a match that has started" {
     :start([:bottom], 1110),
   ])
   expect shown(tab, ".remedy") == "No swap of players who haven't started would help."
+}
+
+test "a family that's already playing doesn't hide the swap for another" {
+  // The Lees fill the top quarter, which makes six pairs. The Roys could meet in a semifinal.
+  roster = List.filled_by(16, seed => Player {
+    name: "P{seed}",
+    household: match seed {
+      0 | 15 | 7 | 8 => "Lee"
+      1 | 2 => "Roy"
+      else => ""
+    },
+  })
+
+  playing = Journal {
+    roster,
+    changes: [:rehearse, :start([:top, :top, :top], 1110), :start([:top, :top, :bottom], 1110)],
+  }
+
+  tab = open_tab("/")
+  tab.store(:local, "night", json.encode(playing))
+  expect shown(tab, ".remedy button") == "Swap P1 and P3"
+  expect tab.count(css(".housemates")) == 6 and tab.is_visible(css(".note", showing: "And 1 more"))
+  tab.click("Swap P1 and P3")
+  expect tab.count(css(".housemates")) == 5 and shown(tab, ".remedy button") == ""
 }
