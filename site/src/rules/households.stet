@@ -42,6 +42,21 @@ pub fn pairs(night: Night) -> List<Housemates> {
   found.sorted_by(pair => -pair.place.size)
 }
 
+const closest_count = 5
+
+// The pairs that are worth showing, since a large household has dozens.
+pub fn shortlist(night: Night, all: [Housemates]) -> List<Housemates> {
+  claim result.starts_with(all[..min(all.size, closest_count)]) and result.size <= closest_count + 1
+  claim every pair in result { all.has(pair) }
+
+  // While a swap would help any pair, one is on offer.
+  claim if any pair in all { suggest(night, pair) is not none } {
+    any pair in result { suggest(night, pair) is not none }
+  }
+
+  all[..min(all.size, closest_count)]
+}
+
 // The best swap that makes this pair meet later, among those that leave started matches alone.
 pub fn suggest(night: Night, pair: Housemates) -> Swap? {
   claim if result is some(swap) { reshaping.can_swap(night.tree, swap.one, swap.other) }

@@ -8,8 +8,6 @@ import ../rules/odds { Meeting }
 import ../rules/schedule
 import ../words
 
-const pairs_shown = 5
-
 fn round_of(place: Place) -> Text {
   words.round_name(desk.board.rounds - place.size, desk.board.rounds)
 }
@@ -61,6 +59,7 @@ view PlayerSelect(label: Str, chosen: PlayerId?, on.pick: PlayerId?) {
 
 pub view HouseholdsPanel() {
   live pairs = households.pairs(desk.night)
+  live listed = households.shortlist(desk.night, @pairs)
 
   <section class="panel" tabindex="-1">
     <h2>"Keep households apart"</h2>
@@ -68,14 +67,14 @@ pub view HouseholdsPanel() {
       <p class="note">"No two players who are still in share a household."</p>
     } else {
       <ul>
-        for pair in @pairs[..min(@pairs.size, pairs_shown)] key (pair.one, pair.other) {
+        for pair in @listed key (pair.one, pair.other) {
           <Advice pair={pair}/>
         }
       </ul>
     }
-    if @pairs.size > pairs_shown {
+    if @pairs.size > @listed.size {
       <p class="note">
-        "And {@pairs.size - pairs_shown} more, who can't meet any sooner than these."
+        "And {@pairs.size - @listed.size} more, who can't meet any sooner than these."
       </p>
     }
   </section>
