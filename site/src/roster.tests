@@ -84,7 +84,7 @@ test "the largest night can be drawn from a hat, and takes nobody else" {
   expect tab.is_visible("64 players · 4 tables · 6 rounds") and tab.is_visible("Nobody has a bye.")
 
   // Households of 30 and 29 have 435 and 406 pairs, of which five are listed.
-  expect tab.is_visible("And 836 more, who can't meet any sooner than these.")
+  expect tab.is_visible("And 836 more, who can't meet any sooner than the first five.")
   tab.click("Add player")
   tab.type("Name", "One too many")
   tab.click("Save")

@@ -44,7 +44,8 @@ pub fn pairs(night: Night) -> List<Housemates> {
 
 const closest_count = 5
 
-// The pairs that are worth showing, since a large household has dozens.
+// A large household has dozens of pairs. This is the first few, and the first that a swap would
+// help.
 pub fn shortlist(night: Night, all: [Housemates]) -> List<Housemates> {
   claim result.starts_with(all[..min(all.size, closest_count)]) and result.size <= closest_count + 1
   claim every pair in result { all.has(pair) }
@@ -54,7 +55,13 @@ pub fn shortlist(night: Night, all: [Housemates]) -> List<Housemates> {
     any pair in result { suggest(night, pair) is not none }
   }
 
-  all[..min(all.size, closest_count)]
+  var listed: List<Housemates> = all[..min(all.size, closest_count)]
+  if all.find_where(pair => suggest(night, pair) is not none) is some(index)
+      and index >= closest_count {
+    listed.push(all[index])
+  }
+
+  listed
 }
 
 // The best swap that makes this pair meet later, among those that leave started matches alone.

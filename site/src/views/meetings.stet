@@ -74,7 +74,7 @@ pub view HouseholdsPanel() {
     }
     if @pairs.size > @listed.size {
       <p class="note">
-        "And {@pairs.size - @listed.size} more, who can't meet any sooner than these."
+        "And {@pairs.size - @listed.size} more, who can't meet any sooner than the first five."
       </p>
     }
   </section>
