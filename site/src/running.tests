@@ -128,3 +128,10 @@ test "a rehearsal's winners follow the ratings" {
   tab.click("Play on")
   expect shown(tab, ".beaten") == "Di | Cy"
 }
+
+test "trying to put a player on their opponent's name doesn't knock them out" {
+  tab = open_five(changes: [:rehearse])
+  for step in ["Select Di", "Move", css("[data-match='1'] .name", text: "Ed")] { tab.click(step) }
+
+  expect sides(tab, 2) == "Ana v Winner of 1"
+}
