@@ -135,3 +135,19 @@ test "trying to put a player on their opponent's name doesn't knock them out" {
 
   expect sides(tab, 2) == "Ana v Winner of 1"
 }
+
+test "while a card is held, nothing on the board records play, and Tab visits each landing" {
+  tab = open_five(changes: [:rehearse, :decide([:bottom], :top, 1110)])
+  others = css("#board button:not(.grip, .landing)")
+  expect tab.count(others) == 5
+  for step in ["Select {each("Ana", "Di", "Match 1", "Match 2")}", "Move"] { tab.click(step) }
+
+  expect tab.count(others) == 0 and tab.count(css(".landing")) > 0
+  for _ in 0..tab.count(css(".landing")) {
+    tab.press("tab")
+    expect tab.count(css(".landing:focus")) == 1
+  }
+
+  tab.press("escape")
+  expect tab.count(others) == 5
+}
