@@ -140,10 +140,13 @@ test "while a card is held, nothing on the board records play, and Tab visits ea
   tab = open_five(changes: [:rehearse, :decide([:bottom], :top, 1110)])
   others = css("#board button:not(.grip, .landing)")
   expect tab.count(others) == 5
-  for step in ["Select {each("Ana", "Di", "Match 1", "Match 2")}", "Move"] { tab.click(step) }
 
-  expect tab.count(others) == 0 and tab.count(css(".landing")) > 0
-  for _ in 0..tab.count(css(".landing")) {
+  // Match 2 has nowhere to go, since all the rest has been played.
+  (name, landings) = each(("Ana", 7), ("Di", 6), ("Match 1", 3), ("Match 2", 0))
+  for step in ["Select {name}", "Move"] { tab.click(step) }
+
+  expect tab.count(others) == 0 and tab.count(css(".landing")) == landings
+  for _ in 0..landings {
     tab.press("tab")
     expect tab.count(css(".landing:focus")) == 1
   }

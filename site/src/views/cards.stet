@@ -92,7 +92,7 @@ pub view MatchCard(node: Node) {
           if can_start { "Ready" } else { {when(node, progress)} }
         </small>
       </Grip>
-      if can_start {
+      if can_start and hand.held is none {
         <button
           class="plain start"
           aria-label="Start match {node.number}"
@@ -113,8 +113,9 @@ pub view MatchCard(node: Node) {
   </Card>
 }
 
+// While something is held, a click on a card is meant to put it down, and mustn't record play.
 view MatchSide(node: Node, side: Side, winner: Side?) {
-  if can_decide(node) {
+  if can_decide(node) and hand.held is none {
     <button
       class="plain entrant"
       aria-label="{desk.entrant_name(node.side(side))} wins match {node.number}"
