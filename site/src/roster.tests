@@ -74,6 +74,13 @@ test "a new night keeps the shop's tables, and can be redrawn and undone" {
   expect seated(tab) == "Ana Di Ed Bo Cy"
 }
 
+test "the sample keeps the shop's tables too" {
+  tab = open_five(changes: [:set_tables(7)])
+  for step in ["New night", "Use the sample"] { tab.click(step) }
+
+  expect shown(tab, ".masthead hgroup p") == "13 players · 7 tables · 4 rounds"
+}
+
 test "the largest night can be drawn from a hat, and takes nobody else" {
   set_time_limit(120s)
   tab = open_five(
