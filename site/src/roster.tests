@@ -1,5 +1,7 @@
 import test_tabs
 import ./pages { open_five, seated, shown, sides, title_chances }
+import ./rules/forecast { Pace }
+import ./rules/hours { Hours }
 import ./rules/players { Player }
 
 with test_tabs
@@ -79,6 +81,20 @@ test "the sample keeps the shop's tables too" {
   for step in ["New night", "Use the sample"] { tab.click(step) }
 
   expect shown(tab, ".masthead hgroup p") == "13 players · 7 tables · 4 rounds"
+}
+
+test "every way of starting over keeps all of the settings" {
+  tab = open_five(changes: [
+    :set_tables(7),
+    :set_hours(Hours { start: 600, closing: 900 }),
+    :set_pace(Pace { usual: 25, spread: 3 }),
+    :rehearse,
+  ])
+  tab.click("New night")
+  tab.type("Players", "Jo\nKit")
+  tab.click(each("Draw the bracket", "Use the sample", "Cancel"))
+  fields = ["Tables", "Planned start", "Shop closes", "Match minutes", "Give or take"]
+  expect fields.map(field => tab.value(field)) == ["7", "10:00", "15:00", "25", "3"]
 }
 
 test "the largest night can be drawn from a hat, and takes nobody else" {
