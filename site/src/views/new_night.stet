@@ -3,6 +3,7 @@ import widgets/dialog
 import ../desk
 import ../friends
 import ../rules/journal { Journal }
+import ../rules/players { Player }
 import ../rules/sign_up { read_roster }
 import ../sample { sample_night }
 
@@ -10,7 +11,16 @@ pub view NewNightDialog(on.close) {
   var list = ""
   var problem: Text? = none
 
-  fn open(fresh: Journal) {
+  fn open(roster: List<Player>) {
+    fresh = Journal {
+      roster,
+      changes: [
+        :set_tables(desk.night.tables),
+        :set_hours(desk.evening.hours),
+        :set_pace(desk.evening.pace),
+      ],
+    }
+
     if not desk.replace_night(fresh) { return }
     friends.compare(none, none)
     on.close()
@@ -22,14 +32,7 @@ pub view NewNightDialog(on.close) {
       return
     }
 
-    open(Journal {
-      roster,
-      changes: [
-        :set_tables(desk.night.tables),
-        :set_hours(desk.evening.hours),
-        :set_pace(desk.evening.pace),
-      ],
-    })
+    open(roster)
   }
 
   <dialog.AlertDialog aria-label="Who's playing?" on.close={on.close()}>
@@ -51,7 +54,7 @@ pub view NewNightDialog(on.close) {
       </label>
       if @problem is some(reason) { <p class="danger" role="alert">{reason}</p> }
       <footer>
-        <button type="button" class="ghost" on.click={open(sample_night())}>
+        <button type="button" class="ghost" on.click={open(sample_night().roster)}>
           "Use the sample"
         </button>
         <button type="button" on.click={on.close()}>"Cancel"</button>
