@@ -98,6 +98,8 @@ pub fn Bracket.winner(self) -> PlayerId? {
     (result is none) == (self is :match(_, _, :waiting | :playing(_, _)))
   }
 
+  claim if result is some(id) { has_won_through(self, id) }
+
   match self {
     :seat(id) => id
     :match(top, bottom, progress) => match try progress.winner() {
@@ -210,6 +212,17 @@ pub spec fn is_in_order(bracket: Bracket) -> Bool {
     :waiting => true
     :playing(_, from) | :awarded(from, _) => is_over_by(top, from) and is_over_by(bottom, from)
     :played(_, from, to, _) => is_over_by(top, from) and is_over_by(bottom, from) and from <= to
+  }
+}
+
+// The player has a seat in the section, and has won every match on the way out of it.
+pub spec fn has_won_through(section: Bracket, id: PlayerId) -> Bool {
+  match section {
+    :seat(seated) => seated == id
+    :match(top, _, :played(_, _, _, :top) | :awarded(_, :top)) => has_won_through(top, id)
+    :match(_, bottom, :played(_, _, _, :bottom) | :awarded(_, :bottom)) =>
+      has_won_through(bottom, id)
+    :match(_, _, :waiting | :playing(_, _)) => false
   }
 }
 
