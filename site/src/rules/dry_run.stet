@@ -15,7 +15,9 @@ pub type DryRun { pub readonly night: Night, pub readonly minute: Minute, runnin
   claim tally(@night.tree, :recorded_after(@minute)) == 0
   // `running` has each match that's being played, once, and none of them is overdue.
   claim @running.size == tally(@night.tree, :in_play_anywhere)
-  claim every it in @running { it.ends >= @minute and is_playing(@night.tree, it.place) }
+  claim every it in @running {
+    it.ends >= @minute and began_before(@night.tree, it.place, it.ends)
+  }
   claim every later in 0..@running.size {
     every earlier in 0..later { @running[earlier].place != @running[later].place }
   }
@@ -28,7 +30,11 @@ pub fn DryRun.new(take night: Night, now: Minute, length: fn(Size) -> Length) ->
   var running = List<Running>()
   for index, place in places {
     invariant running.size == index
-    invariant every i in 0..index { running[i].place == places[i] and running[i].ends >= minute }
+    invariant every i in 0..index {
+      running[i].place == places[i]
+        and running[i].ends >= minute
+        and began_before(night.tree, places[i], running[i].ends)
+    }
 
     some(:match(_, _, :playing(_, from))) = night.tree.at(place) else panic("it's being played")
     running.push(Running { place, ends: end_time(from, minute, length) })
@@ -92,7 +98,7 @@ pub fn DryRun.end_next_matches(edit self) {
 }
 
 fn DryRun.end(edit self, index: Int) {
-  proved require 0 <= index < @running.size
+  proved require 0 <= index < @running.size and @running[index].ends == @minute
   claim never panics except ["deep recursion"]
   claim is_on_course(old @night, @night, @minute) and @minute == old @minute
   claim steps_left(@night.tree) < steps_left(old @night.tree)
@@ -139,12 +145,13 @@ pub fn end_time(from: Minute, now: Minute, length: fn(Size) -> Length) -> Minute
   max(from + length(now - from), now)
 }
 
-// What a plan that's made now may do with a match that has got this far.
+// What a plan that's made now may do with a match that has got this far. One that took no time
+// could share a table with any other, and not count as a double booking.
 pub spec fn is_plan_for(progress: Progress?, planned: Progress?, tables: Int, now: Minute) -> Bool {
   match (progress, planned) {
-    (some(:waiting), some(:played(table, from, _, _))) => 1 <= table <= tables and from >= now
+    (some(:waiting), some(:played(table, from, to, _))) => 1 <= table <= tables and now <= from < to
     (some(:playing(used, began)), some(:played(table, from, to, _))) =>
-      table == used and from == began and to >= now
+      table == used and from == began and to >= now and to > from
     (some(:waiting), _) | (some(:playing(_, _)), _) => false
     else => planned == progress
   }
@@ -163,6 +170,10 @@ pub spec fn is_on_course(night: Night, plan: Night, now: Minute) -> Bool {
 
 spec fn is_playing(tree: Bracket, place: [Side]) -> Bool {
   tree.progress_at(place) is some(:playing(_, _))
+}
+
+spec fn began_before(tree: Bracket, place: [Side], minute: Minute) -> Bool {
+  tree.progress_at(place) is some(:playing(_, from)) and from < minute
 }
 
 // How many starts and results are still to come.
