@@ -36,6 +36,7 @@ pub fn DryRun.new(take night: Night, now: Minute, length: fn(Size) -> Length) ->
         and began_before(night.tree, places[i], running[i].ends)
     }
 
+    proof running_match_has_begun(night.tree, place, minute)
     some(:match(_, _, :playing(_, from))) = night.tree.at(place) else panic("it's being played")
     running.push(Running { place, ends: end_time(from, minute, length) })
   }
@@ -142,6 +143,8 @@ fn places_in_play(section: Bracket) -> List<Place> {
 
 // When a match that began at `from` will end. A time that's far beyond any clock overflows here.
 pub fn end_time(from: Minute, now: Minute, length: fn(Size) -> Length) -> Minute {
+  proved require from <= now
+
   max(from + length(now - from), now)
 }
 
@@ -206,6 +209,15 @@ proof fn running_match_can_end(tree: Bracket, place: [Side], minute: Minute) {
 
   if tree is :match(top, bottom, _) and place.size > 0 {
     running_match_can_end(if place[0] == :top { top } else { bottom }, place[1..], minute)
+  }
+}
+
+proof fn running_match_has_begun(tree: Bracket, place: [Side], minute: Minute) {
+  require tally(tree, :recorded_after(minute)) == 0
+  claim if tree.progress_at(place) is some(:playing(_, from)) { from <= minute }
+
+  if tree is :match(top, bottom, _) and place.size > 0 {
+    running_match_has_begun(if place[0] == :top { top } else { bottom }, place[1..], minute)
   }
 }
 
