@@ -4,7 +4,7 @@ import ./bracket {
   is_next_match_waiting, is_over_by, is_same_but_for, tally,
 }
 import ./players { Player, is_same_name }
-import ./reshaping
+import ./reshaping { is_movable }
 
 pub const max_players = 64
 
@@ -117,6 +117,11 @@ pub fn Night.withdraw(edit self, seat: [Side]) {
 
 pub fn Night.swap(edit self, one: [Side], other: [Side]) {
   claim succeeds == reshaping.can_swap(old @tree, one, other)
+  claim succeeds
+    == old (is_movable(@tree, one)
+      and is_movable(@tree, other)
+      and not one.starts_with(other)
+      and not other.starts_with(one))
   claim reshaping.keeps_started_matches(old @tree, @tree) and has_same_play(@tree, old @tree)
   claim identical(@players, old @players) and @tables == old @tables
   claim if fails {
@@ -136,7 +141,11 @@ pub fn Night.swap(edit self, one: [Side], other: [Side]) {
 }
 
 pub fn Night.move(edit self, from: [Side], to: [Side]) {
-  claim succeeds == reshaping.can_move(old @tree, from, to)
+  claim succeeds
+    == old (is_movable(@tree, from)
+      and @tree.at(to) is not none
+      and is_next_match_waiting(@tree, to)
+      and not to.starts_with(from))
   claim if fails {
     identical(self, old self)
   } else {
@@ -146,6 +155,7 @@ pub fn Night.move(edit self, from: [Side], to: [Side]) {
   claim has_same_play(@tree, old @tree)
   claim identical(@players, old @players) and @tables == old @tables
 
+  proof bracket.next_match_decides_if_open(@tree, to)
   if not reshaping.can_move(@tree, from, to) { fail Refusal.locked }
   reshaping.move(edit @tree, from, to)
 }

@@ -39,7 +39,18 @@ pub spec fn is_yet_to_play(tree: Bracket, seat: [Side]) -> Bool {
   tree.occupant(seat) is not none and not seat.is_empty() and is_next_match_waiting(tree, seat)
 }
 
+// The section has no play in it, and nor has the match that it feeds.
+pub spec fn is_movable(tree: Bracket, place: [Side]) -> Bool {
+  not place.is_empty()
+    and is_next_match_waiting(tree, place)
+    and tree.at(place) is some(section)
+    and has_no_play(section)
+}
+
 pub fn can_lift(tree: Bracket, place: [Side]) -> Bool {
+  claim if is_in_order(tree) { result == is_movable(tree, place) }
+
+  proof if is_in_order(tree) { bracket.next_match_decides_if_open(tree, place) }
   section = tree.at(place) else return false
   not place.is_empty() and tree.is_open(place) and is_untouched(section)
 }
