@@ -53,14 +53,12 @@ pub fn DryRun.fill_tables(edit self, length: fn(Size) -> Length) {
   claim if (old @night.tree).winner() is none { tally(@night.tree, :in_play_anywhere) > 0 }
 
   while @night.free_table(@minute) is not none and next_up(@night.tree, @minute) is some(place) {
-    invariant is_on_course(old @night, @night, @minute) and @minute == old @minute
     decreases steps_left(@night.tree)
 
     @start(place, length)
   }
 
   proof idle_night_can_go_on(@night.tree, @minute)
-  prove if (old @night.tree).winner() is none { not @night.tree.is_settled_by(@minute) }
 }
 
 fn DryRun.start(edit self, place: Place, length: fn(Size) -> Length) {

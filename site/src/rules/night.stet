@@ -107,7 +107,6 @@ pub fn Night.withdraw(edit self, seat: [Side]) {
     not @players.has(id) and @has_same_players_but(id, old self)
   }
 
-  proof bracket.next_match_decides_if_open(@tree, seat)
   some(:seat(id)) = copy @tree.at(seat) else fail Refusal.no_such_player
   if @players.size <= 2 { fail Refusal.too_few }
   if not reshaping.can_lift(@tree, seat) { fail Refusal.locked }

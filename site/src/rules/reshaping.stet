@@ -81,10 +81,6 @@ pub proof fn players_can_swap(tree: Bracket, one: [Side], other: [Side]) {
 
   claim one == other or can_swap(tree, one, other)
 
-  bracket.next_match_decides_if_open(tree, one)
-
-  // The same argument covers the other seat.
-  bracket.next_match_decides_if_open(tree, other)
   seats_are_apart(tree, one, other)
 }
 
