@@ -1,11 +1,13 @@
 // Every kind of change, in any mix, beside a plain model of what README.md says that it does.
 import json
 import random
+import ../layout { Layout }
 import ./bracket { Bracket, Minute, Place, PlayerId, Progress, Side }
 import ./draws
 import ./forecast { Pace, usual_schedule }
 import ./hours { Hours }
 import ./journal { Change, Evening, Journal, Phase, read_journal }
+import ./odds { junction }
 import ./players { Player }
 import ./running
 import ./samples { versus }
@@ -199,6 +201,39 @@ fn any_change(model: Model, edit rng: random.Rng) -> Change {
   }
 }
 
+// The number that the board shows on the match where each two players would meet.
+fn meeting_numbers(tree: Bracket) -> Map<(PlayerId, PlayerId), Int> {
+  (board, seats) = (Layout(tree), tree.seats())
+  var numbers = Map<(PlayerId, PlayerId), Int>()
+  for one, seat in seats {
+    for other, other_seat in seats {
+      if one < other {
+        numbers[(one, other)] = board.node(junction(seat, other_seat)).number
+      }
+    }
+  }
+
+  numbers
+}
+
+// Once a night has begun, two players are called to the same number, unless a change picks up one
+// of them without the other.
+fn expect_steady_numbers(before: Evening, change: Change, after: Bracket) {
+  if before.phase == :planning or change is :redraw(_, _) | :back_to_planning { return }
+  lifted: List<Place> = match change {
+    :swap(one, other) => [one, other]
+    :move(from, _) => [from]
+    else => []
+  }
+
+  carried = lifted.filter_map(place => before.night.tree.at(place)?.players())
+  numbers = meeting_numbers(after)
+  for pair, number in meeting_numbers(before.night.tree) {
+    if carried.any(ids => ids.has(pair.0) != ids.has(pair.1)) { continue }
+    if numbers.get(pair) is some(now) { expect (change, pair, now) == (change, pair, number) }
+  }
+}
+
 // Returns the kind of each change that was tried, and whether it was accepted.
 fn try_changes(seed: Int) -> List<(Text, Bool)> {
   var rng = random.new(seed), tried = List<(Text, Bool)>()
@@ -213,6 +248,7 @@ fn try_changes(seed: Int) -> List<(Text, Bool)> {
   for _ in 0..80 {
     change = any_change(model, edit rng)
     expected = model.after(change)
+    before = copy evening
     var is_accepted = true
     _ = evening.apply(change) catch _ { is_accepted = false }
     expect (change, is_accepted) == (change, expected is not none)
@@ -222,6 +258,7 @@ fn try_changes(seed: Int) -> List<(Text, Bool)> {
     }
 
     expect model.is_same_as(evening)
+    expect_steady_numbers(before, change, evening.night.tree)
     expect usual_schedule(evening.night, evening.now(Moment.epoch()), evening.pace).winner()
       is not none
     tried.push((change.name, is_accepted))
