@@ -1,6 +1,6 @@
 // Where each seat and match is drawn. Players are in a column on the left, and each round has a
 // column after that, so a bye shows as a line that crosses a round without stopping.
-import ./rules/bracket { Bracket, Place, Side }
+import ./rules/bracket { Bracket, MatchNumber, Place, Side }
 import ./rules/targets { Target }
 
 const seat_width = 184.0
@@ -11,7 +11,7 @@ const row_height = 46.0
 const heading_height = 34.0
 
 // `y` is the middle of the node. A seat is in round 0, and has the number 0.
-pub data Node { key place: Place, round: Int, y: F64, number: Int = 0 }
+pub data Node { key place: Place, round: Int, y: F64, number: MatchNumber = 0 }
 
 pub fn round_left(round: Int) -> F64 {
   if round == 0 { 0.0 } else { seat_width + gap + F64(round - 1) * (match_width + gap) }
@@ -38,17 +38,19 @@ pub fn Layout.new(tree: Bracket) -> Layout {
   rounds = tree.rounds()
   var nodes = Map<Place, Node>(), height = heading_height
   for place in tree.places() {
-    if tree.at(place) is some(:seat(_)) {
+    if tree.at(place) is some(:match(_, _, _, number)) {
+      sides = Side.all.filter_map(side => nodes.get(place + [side])?.y)
+      nodes[place] = Node {
+        place,
+        round: rounds - place.size,
+        y: (sides[0] + sides[1]) / 2.0,
+        number,
+      }
+    } else {
       nodes[place] = Node { place, round: 0, y: height + row_height / 2.0 }
       height += row_height
-    } else {
-      sides = Side.all.filter_map(side => nodes.get(place + [side])?.y)
-      nodes[place] = Node { place, round: rounds - place.size, y: (sides[0] + sides[1]) / 2.0 }
     }
   }
-
-  matches = nodes.values().filter(node => node.round > 0).sorted_by(node => node.round)
-  for index, node in matches { nodes[node.place] = Node { ..node, number: index + 1 } }
 
   Layout { nodes, rounds, width: round_left(rounds + 1), height }
 }

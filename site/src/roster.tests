@@ -16,7 +16,7 @@ test "a latecomer fills a bye, and leaves a started match alone" {
   expect tab.is_disabled("Save")
   tab.type("Rating", "1500")
   tab.click("Save")
-  expect sides(tab, 1) == "Ana v Flo" and shown(tab, ".match.playing .name") == "Bo | Cy"
+  expect sides(tab, 5) == "Ana v Flo" and shown(tab, ".match.playing .name") == "Bo | Cy"
 }
 
 test "nobody joins once the final has started, even from a form that was already open" {

@@ -53,6 +53,16 @@ const ladder_rehearsal = `
   ]}
   `
 
+// The page that wrote this renumbered its matches, and showed Bo and Cy in match 3.
+const joined_during_play = `
+  {"roster":[{"name":"Ana"},{"name":"Bo"},{"name":"Cy"},{"name":"Di"},{"name":"Ed"}],"changes":[
+    {"withdraw":["top","bottom","bottom"]},
+    "rehearse",
+    {"start":[["bottom"],1110]},
+    {"add":[{"name":"Flo"},["top","top"]]}
+  ]}
+  `
+
 const drawn_from_a_hat = `
   {"roster":[
     {"name":"Ana"},{"name":"Bo"},{"name":"Cy"},{"name":"Di"},{"name":"Ed"},{"name":"Flo"}
@@ -65,7 +75,7 @@ fn three_players_with(changes: Str) -> Text {
 
 // Writes a section with its players' names, and how far each match has got.
 fn story(night: Night, section: Bracket) -> Text {
-  :match(top, bottom, progress) = section else return night.player(section.players()[0]).name
+  :match(top, bottom, progress, _) = section else return night.player(section.players()[0]).name
   state = match progress {
     :waiting => ""
     :playing(table, from) => ", table {table} from {from}"
@@ -128,6 +138,14 @@ test "the page shows a half-played night as it was left, and carries on with it"
   tab.click("Ivy wins match 3")
   tab.reload()
   expect sides(tab, 6) == "Ivy v Cy" and tab.count(css(".match.playing")) == 1
+}
+
+test "a saved night's matches have the numbers that they began the night with" with test_tabs {
+  tab = open_tab("/")
+  tab.store(:local, "night", joined_during_play)
+  expect [1, 2, 3, 4].map(number => sides(tab, number))
+    == ["Winner of 4 v Di", "Bo v Cy", "Winner of 1 v Winner of 2", "Ana v Flo"]
+  expect shown(tab, ".match.playing .when") == "Table 1 · 0 min in"
 }
 
 // Each of these once panicked the page.

@@ -6,6 +6,9 @@ pub type PlayerId = Int
 // A time, in minutes after the midnight that began the night's day.
 pub type Minute = Int
 
+// What a match is called, when its players are summoned and when they report.
+pub type MatchNumber = Int
+
 pub type Side = top | bottom
 pub Side is Json
 
@@ -25,7 +28,9 @@ pub type Progress =
 
 // A whole bracket, or any section of one. A match with a missing side can't be written, so a bye
 // is just a seat that's nearer to the final than the farthest one.
-pub type Bracket = seat(PlayerId) | match(top: Bracket, bottom: Bracket, progress: Progress)
+pub type Bracket =
+  | seat(PlayerId)
+  | match(top: Bracket, bottom: Bracket, progress: Progress, number: MatchNumber)
 
 pub fn Progress.winner(self) -> Side? {
   match self {
@@ -37,7 +42,7 @@ pub fn Progress.winner(self) -> Side? {
 // The section at a place, if there is one.
 pub fn Bracket.at(self, place: [Side]) -> read Bracket? {
   [side, ..] = place else return self
-  :match(top, bottom, _) = self else return none
+  :match(top, bottom, ..) = self else return none
   if side == :top { top.at(place[1..]) } else { bottom.at(place[1..]) }
 }
 
@@ -46,13 +51,13 @@ pub fn Bracket.is_open(self, place: [Side]) -> Bool {
   claim if result { @at(place) is not none }
 
   [side, ..] = place else return true
-  :match(top, bottom, :waiting) = self else return false
+  :match(top, bottom, :waiting, _) = self else return false
   if side == :top { top.is_open(place[1..]) } else { bottom.is_open(place[1..]) }
 }
 
 // The place of every seat and match, from top to bottom, with each match after its two sides.
 pub fn Bracket.places(self, prefix: [Side] = []) -> List<Place> {
-  :match(top, bottom, _) = self else return [prefix]
+  :match(top, bottom, ..) = self else return [prefix]
   var found = top.places(prefix + [Side.top]) + bottom.places(prefix + [Side.bottom])
   found.push(prefix)
   found
@@ -69,7 +74,7 @@ pub fn Bracket.seats(self) -> Map<PlayerId, Place> {
 
 // The number of matches on the longest road through the section.
 pub fn Bracket.rounds(self) -> Int {
-  :match(top, bottom, _) = self else return 0
+  :match(top, bottom, ..) = self else return 0
   1 + max(top.rounds(), bottom.rounds())
 }
 
@@ -79,7 +84,7 @@ pub fn Bracket.players(self) -> List<PlayerId> {
 
   match self {
     :seat(id) => [id]
-    :match(top, bottom, _) => top.players() + bottom.players()
+    :match(top, bottom, ..) => top.players() + bottom.players()
   }
 }
 
@@ -87,22 +92,22 @@ pub fn Bracket.players(self) -> List<PlayerId> {
 pub fn Bracket.is_settled_by(self, minute: Minute) -> Bool {
   match self {
     :seat(_) => true
-    :match(_, _, :played(_, _, end, _)) | :match(_, _, :awarded(end, _)) => end <= minute
-    :match(_, _, _) => false
+    :match(_, _, :played(_, _, end, _), _) | :match(_, _, :awarded(end, _), _) => end <= minute
+    :match(..) => false
   }
 }
 
 // Who has come out of the section, if that's known.
 pub fn Bracket.winner(self) -> PlayerId? {
   claim if is_in_order(self) {
-    (result is none) == (self is :match(_, _, :waiting | :playing(_, _)))
+    (result is none) == (self is :match(_, _, :waiting | :playing(_, _), _))
   }
 
   claim if result is some(id) { has_won_through(self, id) }
 
   match self {
     :seat(id) => id
-    :match(top, bottom, progress) => match try progress.winner() {
+    :match(top, bottom, progress, _) => match try progress.winner() {
       :top => top.winner()
       :bottom => bottom.winner()
     }
@@ -118,7 +123,7 @@ pub fn Bracket.is_table_free(self, table: Int, from: Minute) -> Bool {
   claim if result { tally(self, :in_play(table)) == 0 }
   claim result or tally(self, :in_play(table)) > 0 or tally(self, :recorded_after(from)) > 0
 
-  :match(top, bottom, progress) = self else return true
+  :match(top, bottom, progress, _) = self else return true
   is_in_the_way = match progress {
     :playing(used, _) => used == table
     :played(used, _, end, _) => used == table and end > from
@@ -136,7 +141,7 @@ pub fn Bracket.highest_busy_table(self) -> Int {
 
   claim result == 0 or tally(self, :in_play(result)) > 0
 
-  :match(top, bottom, progress) = self else return 0
+  :match(top, bottom, progress, _) = self else return 0
   own = if progress is :playing(table, _) { table } else { 0 }
   max(own, max(top.highest_busy_table(), bottom.highest_busy_table()))
 }
@@ -148,7 +153,7 @@ pub fn Bracket.caught_up(self, minute: Minute) -> Minute {
     (tally(self, :recorded_after(later)) == 0 and later >= minute) == (later >= result)
   }
 
-  :match(top, bottom, progress) = self else return minute
+  :match(top, bottom, progress, _) = self else return minute
   own = match progress {
     :waiting => minute
     :playing(_, at) | :awarded(at, _) => max(minute, at)
@@ -162,6 +167,7 @@ pub fn Bracket.caught_up(self, minute: Minute) -> Minute {
 // simply the sum of those in the sections, however they're arranged.
 pub type Fact =
   | entry(PlayerId)
+  | numbered(MatchNumber)
   | table_taken(table: Int, minute: Minute)
   | in_play(table: Int)
   | in_play_anywhere
@@ -172,8 +178,9 @@ pub type Fact =
 
 // Whether the section's last match, or its one seat, is a case of the fact.
 pub spec fn shows(section: Bracket, fact: Fact) -> Bool {
-  :match(_, _, progress) = section else return section is :seat(id) and fact == :entry(id)
+  :match(_, _, progress, number) = section else return section is :seat(id) and fact == :entry(id)
   match (progress, fact) {
+    (_, :numbered(called)) => called == number
     (:waiting, _) => false
     (_, :started(whole)) => whole == section
     (:playing(used, _), :in_play(table)) => used == table
@@ -191,13 +198,13 @@ pub spec fn tally(section: Bracket, fact: Fact) -> Int {
   claim result >= 0
 
   here = if shows(section, fact) { 1 } else { 0 }
-  :match(top, bottom, _) = section else return here
+  :match(top, bottom, ..) = section else return here
   here + tally(top, fact) + tally(bottom, fact)
 }
 
 // This is kept apart from `is_settled_by`, so that a slip there can't also weaken the rule.
 pub spec fn is_over_by(section: Bracket, minute: Minute) -> Bool {
-  :match(_, _, progress) = section else return true
+  :match(_, _, progress, _) = section else return true
   match progress {
     :waiting | :playing(_, _) => false
     :played(_, _, to, _) => minute >= to
@@ -207,7 +214,7 @@ pub spec fn is_over_by(section: Bracket, minute: Minute) -> Bool {
 
 // No match began before both of the matches that feed it had ended, or ended before it began.
 pub spec fn is_in_order(bracket: Bracket) -> Bool {
-  :match(top, bottom, progress) = bracket else return true
+  :match(top, bottom, progress, _) = bracket else return true
   is_in_order(top) and is_in_order(bottom) and match progress {
     :waiting => true
     :playing(_, from) | :awarded(from, _) => is_over_by(top, from) and is_over_by(bottom, from)
@@ -219,10 +226,10 @@ pub spec fn is_in_order(bracket: Bracket) -> Bool {
 pub spec fn has_won_through(section: Bracket, id: PlayerId) -> Bool {
   match section {
     :seat(seated) => seated == id
-    :match(top, _, :played(_, _, _, :top) | :awarded(_, :top)) => has_won_through(top, id)
-    :match(_, bottom, :played(_, _, _, :bottom) | :awarded(_, :bottom)) =>
+    :match(top, _, :played(_, _, _, :top) | :awarded(_, :top), _) => has_won_through(top, id)
+    :match(_, bottom, :played(_, _, _, :bottom) | :awarded(_, :bottom), _) =>
       has_won_through(bottom, id)
-    :match(_, _, :waiting | :playing(_, _)) => false
+    :match(_, _, :waiting | :playing(_, _), _) => false
   }
 }
 
@@ -233,7 +240,7 @@ pub spec fn Bracket.occupant(self, place: [Side]) -> PlayerId? {
 
 // How far the match at a place has got, if there's one there.
 pub spec fn Bracket.progress_at(self, place: [Side]) -> Progress? {
-  if @at(place) is some(:match(_, _, progress)) { progress } else { none }
+  if @at(place) is some(:match(_, _, progress, _)) { progress } else { none }
 }
 
 // Every seat and match is the same in both, apart from how far the match at `place` has got.
@@ -245,8 +252,9 @@ pub spec fn is_same_but_for(before: Bracket, after: Bracket, place: [Side]) -> B
     }
   }
 
-  :match(top, bottom, progress) = before else return false
-  :match(new_top, new_bottom, new_progress) = after else return false
+  :match(top, bottom, progress, number) = before else return false
+  :match(new_top, new_bottom, new_progress, new_number) = after else return false
+  if new_number != number { return false }
   [side, ..] = place else return new_top == top and new_bottom == bottom
   new_progress == progress and match side {
     :top => is_same_but_for(top, new_top, place[1..]) and new_bottom == bottom
@@ -256,7 +264,7 @@ pub spec fn is_same_but_for(before: Bracket, after: Bracket, place: [Side]) -> B
 
 // Whether the place is the final's, or feeds a match that hasn't started.
 pub spec fn is_next_match_waiting(tree: Bracket, place: [Side]) -> Bool {
-  place.is_empty() or tree.at(place[..place.size - 1]) is some(:match(_, _, :waiting))
+  place.is_empty() or tree.at(place[..place.size - 1]) is some(:match(_, _, :waiting, _))
 }
 
 // A match can't start before those that feed it, so the next one speaks for all that follow.
@@ -264,18 +272,18 @@ pub proof fn next_match_decides_if_open(tree: Bracket, place: [Side]) {
   require is_in_order(tree)
   claim tree.is_open(place) == (tree.at(place) is not none and is_next_match_waiting(tree, place))
 
-  if tree is :match(top, bottom, _) and place.size > 0 {
+  if tree is :match(top, bottom, ..) and place.size > 0 {
     next_match_decides_if_open(if place[0] == :top { top } else { bottom }, place[1..])
   }
 }
 
 pub proof fn unfinished_match_is_open(tree: Bracket, place: [Side]) {
   require is_in_order(tree)
-  claim if tree.at(place) is some(:match(_, _, progress)) and progress.winner() is none {
+  claim if tree.at(place) is some(:match(_, _, progress, _)) and progress.winner() is none {
     tree.is_open(place)
   }
 
-  if tree is :match(top, bottom, _) and place.size > 0 {
+  if tree is :match(top, bottom, ..) and place.size > 0 {
     unfinished_match_is_open(if place[0] == :top { top } else { bottom }, place[1..])
   }
 }
@@ -308,6 +316,6 @@ pub fn Bracket.put(edit self, place: [Side], take section: Bracket) {
     return
   }
 
-  :match(top, bottom, _) = edit self else panic("an open place exists")
+  :match(top, bottom, ..) = edit self else panic("an open place exists")
   if side == :top { top.put(place[1..], section) } else { bottom.put(place[1..], section) }
 }

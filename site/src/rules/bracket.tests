@@ -1,5 +1,5 @@
 fn three_players(progress: Progress) -> Bracket {
-  :match(:match(:seat(0), :seat(1), progress), :seat(2), :waiting)
+  :match(:match(:seat(0), :seat(1), progress, 1), :seat(2), :waiting, 2)
 }
 
 test "a place leads from the final to a section" {

@@ -2,7 +2,7 @@
 import json
 import random
 import ../layout { Layout }
-import ./bracket { Bracket, Minute, Place, PlayerId, Progress, Side }
+import ./bracket { Bracket, MatchNumber, Minute, Place, PlayerId, Progress, Side }
 import ./draws
 import ./forecast { Pace, usual_schedule }
 import ./hours { Hours }
@@ -16,6 +16,7 @@ data Model {
   tree: Bracket,
   players: Map<PlayerId, Player>,
   arrivals: Int,
+  highest_number: MatchNumber,
   tables: Int = 4,
   hours: Hours = Hours {},
   pace: Pace = Pace {},
@@ -27,40 +28,41 @@ data Model {
 const hole = Bracket.seat(-1)
 
 fn sections(tree: Bracket, place: Place) -> List<(Place, Bracket)> {
-  :match(top, bottom, _) = tree else return [(place, tree)]
+  :match(top, bottom, ..) = tree else return [(place, tree)]
   sections(top, place + [Side.top]) + sections(bottom, place + [Side.bottom]) + [(place, tree)]
 }
 
 fn replaced(tree: Bracket, place: [Side], section: Bracket) -> Bracket {
   match (tree, place.first()) {
-    (:match(top, bottom, progress), some(:top)) =>
-      :match(replaced(top, place[1..], section), bottom, progress)
-    (:match(top, bottom, progress), some(:bottom)) =>
-      :match(top, replaced(bottom, place[1..], section), progress)
+    (:match(top, bottom, progress, number), some(:top)) =>
+      :match(replaced(top, place[1..], section), bottom, progress, number)
+    (:match(top, bottom, progress, number), some(:bottom)) =>
+      :match(top, replaced(bottom, place[1..], section), progress, number)
     else => section
   }
 }
 
 fn without_hole(tree: Bracket) -> Bracket {
-  :match(top, bottom, progress) = tree else return tree
+  :match(top, bottom, progress, number) = tree else return tree
   if top == hole { return bottom }
   if bottom == hole { return top }
-  :match(without_hole(top), without_hole(bottom), progress)
+  :match(without_hole(top), without_hole(bottom), progress, number)
 }
 
 fn cleared(tree: Bracket) -> Bracket {
-  if tree is :match(top, bottom, _) { versus(cleared(top), cleared(bottom)) } else { tree }
+  :match(top, bottom, _, number) = tree else return tree
+  versus(cleared(top), cleared(bottom), number: number)
 }
 
 fn has_ended(section: Bracket, now: Minute) -> Bool {
   section is :seat(_)
-    or (section is :match(_, _, :played(_, _, end, _) | :awarded(end, _)) and end <= now)
+    or (section is :match(_, _, :played(_, _, end, _) | :awarded(end, _), _) and end <= now)
 }
 
 // The section at a place, unless it's inside a match that has started.
 fn Model.reach(self, place: Place) -> Bracket? {
   around = sections(@tree, []).filter(it => place.starts_with(it.0))
-  if around.any(it => it.0 != place and it.1 is not :match(_, _, :waiting)) { return none }
+  if around.any(it => it.0 != place and it.1 is not :match(_, _, :waiting, _)) { return none }
   around.first_where(it => it.0 == place)?.1
 }
 
@@ -71,8 +73,8 @@ fn Model.lift(self, place: Place) -> Bracket? {
 
 fn Model.is_table_taken(self, table: Int, now: Minute) -> Bool {
   sections(@tree, []).any(it => match it.1 {
-    :match(_, _, :playing(used, _)) => used == table
-    :match(_, _, :played(used, _, end, _)) => used == table and end > now
+    :match(_, _, :playing(used, _), _) => used == table
+    :match(_, _, :played(used, _, end, _), _) => used == table and end > now
     else => false
   })
 }
@@ -87,12 +89,34 @@ fn Model.with_player(self, id: PlayerId, player: Player) -> Model? {
 
 fn Model.with_tree(self, tree: Bracket) -> Model { Model { ..self, tree } }
 
+fn Model.numbered_afresh(self) -> Model {
+  matches = sections(@tree, []).filter(it => it.1 is :match(..)).map(it => it.0)
+  var tree = copy @tree
+  for index, place in matches.sorted_by(it => -it.size) {
+    some(:match(top, bottom, progress, _)) = tree.at(place) else panic("it's a match")
+    tree = replaced(tree, place, :match(top, bottom, progress, index + 1))
+  }
+
+  Model { ..self, tree, highest_number: matches.size }
+}
+
 // It's none if the change should be refused.
 fn Model.after(self, change: Change) -> Model? {
+  after = try @changed(change)
+  if after.phase == :planning or change is :redraw(_, _) { after.numbered_afresh() } else { after }
+}
+
+fn Model.changed(self, change: Change) -> Model? {
+  unused = @highest_number + 1
   match change {
     :add(player, against) => {
-      tree = replaced(@tree, against, versus(try @reach(against), :seat(@arrivals)))
-      Model { ..try @with_player(@arrivals, player), tree, arrivals: @arrivals + 1 }
+      tree = replaced(@tree, against, versus(try @reach(against), :seat(@arrivals), number: unused))
+      Model {
+        ..try @with_player(@arrivals, player),
+        tree,
+        arrivals: @arrivals + 1,
+        highest_number: unused,
+      }
     }
     :revise(id, player) => if @players.has(id) { @with_player(id, player) } else { none }
     :withdraw(seat) => {
@@ -109,14 +133,16 @@ fn Model.after(self, change: Change) -> Model? {
     :move(from, to) => {
       if to.starts_with(from) { return none }
       (section, rest) = (try @lift(from), @with_tree(replaced(@tree, from, hole)))
-      @with_tree(without_hole(replaced(rest.tree, to, versus(try rest.reach(to), section))))
+      tree = replaced(rest.tree, to, versus(try rest.reach(to), section, number: unused))
+      Model { ..self, tree: without_hole(tree), highest_number: unused }
     }
     :redraw(shape, seeds) => {
       if @tree != cleared(@tree) or seeds.sorted() != @players.keys().sorted() { return none }
       @with_tree(draws.draw(shape, seeds))
     }
     :set_tables(tables) => {
-      if sections(@tree, []).any(it => it.1 is :match(_, _, :playing(used, _)) and used > tables) {
+      if sections(@tree, [])
+          .any(it => it.1 is :match(_, _, :playing(used, _), _) and used > tables) {
         return none
       }
 
@@ -129,8 +155,8 @@ fn Model.after(self, change: Change) -> Model? {
     :skip_to(now) => Model { ..self, clock: max(@clock, now) }
     :back_to_planning => Model { ..self, tree: cleared(@tree), phase: :planning }
     :reset(place) => {
-      :match(top, bottom, _) = try @reach(place) else return none
-      @with_tree(replaced(@tree, place, versus(top, bottom)))
+      :match(top, bottom, _, number) = try @reach(place) else return none
+      @with_tree(replaced(@tree, place, versus(top, bottom, number: number)))
     }
     :start(place, now) => @played(place, now, progress => {
       table =
@@ -151,9 +177,9 @@ fn Model.begun(self, phase: Phase, clock: Minute) -> Model? {
 }
 
 fn Model.played(self, place: Place, now: Minute, next: fn(Progress) -> Progress?) -> Model? {
-  :match(top, bottom, progress) = try @reach(place) else return none
+  :match(top, bottom, progress, number) = try @reach(place) else return none
   if @phase == :planning or not has_ended(top, now) or not has_ended(bottom, now) { return none }
-  tree = replaced(@tree, place, :match(top, bottom, try next(progress)))
+  tree = replaced(@tree, place, :match(top, bottom, try next(progress), number))
   Model { ..self, tree, clock: max(@clock, now) }
 }
 
@@ -170,7 +196,7 @@ fn any_change(model: Model, edit rng: random.Rng) -> Change {
   places = everything.map(it => it.0) + [List.filled(9, Side.top)]
   (one, other) = (places[rng.below(places.size)], places[rng.below(places.size)])
   ready = everything.filter(it => {
-    it.1 is :match(top, bottom, _)
+    it.1 is :match(top, bottom, ..)
       and has_ended(top, model.clock)
       and has_ended(bottom, model.clock)
   })
@@ -243,6 +269,7 @@ fn try_changes(seed: Int) -> List<(Text, Bool)> {
     tree: evening.night.tree,
     players: evening.night.players,
     arrivals: roster.size,
+    highest_number: roster.size - 1,
   }
 
   for _ in 0..80 {

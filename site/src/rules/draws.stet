@@ -7,6 +7,9 @@ import ./players { Player }
 pub type Shape = balanced | ladder
 pub Shape is Json
 
+// A draw's matches get their numbers when a night takes it.
+const unnumbered = 0
+
 // Those who come first in `seeds` get the byes and the easier opponents.
 pub fn draw(shape: Shape, seeds: [PlayerId]) -> Bracket {
   if seeds.is_empty() { fail Refusal.too_few }
@@ -22,13 +25,18 @@ pub fn draw(shape: Shape, seeds: [PlayerId]) -> Bracket {
 fn balanced(seeds: [PlayerId], seed: Int, width: Int) -> Bracket {
   opponent = 2 * width - 1 - seed
   if opponent >= seeds.size { return :seat(seeds[seed]) }
-  :match(balanced(seeds, seed, 2 * width), balanced(seeds, opponent, 2 * width), :waiting)
+  :match(
+    balanced(seeds, seed, 2 * width),
+    balanced(seeds, opponent, 2 * width),
+    :waiting,
+    unnumbered,
+  )
 }
 
 // Each seed waits for the winner of all those below.
 fn ladder(seeds: [PlayerId]) -> Bracket {
   if seeds.size == 1 { return :seat(seeds[0]) }
-  :match(:seat(seeds[0]), ladder(seeds[1..]), :waiting)
+  :match(:seat(seeds[0]), ladder(seeds[1..]), :waiting, unnumbered)
 }
 
 pub fn strongest_first(night: Night) -> List<PlayerId> {
@@ -39,8 +47,8 @@ pub fn strongest_first(night: Night) -> List<PlayerId> {
 // several such players, it's the lowest rated.
 pub fn place_for_newcomer(night: Night) -> Place {
   tree = night.tree
-  rivals =
-    tree.places().filter(it => tree.is_open(it) and tree.at(it) is not some(:match(_, _, :waiting)))
+  rivals = tree.places()
+    .filter(it => tree.is_open(it) and tree.at(it) is not some(:match(_, _, :waiting, _)))
   rivals.min_by(place => {
     rating = tree.at(place)?.winner().map(id => night.player(id).rating)
     has_bye = tree.at(place) is some(:seat(_)) and place.size < tree.rounds()

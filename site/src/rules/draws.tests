@@ -45,12 +45,12 @@ test "a latecomer plays someone who still has a bye, or else has the shortest ro
 ) {
   var night = half_played_night(picks, seed).0
   tree = copy night.tree
-  if tree is not :match(_, _, :waiting) { return }
+  if tree is not :match(_, _, :waiting, _) { return }
 
   // Those who are waiting for a match, or playing for a place in one.
   rivals = tree.places().filter(place => {
-    tree.at(place) is not some(:match(_, _, :waiting))
-      and tree.at(place[..place.size - 1]) is some(:match(_, _, :waiting))
+    tree.at(place) is not some(:match(_, _, :waiting, _))
+      and tree.at(place[..place.size - 1]) is some(:match(_, _, :waiting, _))
   })
 
   with_byes =

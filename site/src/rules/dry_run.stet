@@ -37,7 +37,7 @@ pub fn DryRun.new(take night: Night, now: Minute, length: fn(Size) -> Length) ->
     }
 
     proof running_match_has_begun(night.tree, place, minute)
-    some(:match(_, _, :playing(_, from))) = night.tree.at(place) else panic("it's being played")
+    some(:match(_, _, :playing(_, from), _)) = night.tree.at(place) else panic("it's being played")
     running.push(Running { place, ends: end_time(from, minute, length) })
   }
 
@@ -115,7 +115,7 @@ pub fn next_up(section: Bracket, now: Minute) -> Place? {
     section.progress_at(place) == :waiting and are_feeders_over(section, place, now)
   }
 
-  :match(top, bottom, :waiting) = section else return none
+  :match(top, bottom, :waiting, _) = section else return none
   if top.is_settled_by(now) and bottom.is_settled_by(now) { return Place() }
   match (next_up(top, now), next_up(bottom, now)) {
     (some(upper), some(lower)) if lower.size > upper.size => [Side.bottom] + lower
@@ -132,7 +132,7 @@ fn places_in_play(section: Bracket) -> List<Place> {
     every earlier in 0..later { result[earlier] != result[later] }
   }
 
-  :match(top, bottom, progress) = section else return []
+  :match(top, bottom, progress, _) = section else return []
   var found = places_in_play(top).map(place => [Side.top] + place)
     + places_in_play(bottom).map(place => [Side.bottom] + place)
   if progress is :playing(_, _) { found.push([]) }
@@ -181,7 +181,7 @@ spec fn began_before(tree: Bracket, place: [Side], minute: Minute) -> Bool {
 pub spec fn steps_left(tree: Bracket) -> Int {
   claim result >= 0
 
-  :match(top, bottom, progress) = tree else return 0
+  :match(top, bottom, progress, _) = tree else return 0
   steps_left(top) + steps_left(bottom) + steps_of(progress)
 }
 
@@ -205,7 +205,7 @@ proof fn running_match_can_end(tree: Bracket, place: [Side], minute: Minute) {
     and tally(tree, :recorded_after(minute)) == 0
   claim are_feeders_over(tree, place, minute) and is_next_match_waiting(tree, place)
 
-  if tree is :match(top, bottom, _) and place.size > 0 {
+  if tree is :match(top, bottom, ..) and place.size > 0 {
     running_match_can_end(if place[0] == :top { top } else { bottom }, place[1..], minute)
   }
 }
@@ -214,7 +214,7 @@ proof fn running_match_has_begun(tree: Bracket, place: [Side], minute: Minute) {
   require tally(tree, :recorded_after(minute)) == 0
   claim if tree.progress_at(place) is some(:playing(_, from)) { from <= minute }
 
-  if tree is :match(top, bottom, _) and place.size > 0 {
+  if tree is :match(top, bottom, ..) and place.size > 0 {
     running_match_has_begun(if place[0] == :top { top } else { bottom }, place[1..], minute)
   }
 }
@@ -231,7 +231,7 @@ proof fn idle_night_can_go_on(tree: Bracket, minute: Minute) {
       and (tree.is_settled_by(minute) or next_up(tree, minute) is not none)
   }
 
-  if tree is :match(top, bottom, _) {
+  if tree is :match(top, bottom, ..) {
     idle_night_can_go_on(top, minute)
     idle_night_can_go_on(bottom, minute)
   }

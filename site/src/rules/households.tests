@@ -61,7 +61,7 @@ test "each swap puts its pair's meeting off, and taking them all comes to an end
 
 // Each pair of housemates who are still in, and how many rounds before the final they could meet.
 fn clashes(night: Night, section: Bracket, depth: Int) -> List<(PlayerId, PlayerId, Int)> {
-  :match(top, bottom, _) = section else return []
+  :match(top, bottom, ..) = section else return []
   still_in = survivors(night.tree)
   var found = clashes(night, top, depth + 1) + clashes(night, bottom, depth + 1)
   for one in top.players().filter(id => still_in.has(id)) {

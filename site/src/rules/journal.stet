@@ -121,6 +121,9 @@ pub fn Evening.apply(edit self, change: Change) {
   }
 
   if change is :skip_to(now) | :start(_, now) | :decide(_, _, now) { @latest = max(@latest, now) }
+
+  // Until the night begins, nobody is called by number, so the numbers follow the shape.
+  if @phase == :planning { @night.renumber() }
 }
 
 pub fn Journal.replay(self) -> Evening {
@@ -137,7 +140,7 @@ pub fn Journal.record(edit self, changes: [Change]) {
   var evening = @replay()
   for change in changes {
     // This isn't in `apply`, since the page once let it happen, and those nights must still load.
-    if change is :add(_, _) and evening.night.tree is not :match(_, _, :waiting) {
+    if change is :add(_, _) and evening.night.tree is not :match(_, _, :waiting, _) {
       fail Refusal.too_late
     }
 

@@ -1,8 +1,9 @@
 // A knockout night. Only this file can change one, and every change has to keep its claims.
 import ./bracket {
-  Bracket, Fact, Minute, Place, PlayerId, are_apart, Progress, Side, is_in_order,
+  Bracket, Fact, MatchNumber, Minute, Place, PlayerId, are_apart, Progress, Side, is_in_order,
   is_next_match_waiting, is_over_by, is_same_but_for, tally,
 }
+import ./numbering { number_afresh }
 import ./players { Player, is_same_name }
 import ./reshaping { is_movable }
 
@@ -32,6 +33,8 @@ pub type Night {
   pub readonly tree: Bracket,
   pub readonly tables: TableCount = 4,
   next_id: PlayerId,
+  // The one after the highest that's been used since the matches were last numbered afresh.
+  pub readonly next_number: MatchNumber,
 }
   // Every player enters in exactly one place, and nobody else does.
   claim every id: PlayerId {
@@ -51,7 +54,7 @@ pub type Night {
 pub fn Night.new(take first: Player) -> Night {
   var arrived = Map<PlayerId, Player>()
   arrived[0] = first
-  Night { players: arrived, tree: :seat(0), next_id: 1 }
+  Night { players: arrived, tree: :seat(0), next_id: 1, next_number: 1 }
 }
 
 pub fn Night.player(self, id: PlayerId) -> read Player {
@@ -72,7 +75,7 @@ pub fn Night.add(edit self, take player: Player, against: [Side]) {
   }
 
   claim if succeeds {
-    @tree.at(against) is some(:match(rival, :seat(id), :waiting))
+    @tree.at(against) is some(:match(rival, :seat(id), :waiting, _))
       and rival == (old @tree).at(against)
       and id == old @next_id
   }
@@ -81,9 +84,10 @@ pub fn Night.add(edit self, take player: Player, against: [Side]) {
   if @players.size >= max_players { fail Refusal.too_many }
   if @players.any((_, other) => is_same_name(other.name, player.name)) { fail Refusal.name_taken }
   if not @tree.is_open(against) { fail Refusal.locked }
-  reshaping.graft(edit @tree, against, :seat(@next_id))
+  reshaping.graft(edit @tree, against, :seat(@next_id), @next_number)
   @players[@next_id] = player
   @next_id += 1
+  @next_number += 1
 }
 
 pub fn Night.revise(edit self, id: PlayerId, take player: Player) {
@@ -156,7 +160,8 @@ pub fn Night.move(edit self, from: [Side], to: [Side]) {
 
   proof bracket.next_match_decides_if_open(@tree, to)
   if not reshaping.can_move(@tree, from, to) { fail Refusal.locked }
-  reshaping.move(edit @tree, from, to)
+  reshaping.move(edit @tree, from, to, @next_number)
+  @next_number += 1
 }
 
 // Takes a whole new draw, however it was made, if it seats the same players.
@@ -176,7 +181,10 @@ pub fn Night.redraw(edit self, take draw: Bracket) {
   }
 
   @tree = draw
+  @next_number = number_afresh(edit @tree)
 }
+
+pub fn Night.renumber(edit self) { @next_number = number_afresh(edit @tree) }
 
 pub fn Night.set_tables(edit self, tables: TableCount) {
   claim succeeds == every table: Int { table <= tables or tally(old @tree, :in_play(table)) == 0 }
@@ -221,11 +229,11 @@ pub fn Night.start(edit self, place: [Side], now: Minute) {
   }
 
   proof bracket.unfinished_match_is_open(@tree, place)
-  some(:match(top, bottom, :waiting)) = @tree.at(place) else fail Refusal.locked
+  some(:match(top, bottom, :waiting, number)) = @tree.at(place) else fail Refusal.locked
   if not @tree.is_open(place) { fail Refusal.locked }
   if not top.is_settled_by(now) or not bottom.is_settled_by(now) { fail Refusal.not_ready }
   table = @free_table(now) else fail Refusal.no_free_table
-  @tree.put(place, :match(top, bottom, :playing(table, now)))
+  @tree.put(place, :match(top, bottom, :playing(table, now), number))
 }
 
 // Takes back a start or a result that was a mistake.
@@ -236,9 +244,9 @@ pub fn Night.reset(edit self, place: [Side]) {
   claim if succeeds { @tree.progress_at(place) == :waiting }
 
   proof bracket.next_match_decides_if_open(@tree, place)
-  some(:match(top, bottom, _)) = @tree.at(place) else fail Refusal.no_such_match
+  some(:match(top, bottom, _, number)) = @tree.at(place) else fail Refusal.no_such_match
   if not @tree.is_open(place) { fail Refusal.locked }
-  @tree.put(place, :match(top, bottom, :waiting))
+  @tree.put(place, :match(top, bottom, :waiting, number))
 }
 
 // Records a result. One that was wrong can be corrected until the winner's next match starts.
@@ -247,7 +255,7 @@ pub fn Night.decide(edit self, place: [Side], winner: Side, now: Minute) {
     == old (are_feeders_over(@tree, place, now) and is_next_match_waiting(@tree, place))
   claim if fails { identical(self, old self) } else { @changes_only(place, old self) }
   claim if succeeds {
-    @tree.at(place) is some(:match(_, _, after)) and after.winner() == winner
+    @tree.at(place) is some(:match(_, _, after, _)) and after.winner() == winner
   }
 
   // A result keeps the match's table and start, and a correction keeps its end too.
@@ -261,7 +269,7 @@ pub fn Night.decide(edit self, place: [Side], winner: Side, now: Minute) {
   }
 
   proof bracket.next_match_decides_if_open(@tree, place)
-  some(:match(top, bottom, progress)) = @tree.at(place) else fail Refusal.no_such_match
+  some(:match(top, bottom, progress, number)) = @tree.at(place) else fail Refusal.no_such_match
   if not @tree.is_open(place) { fail Refusal.locked }
   if not top.is_settled_by(now) or not bottom.is_settled_by(now) { fail Refusal.not_ready }
   decided: Progress = match progress {
@@ -271,7 +279,7 @@ pub fn Night.decide(edit self, place: [Side], winner: Side, now: Minute) {
     :awarded(at, _) => :awarded(at, winner)
   }
 
-  @tree.put(place, :match(top, bottom, decided))
+  @tree.put(place, :match(top, bottom, decided, number))
 }
 
 pub fn Night.clear_results(edit self) {
@@ -301,12 +309,14 @@ pub spec fn Night.changes_only(self, place: [Side], before: Night) -> Bool {
 }
 
 pub spec fn are_feeders_over(tree: Bracket, place: [Side], minute: Minute) -> Bool {
-  tree.at(place) is some(:match(top, bottom, _))
+  tree.at(place) is some(:match(top, bottom, ..))
     and is_over_by(top, minute)
     and is_over_by(bottom, minute)
 }
 
 // The same matches have started, with the same players, tables, times and results.
 spec fn has_same_play(one: Bracket, other: Bracket) -> Bool {
-  every fact: Fact { fact is :entry(_) or tally(one, fact) == tally(other, fact) }
+  every fact: Fact {
+    fact is :entry(_) | :numbered(_) or tally(one, fact) == tally(other, fact)
+  }
 }

@@ -64,7 +64,8 @@ test "a result can be corrected until the next match starts" {
   night.start([:bottom], 0)
   night.decide([:bottom], :top, 30)
   night.decide([:bottom], :bottom, 35)
-  expect night.tree.at([:bottom]) == Bracket.match(:seat(1), :seat(2), :played(1, 0, 30, :bottom))
+  expect night.tree.at([:bottom])
+    == Bracket.match(:seat(1), :seat(2), :played(1, 0, 30, :bottom), 1)
   night.start([], 35)
   expect night.decide([:bottom], :top, 36) fails Refusal.locked
   expect night.withdraw([:top]) fails Refusal.locked

@@ -13,7 +13,7 @@ pub fn chances(night: Night, section: Bracket) -> Map<PlayerId, F64> {
   var found = Map<PlayerId, F64>()
   if section.winner() is some(id) {
     found[id] = 1.0
-  } else if section is :match(top, bottom, _) {
+  } else if section is :match(top, bottom, ..) {
     (upper, lower) = (chances(night, top), chances(night, bottom))
     for id, reaches in upper { found[id] = reaches * chance_against(night, id, lower) }
     for id, reaches in lower { found[id] = reaches * chance_against(night, id, upper) }
@@ -88,7 +88,7 @@ pub data Meeting { place: Place, chance: F64? }
 pub fn meeting(night: Night, one: PlayerId, other: PlayerId) -> Meeting? {
   seats = night.tree.seats()
   place = junction(try seats.get(one), try seats.get(other))
-  some(:match(top, bottom, _)) = night.tree.at(place) else return none
+  some(:match(top, bottom, ..)) = night.tree.at(place) else return none
   var arrivals = chances(night, top)
   for id, chance in chances(night, bottom) { arrivals[id] = chance }
   match (arrivals.get(one), arrivals.get(other)) {

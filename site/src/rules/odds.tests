@@ -36,7 +36,7 @@ data Outcome { winner: PlayerId, chance: F64, met: List<(PlayerId, PlayerId, Pla
 
 // Every way that's left, given the results so far.
 fn outcomes(night: Night, section: Bracket, place: Place) -> List<Outcome> {
-  :match(top, bottom, progress) =
+  :match(top, bottom, progress, _) =
     section else return [Outcome { winner: section.players()[0], chance: 1.0 }]
   var found = List<Outcome>()
   for one in outcomes(night, top, place + [Side.top]) {
@@ -89,7 +89,7 @@ test "the chances agree with listing every outcome" (picks: [u8; 6], seed: u16) 
     }
 
     for place in night.tree.places() {
-      some(:match(top, bottom, :waiting | :playing(_, _))) = night.tree.at(place) else continue
+      some(:match(top, bottom, :waiting | :playing(_, _), _)) = night.tree.at(place) else continue
       ways = outcomes(night, night.tree.at(place) else top, place)
       won = ways.filter(it => top.players().has(it.winner))
       expect is_chance_of(section_chance(night, top, bottom), won)

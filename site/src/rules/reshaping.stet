@@ -1,6 +1,6 @@
 // Swapping and moving sections. Each of these is proved to lose nothing and to repeat nothing.
 import ./bracket {
-  Bracket, Fact, Place, Side, are_apart, is_in_order, is_next_match_waiting, tally,
+  Bracket, Fact, MatchNumber, Place, Side, are_apart, is_in_order, is_next_match_waiting, tally,
 }
 
 // Whether no match in the section has started. Only such a section can be picked up.
@@ -8,14 +8,14 @@ pub fn is_untouched(section: Bracket) -> Bool {
   claim if result { is_in_order(section) }
   claim result or not has_no_play(section)
   claim every fact: Fact {
-    if result and fact is not :entry(_) { tally(section, fact) == 0 }
+    if result and fact is not :entry(_) | :numbered(_) { tally(section, fact) == 0 }
   }
 
   claim every place: Place {
     if result { not has_started(section, place) }
   }
 
-  :match(top, bottom, progress) = section else return true
+  :match(top, bottom, progress, _) = section else return true
   progress == :waiting and is_untouched(top) and is_untouched(bottom)
 }
 
@@ -24,7 +24,7 @@ pub spec fn has_no_play(tree: Bracket) -> Bool {
 }
 
 pub spec fn has_started(tree: Bracket, place: [Side]) -> Bool {
-  tree.at(place) is some(:match(_, _, progress)) and progress != :waiting
+  tree.at(place) is some(:match(_, _, progress, _)) and progress != :waiting
 }
 
 // Every match that had started is where it was, with the same players, table, times and result.
@@ -60,7 +60,7 @@ proof fn started_matches_are_elsewhere(tree: Bracket, lifted: [Side], place: [Si
   require tree.is_open(lifted) and tree.at(lifted) is some(section) and is_untouched(section)
   claim if has_started(tree, place) { are_apart(lifted, place) }
 
-  if tree is :match(top, bottom, _) and lifted.size > 0 and place.size > 0 {
+  if tree is :match(top, bottom, ..) and lifted.size > 0 and place.size > 0 {
     if lifted[0] == :top {
       started_matches_are_elsewhere(top, lifted[1..], place[1..])
     } else {
@@ -88,7 +88,7 @@ proof fn seats_are_apart(tree: Bracket, one: [Side], other: [Side]) {
   require tree.occupant(one) is not none and tree.occupant(other) is not none
   claim one == other or are_apart(one, other)
 
-  if tree is :match(top, bottom, _) and one[0] == other[0] {
+  if tree is :match(top, bottom, ..) and one[0] == other[0] {
     seats_are_apart(if one[0] == :top { top } else { bottom }, one[1..], other[1..])
   }
 }
@@ -118,18 +118,18 @@ pub fn swap(edit tree: Bracket, one: [Side], other: [Side]) {
 }
 
 // Adds a match between the newcomer and whoever comes out of the section at `place`.
-pub fn graft(edit tree: Bracket, place: [Side], newcomer: Bracket) {
+pub fn graft(edit tree: Bracket, place: [Side], newcomer: Bracket, number: MatchNumber) {
   proved require tree.is_open(place)
   claim every fact: Fact {
     tally(tree, fact) == tally(old tree, fact) + tally(newcomer, fact)
   }
 
   claim if is_in_order(old tree) and is_in_order(newcomer) { is_in_order(tree) }
-  claim tree.at(place) is some(:match(rival, added, :waiting))
+  claim tree.at(place) is some(:match(rival, added, :waiting, _))
     and rival == (old tree).at(place)
     and added == newcomer
 
-  tree.put(place, :match(section_at(tree, place), newcomer, :waiting))
+  tree.put(place, :match(section_at(tree, place), newcomer, :waiting, number))
 }
 
 // Takes a section out. The match that it fed goes too, so its opponent gets a bye.
@@ -148,7 +148,7 @@ pub fn cut(edit tree: Bracket, place: [Side]) -> Bracket {
   }
 
   if place.size > 1 {
-    :match(top, bottom, _) = edit tree else panic("an open place exists")
+    :match(top, bottom, ..) = edit tree else panic("an open place exists")
     return if place[0] == :top { cut(edit top, place[1..]) } else { cut(edit bottom, place[1..]) }
   }
 
@@ -162,7 +162,7 @@ pub fn can_move(tree: Bracket, from: [Side], to: [Side]) -> Bool {
 }
 
 // Moves the section at `from` to a new match against whoever comes out of the one at `to`.
-pub fn move(edit tree: Bracket, from: [Side], to: [Side]) {
+pub fn move(edit tree: Bracket, from: [Side], to: [Side], number: MatchNumber) {
   proved require can_move(tree, from, to)
   claim every fact: Fact { tally(tree, fact) == tally(old tree, fact) }
   claim if is_in_order(old tree) { is_in_order(tree) }
@@ -171,13 +171,13 @@ pub fn move(edit tree: Bracket, from: [Side], to: [Side]) {
   section = cut(edit tree, from)
   target = place_after_cut(to, from)
   if not tree.is_open(target) { panic("a cut closes no place") }
-  graft(edit tree, target, section)
+  graft(edit tree, target, section, number)
 }
 
 // The section has a new match against the one that it was dropped on, or what's left of that.
 pub spec fn has_moved(before: Bracket, after: Bracket, from: [Side], to: [Side]) -> Bool {
   any place: Place {
-    after.at(place) is some(:match(rival, section, :waiting))
+    after.at(place) is some(:match(rival, section, :waiting, _))
       and section == before.at(from)
       and (from.starts_with(to) or rival == before.at(to))
   }
@@ -195,8 +195,8 @@ pub fn without_play(section: Bracket) -> Bracket {
   claim every id: Int { tally(result, :entry(id)) == tally(section, :entry(id)) }
   claim every place: Place { result.occupant(place) == section.occupant(place) }
 
-  :match(top, bottom, _) = section else return copy section
-  :match(without_play(top), without_play(bottom), :waiting)
+  :match(top, bottom, _, number) = section else return copy section
+  :match(without_play(top), without_play(bottom), :waiting, number)
 }
 
 // The match that a section feeds.

@@ -3,7 +3,7 @@ import ./samples { shape, versus }
 
 // The shape is (((0 1) 2) (3 4)), and `progress` is that of 0 against 1.
 fn five_players(progress: Progress = :waiting) -> Bracket {
-  versus(versus(:match(:seat(0), :seat(1), progress), :seat(2)), versus(:seat(3), :seat(4)))
+  versus(versus(:match(:seat(0), :seat(1), progress, 0), :seat(2)), versus(:seat(3), :seat(4)))
 }
 
 fn swapped(one: [Side], other: [Side]) -> Text? {
@@ -16,7 +16,7 @@ fn swapped(one: [Side], other: [Side]) -> Text? {
 fn moved(from: [Side], to: [Side]) -> Text? {
   var tree = five_players()
   if not can_move(tree, from, to) { return none }
-  move(edit tree, from, to)
+  move(edit tree, from, to, 5)
   shape(tree)
 }
 

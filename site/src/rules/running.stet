@@ -27,12 +27,12 @@ pub fn play_on(evening: Evening, seed: Int) -> List<Change> {
   if not starts.is_empty() { return starts }
 
   planned = usual_schedule(night, now, evening.pace)
-  playing =
-    night.tree.places().filter(place => night.tree.at(place) is some(:match(_, _, :playing(_, _))))
+  playing = night.tree.places()
+    .filter(place => night.tree.at(place) is some(:match(_, _, :playing(_, _), _)))
   due = playing.filter_map(place => booking(planned, place)?.to).min() else return []
   var rng = random.new(seed), results = List<Change>()
   for place in playing.filter(it => booking(planned, it)?.to == due) {
-    some(:match(top, bottom, _)) = night.tree.at(place) else continue
+    some(:match(top, bottom, ..)) = night.tree.at(place) else continue
     winner = if rng.chance(odds.section_chance(night, top, bottom)) {
       Side.top
     } else {

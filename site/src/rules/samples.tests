@@ -1,17 +1,19 @@
 // Helpers that the tests of the rules share.
 import random
-import ./bracket { Bracket, Minute, PlayerId, Side }
+import ./bracket { Bracket, MatchNumber, Minute, PlayerId, Side }
 import ./draws
 import ./night { Night }
 import ./players { Player }
 
-pub fn versus(take top: Bracket, take bottom: Bracket) -> Bracket { :match(top, bottom, :waiting) }
+pub fn versus(take top: Bracket, take bottom: Bracket, number: MatchNumber = 0) -> Bracket {
+  :match(top, bottom, :waiting, number)
+}
 
 // Writes a bracket as in "((0 1) 2)".
 pub fn shape(tree: Bracket) -> Text {
   match tree {
     :seat(id) => "{id}"
-    :match(top, bottom, _) => "({shape(top)} {shape(bottom)})"
+    :match(top, bottom, ..) => "({shape(top)} {shape(bottom)})"
   }
 }
 
@@ -39,7 +41,7 @@ pub fn half_played_night(picks: [u8], seed: u16) -> (Night, Minute) {
   night.set_tables(1 + rng.below(4))
   for _ in 0..rng.below(picks.size + 3) {
     ready = night.tree.places().filter(place => {
-      some(:match(top, bottom, progress)) = night.tree.at(place) else return false
+      some(:match(top, bottom, progress, _)) = night.tree.at(place) else return false
       progress.winner() is none and top.winner() is not none and bottom.winner() is not none
     })
 
@@ -47,7 +49,7 @@ pub fn half_played_night(picks: [u8], seed: u16) -> (Night, Minute) {
 
     (place, winner) = (ready[rng.below(ready.size)], Side.all[rng.below(2)])
     now += rng.below(3)
-    is_waiting = night.tree.at(place) is some(:match(_, _, :waiting))
+    is_waiting = night.tree.at(place) is some(:match(_, _, :waiting, _))
     if is_waiting and night.free_table(now) is not none and rng.chance(0.8) {
       night.start(place, now)
     } else {
@@ -62,8 +64,8 @@ pub fn half_played_night(picks: [u8], seed: u16) -> (Night, Minute) {
 pub fn survivors(section: Bracket) -> List<PlayerId> {
   match section {
     :seat(id) => [id]
-    :match(top, _, :played(_, _, _, :top) | :awarded(_, :top)) => survivors(top)
-    :match(_, bottom, :played(_, _, _, :bottom) | :awarded(_, :bottom)) => survivors(bottom)
-    :match(top, bottom, _) => survivors(top) + survivors(bottom)
+    :match(top, _, :played(_, _, _, :top) | :awarded(_, :top), _) => survivors(top)
+    :match(_, bottom, :played(_, _, _, :bottom) | :awarded(_, :bottom), _) => survivors(bottom)
+    :match(top, bottom, ..) => survivors(top) + survivors(bottom)
   }
 }

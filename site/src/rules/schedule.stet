@@ -9,7 +9,7 @@ import ./night { Night }
 pub fn play_out(take night: Night, now: Minute, length: fn(Size) -> Length) -> Bracket {
   claim terminates
   claim never panics except [end_time, "deep recursion"]
-  claim result is :seat(_) or (result is :match(_, _, final) and final.winner() is not none)
+  claim result is :seat(_) or (result is :match(_, _, final, _) and final.winner() is not none)
   claim every id: Int {
     tally(result, :entry(id)) == (if (old night).players.has(id) { 1 } else { 0 })
   }
@@ -48,10 +48,10 @@ pub fn play_out(take night: Night, now: Minute, length: fn(Size) -> Length) -> B
 }
 
 proof fn all_end_before_the_final(tree: Bracket, place: [Side]) {
-  require is_in_order(tree) and tree is not :match(_, _, :waiting | :playing(_, _))
+  require is_in_order(tree) and tree is not :match(_, _, :waiting | :playing(_, _), _)
   claim tree.progress_at(place) is not some(:waiting | :playing(_, _))
 
-  if tree is :match(top, bottom, _) and place.size > 0 {
+  if tree is :match(top, bottom, ..) and place.size > 0 {
     all_end_before_the_final(if place[0] == :top { top } else { bottom }, place[1..])
   }
 }
@@ -59,7 +59,7 @@ proof fn all_end_before_the_final(tree: Bracket, place: [Side]) {
 // When the section's last match ended, if it has.
 pub fn end_of(section: Bracket) -> Minute? {
   match section {
-    :match(_, _, :played(_, _, end, _)) | :match(_, _, :awarded(end, _)) => end
+    :match(_, _, :played(_, _, end, _), _) | :match(_, _, :awarded(end, _), _) => end
     else => none
   }
 }
@@ -67,6 +67,6 @@ pub fn end_of(section: Bracket) -> Minute? {
 pub data Booking { table: Int, from: Minute, to: Minute }
 
 pub fn booking(schedule: Bracket, place: [Side]) -> Booking? {
-  some(:match(_, _, :played(table, from, to, _))) = schedule.at(place) else return none
+  some(:match(_, _, :played(table, from, to, _), _)) = schedule.at(place) else return none
   Booking { table, from, to }
 }

@@ -74,12 +74,12 @@ test "part of the way through a night, no schedule could be shorter" (picks: [u8
   var left = List<Place>(), ends = Map<Place, Minute>(), tables = List.filled(night.tables, now)
   for place in night.tree.places() {
     match night.tree.at(place) {
-      some(:match(_, _, :waiting)) => left.push(place)
-      some(:match(_, _, :playing(table, from))) => {
+      some(:match(_, _, :waiting, _)) => left.push(place)
+      some(:match(_, _, :playing(table, from), _)) => {
         tables[table - 1] = max(from + length, now)
         ends[place] = tables[table - 1]
       }
-      some(:match(_, _, :played(_, _, end, _) | :awarded(end, _))) => ends[place] = end
+      some(:match(_, _, :played(_, _, end, _) | :awarded(end, _), _)) => ends[place] = end
       else => ends[place] = now
     }
   }

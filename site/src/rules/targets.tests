@@ -9,7 +9,7 @@ test "a challenge sets a section against all that's left of its target" (picks: 
       var after = copy night
       after.move(from, target.place)
       expect after.tree.places().any(place => {
-        some(:match(top, bottom, _)) = after.tree.at(place) else return false
+        some(:match(top, bottom, ..)) = after.tree.at(place) else return false
         top.players() == rivals and bottom.players() == movers
       })
     }

@@ -27,7 +27,7 @@ pub view Board() {
         place = @seats.get(prospect.id) else continue
         <SeatCard node={desk.board.node(place)} prospect={prospect}/>
       }
-      for node in desk.board.nodes.values().sorted_by(it => it.number) if node.round > 0 {
+      for node in desk.board.nodes.values().sorted_by(it => it.round) if node.round > 0 {
         <MatchCard node={node}/>
       }
       <Landings/>

@@ -80,7 +80,7 @@ fn when(node: Node, progress: Progress) -> Text {
 }
 
 pub view MatchCard(node: Node) {
-  some(:match(_, _, progress)) = desk.night.tree.at(node.place) else return
+  some(:match(_, _, progress, _)) = desk.night.tree.at(node.place) else return
   can_start =
     progress == :waiting and can_decide(node) and desk.night.free_table(desk.now) is not none
 

@@ -42,7 +42,7 @@ fn describe(meeting: Meeting) -> Text {
   booked = schedule.booking(desk.schedule, meeting.place) else return "{name}, which is decided."
   start = words.clock(booked.from)
   match desk.night.tree.at(meeting.place) {
-    some(:match(_, _, :waiting)) =>
+    some(:match(_, _, :waiting, _)) =>
       "{name}, at about {start}. The chance that both get there is {words.percent(chance)}."
     else => "{name}, which began at {start}."
   }

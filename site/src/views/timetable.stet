@@ -63,7 +63,7 @@ pub view Timetable() {
 }
 
 view Slot(node: Node, slot: Booking, axis: Axis, closes: Minute) {
-  some(:match(_, _, progress)) = desk.night.tree.at(node.place) else return
+  some(:match(_, _, progress, _)) = desk.night.tree.at(node.place) else return
   who = Side.all.map(side => desk.entrant_name(node.side(side))).join(" v ")
   label = "Match {node.number}, {who}, {clock(slot.from)} to {clock(slot.to)}"
 

@@ -89,7 +89,7 @@ view Selected(place: Place) {
     <button class="small" on.click={begin_move(place)}><Icon name={icons.move}/>"Move"</button>
   }
   if desk.night.tree.is_open(place)
-      and desk.night.tree.at(place) is some(:match(_, _, progress))
+      and desk.night.tree.at(place) is some(:match(_, _, progress, _))
       and progress != :waiting {
     <button class="small" on.click={desk.make([:reset(place)])}>
       <Icon name={icons.rotate_ccw}/>"Reset match"
