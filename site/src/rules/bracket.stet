@@ -74,6 +74,8 @@ pub fn Bracket.seats(self) -> Map<PlayerId, Place> {
 
 // The number of matches on the longest road through the section.
 pub fn Bracket.rounds(self) -> Int {
+  claim result >= 0
+
   :match(top, bottom, ..) = self else return 0
   1 + max(top.rounds(), bottom.rounds())
 }
@@ -243,11 +245,37 @@ pub spec fn Bracket.progress_at(self, place: [Side]) -> Progress? {
   if @at(place) is some(:match(_, _, progress, _)) { progress } else { none }
 }
 
+// The number of the match at a place, if there's one there.
+pub spec fn Bracket.number_at(self, place: [Side]) -> MatchNumber? {
+  if @at(place) is some(:match(_, _, _, number)) { number } else { none }
+}
+
+pub spec fn Bracket.has_player(self, id: PlayerId) -> Bool { tally(self, :entry(id)) > 0 }
+
+// The number of the match where two players would meet, if both are in the section.
+pub spec fn meeting_number(section: Bracket, one: PlayerId, other: PlayerId) -> MatchNumber? {
+  :match(top, bottom, _, number) = section else return none
+  if top.has_player(one) and top.has_player(other) { return meeting_number(top, one, other) }
+  if bottom.has_player(one) and bottom.has_player(other) {
+    return meeting_number(bottom, one, other)
+  }
+
+  if section.has_player(one) and section.has_player(other) { number } else { none }
+}
+
+// Both have the same of these two players, who'd meet in a match with the same number.
+pub spec fn meet_alike(before: Bracket, after: Bracket, one: PlayerId, other: PlayerId) -> Bool {
+  after.has_player(one) == before.has_player(one)
+    and after.has_player(other) == before.has_player(other)
+    and meeting_number(after, one, other) == meeting_number(before, one, other)
+}
+
 // Every seat and match is the same in both, apart from how far the match at `place` has got.
 pub spec fn is_same_but_for(before: Bracket, after: Bracket, place: [Side]) -> Bool {
   claim every other: Place {
     if result {
       after.occupant(other) == before.occupant(other)
+        and after.number_at(other) == before.number_at(other)
         and (other == place or after.progress_at(other) == before.progress_at(other))
     }
   }
@@ -308,6 +336,16 @@ pub fn Bracket.put(edit self, place: [Side], take section: Bracket) {
   claim every other: Place {
     if are_apart(place, other) {
       @at(other) == (old self).at(other) and @is_open(other) == (old self).is_open(other)
+    }
+  }
+
+  claim every other: Place {
+    other.starts_with(place) or @number_at(other) == (old self).number_at(other)
+  }
+
+  claim every one: PlayerId {
+    every other: PlayerId {
+      if meet_alike(replaced, old section, one, other) { meet_alike(old self, self, one, other) }
     }
   }
 

@@ -7,7 +7,7 @@ import ./forecast { Pace }
 import ./hours { Hours, day }
 import ./night { Night, Refusal, TableCount }
 import ./players { Player }
-import ./reshaping { has_no_play, is_untouched }
+import ./reshaping { has_moved, has_no_play, is_untouched, keeps_numbers_around, swaps_numbers }
 
 pub type Change =
   | add(Player, against: Place)
@@ -87,6 +87,14 @@ pub fn Evening.closes(self) -> Minute {
 }
 
 pub fn Evening.apply(edit self, change: Change) {
+  // Once the night has begun, a match's number changes only by a redraw or by going back to
+  // planning.
+  claim if succeeds
+      and old @phase != :planning
+      and change is not :redraw(_, _) | :back_to_planning {
+    keeps_numbers(old @night, @night, change) and @night.reuses_no_number(old @night)
+  }
+
   if @phase == :planning and change is :start(_, _) | :decide(_, _, _) { fail Refusal.not_begun }
 
   // These set the clock, which could put it behind what has been played.
@@ -124,6 +132,22 @@ pub fn Evening.apply(edit self, change: Change) {
 
   // Until the night begins, nobody is called by number, so the numbers follow the shape.
   if @phase == :planning { @night.renumber() }
+}
+
+// The change leaves each match its number, and one that it makes has the next that's unused.
+spec fn keeps_numbers(before: Night, after: Night, change: Change) -> Bool {
+  match change {
+    :add(_, against) => after.tree.at(against) is some(:match(_, :seat(newcomer), _, number))
+      and number == before.next_number
+      and keeps_numbers_around(before.tree, after.tree, :seat(newcomer))
+    :withdraw(seat) => before.tree.occupant(seat) is some(leaver)
+      and keeps_numbers_around(before.tree, after.tree, :seat(leaver))
+    :move(from, to) => has_moved(before.tree, after.tree, from, to, before.next_number)
+      and before.tree.at(from) is some(moved)
+      and keeps_numbers_around(before.tree, after.tree, moved)
+    :swap(one, other) => swaps_numbers(before.tree, after.tree, one, other)
+    else => every place: Place { after.tree.number_at(place) == before.tree.number_at(place) }
+  }
 }
 
 pub fn Journal.replay(self) -> Evening {

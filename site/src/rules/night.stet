@@ -3,9 +3,9 @@ import ./bracket {
   Bracket, Fact, MatchNumber, Minute, Place, PlayerId, are_apart, Progress, Side, is_in_order,
   is_next_match_waiting, is_over_by, is_same_but_for, tally,
 }
-import ./numbering { number_afresh }
+import ./numbering { number_afresh, without_numbers }
 import ./players { Player, is_same_name }
-import ./reshaping { is_movable }
+import ./reshaping { is_movable, keeps_numbers_around }
 
 pub const max_players = 64
 
@@ -47,6 +47,10 @@ pub type Night {
     every at: Minute { tally(@tree, :table_taken(table, at)) <= 1 }
   }
   claim every table: Int { 1 <= table <= @tables or tally(@tree, :in_play(table)) == 0 }
+  // No two matches have the same number.
+  claim every number: MatchNumber {
+    tally(@tree, :numbered(number)) <= (if number < @next_number { 1 } else { 0 })
+  }
   claim @players.size <= max_players
   claim every id, _ in @players { id < @next_id }
 
@@ -78,7 +82,11 @@ pub fn Night.add(edit self, take player: Player, against: [Side]) {
     @tree.at(against) is some(:match(rival, :seat(id), :waiting, _))
       and rival == (old @tree).at(against)
       and id == old @next_id
+      and keeps_numbers_around(old @tree, @tree, :seat(id))
   }
+
+  claim if succeeds { @tree.number_at(against) == old @next_number }
+  claim @reuses_no_number(old self)
 
   proof bracket.next_match_decides_if_open(@tree, against)
   if @players.size >= max_players { fail Refusal.too_many }
@@ -108,8 +116,12 @@ pub fn Night.withdraw(edit self, seat: [Side]) {
   claim if fails { identical(self, old self) }
   claim has_same_play(@tree, old @tree) and @tables == old @tables
   claim if succeeds and (old @tree).at(seat) is some(:seat(id)) {
-    not @players.has(id) and @has_same_players_but(id, old self)
+    not @players.has(id)
+      and @has_same_players_but(id, old self)
+      and keeps_numbers_around(old @tree, @tree, :seat(id))
   }
+
+  claim @reuses_no_number(old self)
 
   some(:seat(id)) = copy @tree.at(seat) else fail Refusal.no_such_player
   if @players.size <= 2 { fail Refusal.too_few }
@@ -139,6 +151,9 @@ pub fn Night.swap(edit self, one: [Side], other: [Side]) {
     }
   }
 
+  claim if succeeds { reshaping.swaps_numbers(old @tree, @tree, one, other) }
+  claim @reuses_no_number(old self)
+
   if not reshaping.can_swap(@tree, one, other) { fail Refusal.locked }
   reshaping.swap(edit @tree, one, other)
 }
@@ -152,8 +167,12 @@ pub fn Night.move(edit self, from: [Side], to: [Side]) {
   claim if fails {
     identical(self, old self)
   } else {
-    reshaping.has_moved(old @tree, @tree, from, to)
+    reshaping.has_moved(old @tree, @tree, from, to, old @next_number)
+      and (old @tree).at(from) is some(moved)
+      and keeps_numbers_around(old @tree, @tree, moved)
   }
+
+  claim @reuses_no_number(old self)
 
   claim has_same_play(@tree, old @tree)
   claim identical(@players, old @players) and @tables == old @tables
@@ -170,7 +189,12 @@ pub fn Night.redraw(edit self, take draw: Bracket) {
     == old (reshaping.has_no_play(@tree)
       and reshaping.has_no_play(draw)
       and every id: PlayerId { tally(draw, :entry(id)) == tally(@tree, :entry(id)) })
-  claim if fails { identical(self, old self) } else { @tree == old draw }
+  claim if fails {
+    identical(self, old self)
+  } else {
+    without_numbers(@tree) == without_numbers(old draw)
+  }
+
   claim has_same_play(@tree, old @tree)
   claim identical(@players, old @players) and @tables == old @tables
 
@@ -184,7 +208,13 @@ pub fn Night.redraw(edit self, take draw: Bracket) {
   @next_number = number_afresh(edit @tree)
 }
 
-pub fn Night.renumber(edit self) { @next_number = number_afresh(edit @tree) }
+pub fn Night.renumber(edit self) {
+  proved require reshaping.is_untouched(@tree)
+  claim without_numbers(@tree) == without_numbers(old @tree)
+  claim identical(@players, old @players) and @tables == old @tables
+
+  @next_number = number_afresh(edit @tree)
+}
 
 pub fn Night.set_tables(edit self, tables: TableCount) {
   claim succeeds == every table: Int { table <= tables or tally(old @tree, :in_play(table)) == 0 }
@@ -301,10 +331,19 @@ spec fn Night.has_same_players_but(self, id: PlayerId, before: Night) -> Bool {
   }
 }
 
+// A number that had gone stays unused.
+pub spec fn Night.reuses_no_number(self, before: Night) -> Bool {
+  @next_number >= before.next_number and every number: MatchNumber {
+    number >= before.next_number
+      or tally(@tree, :numbered(number)) <= tally(before.tree, :numbered(number))
+  }
+}
+
 // The players, the tables, the shape and every other match are as they were before.
 pub spec fn Night.changes_only(self, place: [Side], before: Night) -> Bool {
   identical(@players, before.players)
     and @tables == before.tables
+    and @next_number == before.next_number
     and is_same_but_for(before.tree, @tree, place)
 }
 

@@ -1,6 +1,7 @@
 // Swapping and moving sections. Each of these is proved to lose nothing and to repeat nothing.
 import ./bracket {
-  Bracket, Fact, MatchNumber, Place, Side, are_apart, is_in_order, is_next_match_waiting, tally,
+  Bracket, Fact, MatchNumber, Place, PlayerId, Side, are_apart, meet_alike, meeting_number,
+  is_in_order, is_next_match_waiting, tally,
 }
 
 // Whether no match in the section has started. Only such a section can be picked up.
@@ -103,6 +104,8 @@ pub fn swap(edit tree: Bracket, one: [Side], other: [Side]) {
     if are_apart(one, place) and are_apart(other, place) { tree.at(place) == (old tree).at(place) }
   }
 
+  claim swaps_numbers(old tree, tree, one, other)
+
   prove every place: Place {
     if has_started(tree, place) { are_apart(one, place) and are_apart(other, place) }
   } by {
@@ -117,12 +120,35 @@ pub fn swap(edit tree: Bracket, one: [Side], other: [Side]) {
   tree.put(other, first)
 }
 
+// The two sections take their numbers along, and every match outside them keeps its own.
+pub spec fn swaps_numbers(before: Bracket, after: Bracket, one: [Side], other: [Side]) -> Bool {
+  after.at(one) == before.at(other) and after.at(other) == before.at(one) and every place: Place {
+    place.starts_with(one)
+      or place.starts_with(other)
+      or after.number_at(place) == before.number_at(place)
+  }
+}
+
+// Two players would meet under the same number as before, unless either is in the section that
+// came, went or moved.
+pub spec fn keeps_numbers_around(before: Bracket, after: Bracket, section: Bracket) -> Bool {
+  every one: PlayerId {
+    every other: PlayerId {
+      section.has_player(one) or section.has_player(other) or meet_alike(before, after, one, other)
+    }
+  }
+}
+
 // Adds a match between the newcomer and whoever comes out of the section at `place`.
 pub fn graft(edit tree: Bracket, place: [Side], newcomer: Bracket, number: MatchNumber) {
   proved require tree.is_open(place)
   claim every fact: Fact {
-    tally(tree, fact) == tally(old tree, fact) + tally(newcomer, fact)
+    tally(tree, fact)
+      == tally(old tree, fact) + tally(newcomer, fact) + once_if_numbered(fact, number)
   }
+
+  claim keeps_numbers_around(old tree, tree, newcomer)
+  claim tree.number_at(place) == number
 
   claim if is_in_order(old tree) and is_in_order(newcomer) { is_in_order(tree) }
   claim tree.at(place) is some(:match(rival, added, :waiting, _))
@@ -137,8 +163,13 @@ pub fn cut(edit tree: Bracket, place: [Side]) -> Bracket {
   proved require can_lift(tree, place)
   claim (old tree).at(place) == result
   claim every fact: Fact {
-    tally(tree, fact) == tally(old tree, fact) - tally(result, fact)
+    tally(tree, fact)
+      == tally(old tree, fact)
+        - tally(result, fact)
+        - once_if_numbered(fact, next_number_of(old tree, place))
   }
+
+  claim keeps_numbers_around(old tree, tree, result)
 
   claim if is_in_order(old tree) { is_in_order(tree) }
   claim every other: Place {
@@ -164,9 +195,16 @@ pub fn can_move(tree: Bracket, from: [Side], to: [Side]) -> Bool {
 // Moves the section at `from` to a new match against whoever comes out of the one at `to`.
 pub fn move(edit tree: Bracket, from: [Side], to: [Side], number: MatchNumber) {
   proved require can_move(tree, from, to)
-  claim every fact: Fact { tally(tree, fact) == tally(old tree, fact) }
+  claim every fact: Fact {
+    tally(tree, fact)
+      == tally(old tree, fact)
+        + once_if_numbered(fact, number)
+        - once_if_numbered(fact, next_number_of(old tree, from))
+  }
+
   claim if is_in_order(old tree) { is_in_order(tree) }
-  claim has_moved(old tree, tree, from, to)
+  claim has_moved(old tree, tree, from, to, number)
+  claim (old tree).at(from) is some(moved) and keeps_numbers_around(old tree, tree, moved)
 
   section = cut(edit tree, from)
   target = place_after_cut(to, from)
@@ -175,12 +213,29 @@ pub fn move(edit tree: Bracket, from: [Side], to: [Side], number: MatchNumber) {
 }
 
 // The section has a new match against the one that it was dropped on, or what's left of that.
-pub spec fn has_moved(before: Bracket, after: Bracket, from: [Side], to: [Side]) -> Bool {
+pub spec fn has_moved(
+  before: Bracket,
+  after: Bracket,
+  from: [Side],
+  to: [Side],
+  number: MatchNumber,
+) -> Bool {
   any place: Place {
-    after.at(place) is some(:match(rival, section, :waiting, _))
+    after.at(place) is some(:match(rival, section, :waiting, called))
+      and called == number
       and section == before.at(from)
       and (from.starts_with(to) or rival == before.at(to))
   }
+}
+
+// The number of the match that a section feeds.
+pub spec fn next_number_of(tree: Bracket, place: [Side]) -> MatchNumber? {
+  if place.is_empty() { none } else { tree.number_at(place[..place.size - 1]) }
+}
+
+// What a waiting match with this number adds to a tally.
+pub spec fn once_if_numbered(fact: Fact, number: MatchNumber?) -> Int {
+  if fact is :numbered(called) and called == number { 1 } else { 0 }
 }
 
 // Everything on the opponent's side of a cut is one step nearer to the final afterward.
@@ -193,6 +248,10 @@ fn place_after_cut(place: [Side], removed: [Side]) -> Place {
 pub fn without_play(section: Bracket) -> Bracket {
   claim is_untouched(result)
   claim every id: Int { tally(result, :entry(id)) == tally(section, :entry(id)) }
+  claim every number: MatchNumber {
+    tally(result, :numbered(number)) == tally(section, :numbered(number))
+  }
+
   claim every place: Place { result.occupant(place) == section.occupant(place) }
 
   :match(top, bottom, _, number) = section else return copy section
