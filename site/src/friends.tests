@@ -1,5 +1,5 @@
 import json
-import test_tabs { css, open_tab }
+import test_tabs { BrowserTab, css, open_tab }
 import ./pages { open_five, shown, sides }
 import ./rules/journal { Journal }
 import ./rules/players { Player }
@@ -63,4 +63,24 @@ test "a family that's already playing doesn't hide the swap for another" {
   expect tab.count(css(".housemates")) == 6 and tab.is_visible(css(".note", showing: "And 1 more"))
   tab.click("Swap P1 and P3")
   expect tab.count(css(".housemates")) == 5 and shown(tab, ".remedy button") == ""
+}
+
+fn open_list(list: Str) -> BrowserTab {
+  tab = open_tab("/")
+  tab.click("New night")
+  tab.type("Players", list)
+  tab.click("Draw the bracket")
+  tab
+}
+
+// All that's said of the swap that a pair is offered.
+fn offer(tab: BrowserTab, pair: Str) -> Text {
+  row = tab.texts(css(".housemates .link")).find(pair) else panic("the pair is listed")
+  shown(tab, ".housemates:nth-child({row + 1}) .remedy > *")
+}
+
+test "a swap that brings other housemates closer says so" {
+  tab = open_list("Ana, 2000\nBo, 1900\nCy, 1800, Lee\nDi, 1700, Lee\nEd, 1600, Lee")
+  expect offer(tab, "Di & Ed")
+    == "Swap Di and Bo | → Final | Brings Di & Cy closer: Final → Semifinal"
 }
