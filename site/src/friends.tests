@@ -25,6 +25,7 @@ test "the suggested swaps leave every household in opposite halves" {
   expect shown(tab, ".housemates .link") == "Lucía & Mateo | Mina & Jun | Chidi & Ada"
   expect shown(tab, ".housemates .badge") == "Round 1 | Quarterfinal | Not until the final"
   expect shown(tab, ".remedy .note") == "→ Final | → Final"
+  expect shown(tab, ".price") == ""
   tab.click("Swap Lucía and Sam")
   tab.click("Swap Jun and Priya")
   expect sides(tab, 1) == "Priya v Walt" and sides(tab, 3) == "Sam v Mateo"
@@ -83,4 +84,27 @@ test "a swap that brings other housemates closer says so" {
   tab = open_list("Ana, 2000\nBo, 1900\nCy, 1800, Lee\nDi, 1700, Lee\nEd, 1600, Lee")
   expect offer(tab, "Di & Ed")
     == "Swap Di and Bo | → Final | Brings Di & Cy closer: Final → Semifinal"
+}
+
+test "a warning names the three pairs who could then meet soonest, and counts the rest" {
+  tab = open_list("""
+    Ana, 2000, Roy
+    Bo, 1900, Roy
+    Cy, 1800
+    Di, 1700, Lee
+    Ed, 1600, Lee
+    Flo, 1500
+    Gus, 1400, Lee
+    Hal, 1300, Lee
+    Ivy, 1200, Lee
+    Jo, 1100, Lee
+    """)
+  expect offer(tab, "Gus & Jo").split_text(" | ").list() == [
+    "Swap Gus and Ana",
+    "→ Final",
+    "Brings Ana & Bo closer: Final → Quarterfinal",
+    "Brings Gus & Hal closer: Final → Quarterfinal",
+    "Brings Gus & Ivy closer: Final → Quarterfinal",
+    "and 2 more",
+  ]
 }

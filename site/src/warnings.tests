@@ -85,7 +85,7 @@ test "a swap's warning names those whom it brings closest, and counts the rest" 
   set_time_limit(120s)
   tab = open_tab("/")
   var counts = Set<Int>()
-  for seed in 0..12 {
+  for seed in 0..20 {
     tab.store(:local, "night", json.encode(crowded_night(seed)))
     for count in check_offers(tab) { counts.add(count) }
   }

@@ -11,6 +11,9 @@ pub data Housemates { one: PlayerId, other: PlayerId, place: Place }
 // The seats of two players.
 pub data Swap { one: Place, other: Place }
 
+// A swap would let a player whom it moves meet a housemate earlier: at `after`, and not at `now`.
+pub data Setback { mover: PlayerId, housemate: PlayerId, now: Place, after: Place }
+
 // A player who's still in.
 type Entrant { id: PlayerId, seat: Place, household: Text, rating: Int }
 
@@ -158,6 +161,63 @@ fn effect_of_swap(field: [Entrant], rounds: Int, one: Entrant, other: Entrant) -
   }
 
   effect
+}
+
+// The price of a swap, with the pairs who could then meet soonest first.
+pub fn setbacks(night: Night, swap: Swap) -> List<Setback> {
+  // There's one exactly when the swap would let some housemates meet earlier.
+  claim if entrants(night) returns field {
+    result.is_empty() == every one in field {
+      every other in field { not swap.brings_closer(one, other) }
+    }
+  }
+
+  claim every i in 1..result.size { result[i - 1].after.size >= result[i].after.size }
+
+  field = entrants(night)
+  var found = List<Setback>()
+  for index, mover in field {
+    invariant found.is_empty() == every one in field[..index] {
+      every other in field { not (swap.moves(one) and swap.brings_closer(one, other)) }
+    }
+
+    if swap.moves(mover) { found += setbacks_of(field, swap, mover) }
+  }
+
+  found.sorted_by(it => -it.after.size)
+}
+
+fn Swap.moves(self, player: Entrant) -> Bool { player.seat == @one or player.seat == @other }
+
+fn setbacks_of(field: [Entrant], swap: Swap, mover: Entrant) -> List<Setback> {
+  proved require swap.moves(mover)
+  claim result.is_empty() == every other in field { not swap.brings_closer(mover, other) }
+
+  new_seat = if mover.seat == swap.one { swap.other } else { swap.one }
+  var found = List<Setback>()
+  for index, housemate in field {
+    invariant found.is_empty()
+      == every other in field[..index] { not swap.brings_closer(mover, other) }
+
+    // The two who trade seats stay as far apart as they were.
+    if not mover.lives_with(housemate) or swap.moves(housemate) { continue }
+    (now, after) = (junction(mover.seat, housemate.seat), junction(new_seat, housemate.seat))
+    if after.size > now.size {
+      found.push(Setback { mover: mover.id, housemate: housemate.id, now, after })
+    }
+  }
+
+  found
+}
+
+spec fn Swap.seat_after(self, player: Entrant) -> Place {
+  if player.seat == @one { @other } else if player.seat == @other { @one } else { player.seat }
+}
+
+spec fn Swap.brings_closer(self, one: Entrant, other: Entrant) -> Bool {
+  one.lives_with(other)
+    and one.seat != other.seat
+    and junction(@seat_after(one), @seat_after(other)).size > junction(one.seat, other.seat).size
 }
 
 // The swap sends the mover to the partner's seat, from where they'd meet the stayer later.

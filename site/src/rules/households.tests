@@ -89,6 +89,30 @@ fn score_after(take night: Night, pair: Housemates, swap: Swap) -> (Int, List<In
   score(night, pair)
 }
 
+test "a swap's setbacks are the pairs who could meet earlier once it's made" (
+  picks: [u8; 7],
+  seed: u16,
+) {
+  night = half_played_night(picks, seed).0
+  seats = night.tree.seats().values()
+  before = Map.of(clashes(night, night.tree, 0), it => ([it.0, it.1].sorted(), it.2))
+  for index, one in seats {
+    for other in seats[..index] {
+      var swapped = copy night
+      swapped.swap(one, other) catch _ { continue }
+      expected = clashes(swapped, swapped.tree, 0).filter_map(((first, second, depth)) => {
+        pair = [first, second].sorted()
+        was = before.get(pair) else panic("a swap changes no household")
+        if depth > was { (pair, was, depth) } else { none }
+      })
+
+      found = setbacks(night, Swap { one, other })
+        .map(it => ([it.mover, it.housemate].sorted(), it.now.size, it.after.size))
+      expect found.sorted() == expected.sorted()
+    }
+  }
+}
+
 test "the advice is the best that's found by trying every swap" (picks: [u8; 7], seed: u16) {
   for night in [grown_night(picks), half_played_night(picks, seed).0] {
     (listed, seats) = (pairs(night), night.tree.seats())

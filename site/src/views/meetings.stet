@@ -3,7 +3,7 @@ import icons { Icon }
 import ../desk
 import ../friends
 import ../rules/bracket { Place, PlayerId }
-import ../rules/households { Housemates, Swap }
+import ../rules/households { Housemates, Setback, Swap }
 import ../rules/odds { Meeting }
 import ../rules/schedule
 import ../words
@@ -107,7 +107,16 @@ fn meeting_after(pair: Housemates, swap: Swap) -> Meeting? {
   odds.meeting(night, pair.one, pair.other)
 }
 
+const most_named = 3
+
+fn warning(setback: Setback) -> Text {
+  names = [setback.mover, setback.housemate].map(id => desk.night.player(id).name).join(" & ")
+  "Brings {names} closer: {round_of(setback.now)} → {round_of(setback.after)}"
+}
+
 view Suggestion(pair: Housemates, swap: Swap) {
+  live setbacks = households.setbacks(desk.night, swap)
+
   later = meeting_after(pair, swap) else return
 
   <p class="remedy">
@@ -120,5 +129,12 @@ view Suggestion(pair: Housemates, swap: Swap) {
       "Swap {desk.section_name(swap.one)} and {desk.section_name(swap.other)}"
     </button>
     <span class="note">"→ {round_of(later.place)}"</span>
+    for setback in @setbacks[..min(@setbacks.size, most_named)]
+        key (setback.mover, setback.housemate) {
+      <span class="price">{warning(setback)}</span>
+    }
+    if @setbacks.size > most_named {
+      <span class="price">"and {@setbacks.size - most_named} more"</span>
+    }
   </p>
 }
