@@ -120,3 +120,12 @@ test "the byes can go to the underdogs" {
   tab.click("By rating, with byes for the underdogs")
   expect shown(tab, ".bye") == "Bye for Chidi | Bye for Mateo | Bye for Bea"
 }
+
+test "a list with a comma in a rating is refused, and the night stays" {
+  tab = open_five()
+  tab.click("New night")
+  tab.type("Players", "Ana, 1500\n{each("Jo, 1,840", "Jo, 1,840, Lee", "Jo\t1,840")}")
+  tab.click("Draw the bracket")
+  expect tab.is_visible("Line 2 has “1,840” for a rating. Write it without the comma.")
+  expect seated(tab) == "Ana Di Ed Bo Cy"
+}
