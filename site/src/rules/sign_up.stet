@@ -7,7 +7,13 @@ pub data Mistake { reason: Text }
 
 // Tabs also separate the parts, so that rows can be pasted from a spreadsheet.
 fn read_player(line: Str) -> Player {
-  parts = line.split(if line.has('\t') { '\t' } else { ',' }).list().map(part => unicode.trim(part))
+  separator: u8 = if line.has('\t') { '\t' } else { ',' }
+  pieces = line.split(separator).list()
+  if rating_with_comma(pieces, separator) is some(written) {
+    fail Mistake { reason: "has “{written}” for a rating. Write it without the comma" }
+  }
+
+  parts = pieces.map(piece => unicode.trim(piece))
   if parts.size > 3 {
     fail Mistake { reason: "has more than a name, a rating and a household" }
   }
@@ -17,6 +23,15 @@ fn read_player(line: Str) -> Player {
   rating = read_rating(typed)
     else fail Mistake { reason: "has “{typed}” for a rating, which must be from 0 to 4000" }
   Player { name, rating, household: parts.get(2) else "" }
+}
+
+// A rating such as "1,840". Between commas it's two pieces, which would pass for a rating of 1 and
+// a household of 840.
+fn rating_with_comma(pieces: [Str], separator: u8) -> Text? {
+  rating = try pieces.get(1)
+  joined: Text = if separator == ',' { "{rating},{try pieces.get(2)}" } else { rating }
+  written = unicode.trim(joined)
+  if written.bytes is ['0'..='9', ',', '0'..='9', '0'..='9', '0'..='9'] { written } else { none }
 }
 
 fn read_rating(typed: Str) -> Rating? {

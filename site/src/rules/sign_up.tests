@@ -18,3 +18,12 @@ test "a rating is read as it was meant, or else refused for its comma" {
     expect read_roster(list)[1] == Player { name: "Jo", rating, household }
   }
 }
+
+test "any other household may be a number" {
+  expect read_roster("Jo, 1840,221\nBo, 1, 840\nCy, 12,840\nDi\t1500\t1,840") == [
+    Player { name: "Jo", rating: 1840, household: "221" },
+    Player { name: "Bo", rating: 1, household: "840" },
+    Player { name: "Cy", rating: 12, household: "840" },
+    Player { name: "Di", rating: 1500, household: "1,840" },
+  ]
+}
