@@ -1,7 +1,8 @@
 // New night, when there's already a night to lose.
 import test_tabs { open_tab }
 import ./app
-import ./pages { seated, shown }
+import ./pages { open_five, save_of_five, seated, shown }
+import ./rules/journal { Change }
 
 with test_tabs
 
@@ -24,4 +25,43 @@ test "a night in play is replaced only after a yes, and a no keeps the list too"
   expect seated(tab) == "Ana Bo" and not tab.is_visible("Who's playing?")
   tab.click("Undo")
   expect shown(tab, ".match.playing :is(.match-number, .name)") == "5 | Sam | Bea"
+}
+
+const all_but_the_final: List<Change> = [
+  :decide([:top, :bottom], :top, 1110),
+  :decide([:top], :top, 1110),
+  :decide([:bottom], :top, 1110),
+]
+
+// Each stage of a night of five, and whether it has some play but no champion.
+const stages: List<(List<Change>, Bool)> = [
+  ([], false),
+  ([:start([:bottom], 1110)], true),
+  ([:start([:bottom], 1110), :reset([:bottom])], false),
+  ([:start([:bottom], 1110), :back_to_planning], false),
+  ([:decide([:top, :bottom], :top, 1110)], true),
+  (all_but_the_final + [Change.start([], 1110)], true),
+  (all_but_the_final + [Change.decide([], :top, 1110)], false),
+]
+
+test "either button asks first just when a real night is part of the way through" {
+  set_time_limit(120s)
+  (is_real, button) = (each(true, false), each("Draw the bracket", "Use the sample"))
+  opening: Change = if is_real { :begin(Clock.now() - 1110m, 1110) } else { :rehearse }
+  tab = open_five()
+  for (changes, is_part_played) in stages {
+    saved = save_of_five([opening] + changes)
+    tab.store(:local, "night", saved)
+    tab.click("New night")
+    tab.type("Players", "Jo\nKit")
+    tab.click(button)
+    expect tab.is_visible(question) == (is_real and is_part_played)
+    if is_real and is_part_played {
+      tab.press("escape")
+      expect tab.stored(:local, "night") == saved and tab.value("Players") == "Jo\nKit"
+      for step in [button, "Replace it"] { tab.click(step) }
+    }
+
+    expect seated(tab).starts_with(if button == "Use the sample" { "Mina Jun" } else { "Jo Kit" })
+  }
 }
