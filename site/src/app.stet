@@ -4,6 +4,7 @@ import widgets/toasts
 import widgets/tooltips
 import ./desk
 import ./hand
+import ./rules/journal { Evening }
 import ./views/board { Board }
 import ./views/chances { ChancesPanel }
 import ./views/closing { ClosingPanel }
@@ -12,6 +13,11 @@ import ./views/meetings { HouseholdsPanel, MeetingPanel }
 import ./views/player_form { PlayerDialog }
 import ./views/timetable { Timetable }
 import ./views/toolbar { Toolbar }
+
+// A night in play is replaced only after a yes.
+claim before desk.replace_night(_) {
+  Evening.is_in_play returned false or dialog.confirm returned true
+}
 
 type Shortcut = undo | redo | let_go
 

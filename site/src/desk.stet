@@ -50,12 +50,15 @@ pub fn make(changes: List<Change>) -> ignorable Bool {
     return false
   }
 
-  replace_night(changed)
+  save_as_step(changed)
 }
 
-pub fn replace_night(fresh: Journal) -> ignorable Bool {
+// Starts over with another night. app.stet claims when the page may do that.
+pub fn replace_night(fresh: Journal) -> Bool { save_as_step(fresh) }
+
+fn save_as_step(next: Journal) -> Bool {
   before = copy @saved.value
-  if not save(fresh) { return false }
+  if not save(next) { return false }
   @history.record(before)
   true
 }

@@ -1,5 +1,5 @@
 // New night, when there's already a night to lose.
-import test_tabs { open_tab }
+import test_tabs { BrowserTab, css, open_tab }
 import ./app
 import ./pages { open_five, save_of_five, seated, shown }
 import ./rules/journal { Change }
@@ -64,4 +64,57 @@ test "either button asks first just when a real night is part of the way through
 
     expect seated(tab).starts_with(if button == "Use the sample" { "Mina Jun" } else { "Jo Kit" })
   }
+}
+
+fn open_in_play() -> BrowserTab {
+  tab = open_five(changes: [:begin(Clock.now() - 1110m, 1110), :start([:bottom], 1110)])
+  tab.click("New night")
+  tab
+}
+
+test "a list with a mistake is refused before the question" {
+  tab = open_in_play()
+  tab.type("Players", "Jo\nJO")
+  tab.click("Draw the bracket")
+  expect tab.is_visible("Line 2 repeats the name JO.") and not tab.is_visible(question)
+}
+
+test "a double click or a second Enter doesn't answer yes" {
+  (tab, button) = (open_in_play(), each("Draw the bracket", "Use the sample"))
+  tab.type("Players", "Jo\nKit")
+  if each(true, false) {
+    tab.double_click(button)
+  } else {
+    tab.press_in(button, "enter")
+    tab.press("enter")
+  }
+
+  expect seated(tab) == "Ana Di Ed Bo Cy"
+}
+
+test "a tab that missed the start of play doesn't replace the night unasked" {
+  tab = open_five()
+  tab.click("New night")
+  playing = save_of_five([:begin(Clock.now() - 1110m, 1110), :start([:bottom], 1110)])
+  tab.store(:local, "night", playing, is_heard: false)
+  for _ in 0..2 { tab.click("Use the sample") }
+
+  expect tab.is_visible(question) and tab.stored(:local, "night") == playing
+}
+
+test "the sample is replaced unasked before any match, in a rehearsal, and after its final" {
+  tab = open_tab("/")
+  match each(0..3) {
+    0 => tab.click("Start the night")
+    1 => for step in ["Rehearse", "Start match 5"] { tab.click(step) }
+    else => {
+      tab.click("Start the night")
+      for number in 1..=12 { tab.click(css("[data-match='{number}'] header + .entrant")) }
+    }
+  }
+
+  tab.click("New night")
+  tab.type("Players", "Ana\nBo")
+  tab.click("Draw the bracket")
+  expect seated(tab) == "Ana Bo"
 }

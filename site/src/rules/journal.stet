@@ -71,6 +71,11 @@ pub fn Evening.start(self) -> ClockMinute {
   if @phase is :underway(_, began) { began } else { @hours.start }
 }
 
+// Whether it's a real night that has a match started or decided, and no champion yet.
+pub fn Evening.is_in_play(self) -> Bool {
+  @phase is :underway(_, _) and not is_untouched(@night.tree) and @night.tree.winner() is none
+}
+
 // When the shop closes, on the night's clock.
 pub fn Evening.closes(self) -> Minute {
   claim result.floor_mod(day) == @hours.closing

@@ -11,7 +11,20 @@ pub view NewNightDialog(on.close) {
   var list = ""
   var problem: Text? = none
 
-  fn open(roster: List<Player>) {
+  action open(roster: List<Player>) {
+    skip if running
+
+    if desk.evening.is_in_play() {
+      is_sure = await dialog.confirm(
+        "Replace the night in play?",
+        detail: "Its players and results will go. Undo can bring them back, but not after a reload.",
+        accept: "Replace it",
+        decline: "Keep playing",
+        is_destructive: true,
+      )
+      if not is_sure { return }
+    }
+
     fresh = Journal {
       roster,
       changes: [
@@ -23,7 +36,7 @@ pub view NewNightDialog(on.close) {
 
     if not desk.replace_night(fresh) { return }
     friends.compare(none, none)
-    on.close()
+    await on.close()
   }
 
   fn draw_bracket() {
