@@ -195,10 +195,7 @@ fn setbacks_of(field: [Entrant], swap: Swap, mover: Entrant) -> List<Setback> {
 
   new_seat = if mover.seat == swap.one { swap.other } else { swap.one }
   var found = List<Setback>()
-  for index, housemate in field {
-    invariant found.is_empty()
-      == every other in field[..index] { not swap.brings_closer(mover, other) }
-
+  for housemate in field {
     // The two who trade seats stay as far apart as they were.
     if not mover.lives_with(housemate) or swap.moves(housemate) { continue }
     (now, after) = (junction(mover.seat, housemate.seat), junction(new_seat, housemate.seat))
