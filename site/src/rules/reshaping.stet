@@ -166,7 +166,7 @@ pub fn cut(edit tree: Bracket, place: [Side]) -> Bracket {
     tally(tree, fact)
       == tally(old tree, fact)
         - tally(result, fact)
-        - once_if_numbered(fact, next_number_of(old tree, place))
+        - once_if_numbered(fact, number_fed_by(old tree, place))
   }
 
   claim keeps_numbers_around(old tree, tree, result)
@@ -199,7 +199,7 @@ pub fn move(edit tree: Bracket, from: [Side], to: [Side], number: MatchNumber) {
     tally(tree, fact)
       == tally(old tree, fact)
         + once_if_numbered(fact, number)
-        - once_if_numbered(fact, next_number_of(old tree, from))
+        - once_if_numbered(fact, number_fed_by(old tree, from))
   }
 
   claim if is_in_order(old tree) { is_in_order(tree) }
@@ -229,7 +229,7 @@ pub spec fn has_moved(
 }
 
 // The number of the match that a section feeds.
-pub spec fn next_number_of(tree: Bracket, place: [Side]) -> MatchNumber? {
+pub spec fn number_fed_by(tree: Bracket, place: [Side]) -> MatchNumber? {
   if place.is_empty() { none } else { tree.number_at(place[..place.size - 1]) }
 }
 
