@@ -1,6 +1,6 @@
 import test_tabs { css, open_tab }
 import ./pages { enter, open_five, seated, shown, sides, title_chances }
-import ./rules/forecast { Pace }
+import ./rules/pacing { Pace }
 
 with test_tabs
 

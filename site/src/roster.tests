@@ -1,7 +1,7 @@
 import test_tabs
 import ./pages { open_five, seated, shown, sides, title_chances }
-import ./rules/forecast { Pace }
 import ./rules/hours { Hours }
+import ./rules/pacing { Pace }
 import ./rules/players { Player }
 
 with test_tabs

@@ -1,6 +1,6 @@
 import test_tabs { css, open_tab, wait }
 import ./pages { enter, open_five, shown, sides, title_chances }
-import ./rules/forecast { Pace }
+import ./rules/pacing { Pace }
 import ./rules/players { Player }
 
 with test_tabs

@@ -4,8 +4,11 @@ import test_tabs { css, open_tab, wait }
 import ./app
 import ./pages { seated, shown, sides }
 import ./rules/bracket { Bracket }
+import ./rules/forecast { usual_schedule }
 import ./rules/journal { read_journal }
 import ./rules/night { Night }
+import ./rules/pacing { Pace }
+import ./rules/schedule { end_of }
 
 // It has every kind of change but a redraw, which would hide the opening draw. Ana and Cy tie.
 const half_played = `
@@ -78,7 +81,7 @@ fn story(night: Night, section: Bracket) -> Text {
   :match(top, bottom, progress, _) = section else return night.player(section.players()[0]).name
   state = match progress {
     :waiting => ""
-    :playing(table, from) => ", table {table} from {from}"
+    :playing(table, from, _) => ", table {table} from {from}"
     :played(table, from, to, winner) => ", table {table} from {from} to {to}, {winner.name} won"
     :awarded(at, winner) => ", {winner.name} walked over at {at}"
   }
@@ -102,6 +105,13 @@ test "a saved night comes back with the same players, tables, times and results"
 test "a saved redraw comes back in the same shape" {
   expect loaded(ladder_rehearsal) == ("(Cy v (Ana v (Di v Bo, table 1 from 1110)))", 1120)
   expect loaded(drawn_from_a_hat) == ("((Ed v (Ana v Di)) v (Cy v (Flo v Bo)))", 1110)
+}
+
+test "a match in an old save has the length that it started with, and not a later one" {
+  changes = `"rehearse",{"start":[["bottom"],1110]},{"set_pace":{"usual":25,"spread":0}}`
+  evening = (read_journal(three_players_with(changes)) else panic("it loads")).replay()
+  expect evening.pace == Pace { usual: 25, spread: 0, semifinal: none, final: none }
+  expect end_of(usual_schedule(evening.night, 1110, evening.pace)) == 1110 + 40 + 25
 }
 
 test "a night that someone joined during the final, as was once possible, still loads" {

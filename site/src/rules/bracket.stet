@@ -9,6 +9,8 @@ pub type Minute = Int
 // What a match is called, when its players are summoned and when they report.
 pub type MatchNumber = Int
 
+pub type MatchLength = Int where 1 <= it <= 600, "A match takes from 1 to 600 minutes."
+
 pub type Side = top | bottom
 pub Side is Json
 
@@ -21,7 +23,8 @@ pub type Place = List<Side>
 
 pub type Progress =
   | waiting
-  | playing(table: Int, from: Minute)
+  // `length` is what its players were told as they sat down.
+  | playing(table: Int, from: Minute, length: MatchLength)
   | played(table: Int, from: Minute, to: Minute, winner: Side)
   // Decided without taking a table, as when someone concedes.
   | awarded(at: Minute, winner: Side)
@@ -35,7 +38,7 @@ pub type Bracket =
 pub fn Progress.winner(self) -> Side? {
   match self {
     :played(_, _, _, winner) | :awarded(_, winner) => winner
-    :waiting | :playing(_, _) => none
+    :waiting | :playing(..) => none
   }
 }
 
@@ -102,7 +105,7 @@ pub fn Bracket.is_settled_by(self, minute: Minute) -> Bool {
 // Who has come out of the section, if that's known.
 pub fn Bracket.winner(self) -> PlayerId? {
   claim if is_in_order(self) {
-    (result is none) == (self is :match(_, _, :waiting | :playing(_, _), _))
+    (result is none) == (self is :match(_, _, :waiting | :playing(..), _))
   }
 
   claim if result is some(id) { has_won_through(self, id) }
@@ -127,7 +130,7 @@ pub fn Bracket.is_table_free(self, table: Int, from: Minute) -> Bool {
 
   :match(top, bottom, progress, _) = self else return true
   is_in_the_way = match progress {
-    :playing(used, _) => used == table
+    :playing(used, _, _) => used == table
     :played(used, _, end, _) => used == table and end > from
     :waiting | :awarded(_, _) => false
   }
@@ -144,7 +147,7 @@ pub fn Bracket.highest_busy_table(self) -> Int {
   claim result == 0 or tally(self, :in_play(result)) > 0
 
   :match(top, bottom, progress, _) = self else return 0
-  own = if progress is :playing(table, _) { table } else { 0 }
+  own = if progress is :playing(table, _, _) { table } else { 0 }
   max(own, max(top.highest_busy_table(), bottom.highest_busy_table()))
 }
 
@@ -158,7 +161,7 @@ pub fn Bracket.caught_up(self, minute: Minute) -> Minute {
   :match(top, bottom, progress, _) = self else return minute
   own = match progress {
     :waiting => minute
-    :playing(_, at) | :awarded(at, _) => max(minute, at)
+    :playing(_, at, _) | :awarded(at, _) => max(minute, at)
     :played(_, from, to, _) => max(minute, max(from, to))
   }
 
@@ -185,11 +188,11 @@ pub spec fn shows(section: Bracket, fact: Fact) -> Bool {
     (_, :numbered(called)) => called == number
     (:waiting, _) => false
     (_, :started(whole)) => whole == section
-    (:playing(used, _), :in_play(table)) => used == table
-    (:playing(_, _), :in_play_anywhere) => true
-    (:playing(used, from), :table_taken(table, at)) => used == table and from <= at
+    (:playing(used, _, _), :in_play(table)) => used == table
+    (:playing(..), :in_play_anywhere) => true
+    (:playing(used, from, _), :table_taken(table, at)) => used == table and from <= at
     (:played(used, from, to, _), :table_taken(table, at)) => used == table and from <= at < to
-    (:playing(_, at), :recorded_after(minute)) => at > minute
+    (:playing(_, at, _), :recorded_after(minute)) => at > minute
     (:played(_, from, to, _), :recorded_after(minute)) => max(from, to) > minute
     (:awarded(at, _), :recorded_after(minute)) => at > minute
     else => false
@@ -208,7 +211,7 @@ pub spec fn tally(section: Bracket, fact: Fact) -> Int {
 pub spec fn is_over_by(section: Bracket, minute: Minute) -> Bool {
   :match(_, _, progress, _) = section else return true
   match progress {
-    :waiting | :playing(_, _) => false
+    :waiting | :playing(..) => false
     :played(_, _, to, _) => minute >= to
     :awarded(at, _) => minute >= at
   }
@@ -219,7 +222,7 @@ pub spec fn is_in_order(bracket: Bracket) -> Bool {
   :match(top, bottom, progress, _) = bracket else return true
   is_in_order(top) and is_in_order(bottom) and match progress {
     :waiting => true
-    :playing(_, from) | :awarded(from, _) => is_over_by(top, from) and is_over_by(bottom, from)
+    :playing(_, from, _) | :awarded(from, _) => is_over_by(top, from) and is_over_by(bottom, from)
     :played(_, from, to, _) => is_over_by(top, from) and is_over_by(bottom, from) and from <= to
   }
 }
@@ -231,7 +234,7 @@ pub spec fn has_won_through(section: Bracket, id: PlayerId) -> Bool {
     :match(top, _, :played(_, _, _, :top) | :awarded(_, :top), _) => has_won_through(top, id)
     :match(_, bottom, :played(_, _, _, :bottom) | :awarded(_, :bottom), _) =>
       has_won_through(bottom, id)
-    :match(_, _, :waiting | :playing(_, _), _) => false
+    :match(_, _, :waiting | :playing(..), _) => false
   }
 }
 

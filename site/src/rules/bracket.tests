@@ -11,8 +11,8 @@ test "a place leads from the final to a section" {
 
 test "the seats of a match close when it starts, but its own place stays open" {
   expect three_players(:waiting).is_open([:top, :top])
-  expect not three_players(:playing(1, 0)).is_open([:top, :top])
-  expect three_players(:playing(1, 0)).is_open([:top])
+  expect not three_players(:playing(1, 0, 40)).is_open([:top, :top])
+  expect three_players(:playing(1, 0, 40)).is_open([:top])
 }
 
 test "replacing a section leaves the rest alone" {

@@ -4,13 +4,14 @@ import random
 import ../layout { Layout }
 import ./bracket { Bracket, MatchNumber, Minute, Place, PlayerId, Progress, Side }
 import ./draws
-import ./forecast { Pace, usual_schedule }
+import ./forecast { usual_schedule }
 import ./hours { Hours }
 import ./journal { Change, Evening, Journal, Phase, read_journal }
 import ./odds { junction }
+import ./pacing { Pace }
 import ./players { Player }
 import ./running
-import ./samples { versus }
+import ./samples { any_pace, versus }
 
 data Model {
   tree: Bracket,
@@ -73,7 +74,7 @@ fn Model.lift(self, place: Place) -> Bracket? {
 
 fn Model.is_table_taken(self, table: Int, now: Minute) -> Bool {
   sections(@tree, []).any(it => match it.1 {
-    :match(_, _, :playing(used, _), _) => used == table
+    :match(_, _, :playing(used, _, _), _) => used == table
     :match(_, _, :played(used, _, end, _), _) => used == table and end > now
     else => false
   })
@@ -142,7 +143,7 @@ fn Model.changed(self, change: Change) -> Model? {
     }
     :set_tables(tables) => {
       if sections(@tree, [])
-          .any(it => it.1 is :match(_, _, :playing(used, _), _) and used > tables) {
+          .any(it => it.1 is :match(_, _, :playing(used, _, _), _) and used > tables) {
         return none
       }
 
@@ -161,12 +162,13 @@ fn Model.changed(self, change: Change) -> Model? {
     :start(place, now) => @played(place, now, progress => {
       table =
         try List.filled_by(@tables, n => n + 1).first_where(it => not @is_table_taken(it, now))
-      if progress == :waiting { Progress.playing(table, now) } else { none }
+      own = if place == [] { @pace.final } else if place.size == 1 { @pace.semifinal } else { none }
+      if progress == :waiting { Progress.playing(table, now, own else @pace.usual) } else { none }
     })
     :decide(place, winner, now) => @played(place, now, progress => match progress {
       :waiting => Progress.awarded(now, winner)
       :awarded(at, _) => Progress.awarded(at, winner)
-      :playing(table, from) => Progress.played(table, from, max(from, now), winner)
+      :playing(table, from, _) => Progress.played(table, from, max(from, now), winner)
       :played(table, from, to, _) => Progress.played(table, from, to, winner)
     })
   }
@@ -216,7 +218,7 @@ fn any_change(model: Model, edit rng: random.Rng) -> Change {
     14 | 15 => :redraw(draws.Shape.all[rng.below(2)], seeds)
     16 | 17 => :set_tables(1 + rng.below(3))
     18 => :set_hours(Hours { start: rng.below(1440), closing: rng.below(1440) })
-    19 => :set_pace(Pace { usual: 1 + rng.below(20), spread: rng.below(20) })
+    19 => :set_pace(any_pace(edit rng))
     20 | 21 => :rehearse
     22 | 23 => :begin(Clock.now(), rng.below(1440))
     24 => :skip_to(now)

@@ -1,10 +1,11 @@
 // A night that's being played forward to make a schedule, by the same `start` and `decide` that the
 // organizer uses. Each step is proved to be accepted, and to bring the end nearer.
 import ./bracket {
-  Bracket, Minute, Place, Progress, Side, is_in_order, is_next_match_waiting, is_same_but_for,
-  tally,
+  Bracket, MatchLength, Minute, Place, Progress, Side, is_in_order, is_next_match_waiting,
+  is_same_but_for, tally,
 }
 import ./night { Night, are_feeders_over }
+import ./pacing { Pace }
 
 // The minutes that a match takes in all.
 pub type Length = Int where it >= 1
@@ -22,7 +23,11 @@ pub type DryRun { pub readonly night: Night, pub readonly minute: Minute, runnin
     every earlier in 0..later { @running[earlier].place != @running[later].place }
   }
 
-pub fn DryRun.new(take night: Night, now: Minute, length: fn(Size) -> Length) -> DryRun {
+pub fn DryRun.new(
+  take night: Night,
+  now: Minute,
+  length: fn(MatchLength, Size) -> Length,
+) -> DryRun {
   claim never panics except [end_time, "deep recursion"]
   claim identical(result.night, old night) and result.minute >= now
 
@@ -37,15 +42,16 @@ pub fn DryRun.new(take night: Night, now: Minute, length: fn(Size) -> Length) ->
     }
 
     proof running_match_has_begun(night.tree, place, minute)
-    some(:match(_, _, :playing(_, from), _)) = night.tree.at(place) else panic("it's being played")
-    running.push(Running { place, ends: end_time(from, minute, length) })
+    some(:match(_, _, :playing(_, from, meant), _)) =
+      night.tree.at(place) else panic("it's being played")
+    running.push(Running { place, ends: end_time(from, meant, minute, length) })
   }
 
   DryRun { night, minute, running }
 }
 
 // Starts matches until no table is free, or no match is ready.
-pub fn DryRun.fill_tables(edit self, length: fn(Size) -> Length) {
+pub fn DryRun.fill_tables(edit self, pace: Pace, length: fn(MatchLength, Size) -> Length) {
   claim terminates
   claim never panics except [end_time, "deep recursion"]
   claim is_on_course(old @night, @night, @minute) and @minute == old @minute
@@ -55,13 +61,18 @@ pub fn DryRun.fill_tables(edit self, length: fn(Size) -> Length) {
   while @night.free_table(@minute) is not none and next_up(@night.tree, @minute) is some(place) {
     decreases steps_left(@night.tree)
 
-    @start(place, length)
+    @start(place, pace.length_at(place), length)
   }
 
   proof idle_night_can_go_on(@night.tree, @minute)
 }
 
-fn DryRun.start(edit self, place: Place, length: fn(Size) -> Length) {
+fn DryRun.start(
+  edit self,
+  place: Place,
+  meant: MatchLength,
+  length: fn(MatchLength, Size) -> Length,
+) {
   proved require @night.tree.progress_at(place) == :waiting
     and are_feeders_over(@night.tree, place, @minute)
   proved require @night.free_table(@minute) is not none
@@ -69,9 +80,9 @@ fn DryRun.start(edit self, place: Place, length: fn(Size) -> Length) {
   claim is_on_course(old @night, @night, @minute) and @minute == old @minute
   claim steps_left(@night.tree) < steps_left(old @night.tree)
 
-  @night.start(place, @minute) catch _ { panic("the match is ready, and a table is free") }
+  @night.start(place, @minute, meant) catch _ { panic("the match is ready, and a table is free") }
   proof counts_one_step(old @night.tree, @night.tree, place)
-  @running.push(Running { place, ends: end_time(@minute, @minute, length) })
+  @running.push(Running { place, ends: end_time(@minute, meant, @minute, length) })
 }
 
 // Moves the clock on to the next end of a match, and ends all that are due then.
@@ -135,15 +146,20 @@ fn places_in_play(section: Bracket) -> List<Place> {
   :match(top, bottom, progress, _) = section else return []
   var found = places_in_play(top).map(place => [Side.top] + place)
     + places_in_play(bottom).map(place => [Side.bottom] + place)
-  if progress is :playing(_, _) { found.push([]) }
+  if progress is :playing(..) { found.push([]) }
   found
 }
 
 // When a match that began at `from` will end. A time that's far beyond any clock overflows here.
-pub fn end_time(from: Minute, now: Minute, length: fn(Size) -> Length) -> Minute {
+pub fn end_time(
+  from: Minute,
+  meant: MatchLength,
+  now: Minute,
+  length: fn(MatchLength, Size) -> Length,
+) -> Minute {
   proved require from <= now
 
-  max(from + length(now - from), now)
+  max(from + length(meant, now - from), now)
 }
 
 // What a plan that's made now may do with a match that has got this far. One that took no time
@@ -151,9 +167,9 @@ pub fn end_time(from: Minute, now: Minute, length: fn(Size) -> Length) -> Minute
 pub spec fn is_plan_for(progress: Progress?, planned: Progress?, tables: Int, now: Minute) -> Bool {
   match (progress, planned) {
     (some(:waiting), some(:played(table, from, to, _))) => 1 <= table <= tables and now <= from < to
-    (some(:playing(used, began)), some(:played(table, from, to, _))) =>
+    (some(:playing(used, began, _)), some(:played(table, from, to, _))) =>
       table == used and from == began and to >= now and to > from
-    (some(:waiting), _) | (some(:playing(_, _)), _) => false
+    (some(:waiting), _) | (some(:playing(..)), _) => false
     else => planned == progress
   }
 }
@@ -163,18 +179,18 @@ pub spec fn is_on_course(night: Night, plan: Night, now: Minute) -> Bool {
   identical(plan.players, night.players) and plan.tables == night.tables and every place: Place {
     (progress, planned) = (night.tree.progress_at(place), plan.tree.progress_at(place))
     plan.tree.occupant(place) == night.tree.occupant(place) and match (progress, planned) {
-      (some(:waiting), some(:playing(table, from))) => 1 <= table <= night.tables and from >= now
+      (some(:waiting), some(:playing(table, from, _))) => 1 <= table <= night.tables and from >= now
       else => planned == progress or is_plan_for(progress, planned, night.tables, now)
     }
   }
 }
 
 spec fn is_playing(tree: Bracket, place: [Side]) -> Bool {
-  tree.progress_at(place) is some(:playing(_, _))
+  tree.progress_at(place) is some(:playing(..))
 }
 
 spec fn began_before(tree: Bracket, place: [Side], minute: Minute) -> Bool {
-  tree.progress_at(place) is some(:playing(_, from)) and from < minute
+  tree.progress_at(place) is some(:playing(_, from, _)) and from < minute
 }
 
 // How many starts and results are still to come.
@@ -188,7 +204,7 @@ pub spec fn steps_left(tree: Bracket) -> Int {
 spec fn steps_of(progress: Progress?) -> Int {
   match progress {
     some(:waiting) => 2
-    some(:playing(_, _)) => 1
+    some(:playing(..)) => 1
     else => 0
   }
 }
@@ -212,7 +228,7 @@ proof fn running_match_can_end(tree: Bracket, place: [Side], minute: Minute) {
 
 proof fn running_match_has_begun(tree: Bracket, place: [Side], minute: Minute) {
   require tally(tree, :recorded_after(minute)) == 0
-  claim if tree.progress_at(place) is some(:playing(_, from)) { from <= minute }
+  claim if tree.progress_at(place) is some(:playing(_, from, _)) { from <= minute }
 
   if tree is :match(top, bottom, ..) and place.size > 0 {
     running_match_has_begun(if place[0] == :top { top } else { bottom }, place[1..], minute)

@@ -1,9 +1,9 @@
 // When the final is likely to end.
-import json { Json }
 import random
-import ./bracket { Bracket, Minute }
+import ./bracket { Bracket, MatchLength, Minute }
 import ./dry_run { Length }
 import ./night { Night }
+import ./pacing { Pace, Spread }
 import ./schedule
 
 pub const trials = 200
@@ -11,26 +11,17 @@ pub const trials = 200
 // A match that has already overrun is given this much longer.
 const overtime = 5
 
-pub type MatchLength = Int where 1 <= it <= 600, "A match takes from 1 to 600 minutes."
-pub type Spread = Int where 0 <= it <= 600, "Give or take from 0 to 600 minutes."
-
-// A match takes `usual` minutes, give or take `spread`.
-pub data Pace { usual: MatchLength = 40, spread: Spread = 10 }
-pub Pace is Json
-
-// The schedule if every match takes its usual time.
+// The schedule if every match takes just as long as it's meant to.
 pub fn usual_schedule(night: Night, now: Minute, pace: Pace) -> Bracket {
-  schedule.play_out(night, now, so_far => if so_far <= pace.usual {
-    pace.usual
-  } else {
-    so_far + overtime
+  schedule.play_out(night, now, pace, (meant, so_far) => {
+    if so_far <= meant { meant } else { so_far + overtime }
   })
 }
 
 // Any length within the spread is as likely as any other, but no match takes under a minute.
-fn Pace.draw_length(self, so_far: Size, edit rng: random.Rng) -> Length {
-  shortest = max(@usual - @spread, max(so_far, 1))
-  longest = if so_far <= @usual + @spread { @usual + @spread } else { so_far + overtime }
+fn draw_length(meant: MatchLength, spread: Spread, so_far: Size, edit rng: random.Rng) -> Length {
+  shortest = max(meant - spread, max(so_far, 1))
+  longest = if so_far <= meant + spread { meant + spread } else { so_far + overtime }
   shortest + rng.below(longest - shortest + 1)
 }
 
@@ -41,7 +32,10 @@ pub type Forecast { pub readonly finishes: List<Minute> }
 pub fn Forecast.new(night: Night, now: Minute, pace: Pace) -> Forecast {
   finishes = List.filled_by(trials, trial => {
     var rng = random.new(trial)
-    played = schedule.play_out(copy night, now, so_far => pace.draw_length(so_far, edit rng))
+    played = schedule.play_out(copy night, now, pace, (meant, so_far) => {
+      draw_length(meant, pace.spread, so_far, edit rng)
+    })
+
     schedule.end_of(played) else now
   })
 

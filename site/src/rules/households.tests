@@ -30,9 +30,9 @@ test "a swap that would bring another household together is passed over" {
 
 test "advice goes round the matches that have started" {
   var night = eight_with([(0, "Lee"), (7, "Lee")])
-  night.start([:bottom, :top], 0)
+  night.start([:bottom, :top], 0, 40)
   expect first_advice(night) == (0, 2)
-  night.start([:top, :top], 0)
+  night.start([:top, :top], 0, 40)
   expect first_advice(night) is none
   night.decide([:top, :top], :top, 30)
   expect pairs(night).is_empty()

@@ -3,9 +3,9 @@
 import json { Json }
 import ./bracket { Minute, Place, PlayerId, Side, tally }
 import ./draws { Shape }
-import ./forecast { Pace }
 import ./hours { Hours, day }
 import ./night { Night, Refusal, TableCount }
+import ./pacing { Pace }
 import ./players { Player }
 import ./reshaping { has_moved, has_no_play, is_untouched, keeps_numbers_around, swaps_numbers }
 
@@ -128,7 +128,7 @@ pub fn Evening.apply(edit self, change: Change) {
       @night.clear_results()
       @phase = :planning
     }
-    :start(place, now) => @night.start(place, now)
+    :start(place, now) => @night.start(place, now, @pace.length_at(place))
     :reset(place) => @night.reset(place)
     :decide(place, winner, now) => @night.decide(place, winner, now)
   }

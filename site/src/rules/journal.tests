@@ -1,4 +1,5 @@
 import ./night { Refusal }
+import ./forecast
 
 fn three_players() -> Journal {
   Journal { roster: [Player { name: "Ana" }, Player { name: "Bo" }, Player { name: "Cy" }] }

@@ -1,7 +1,7 @@
 // A knockout night. Only this file can change one, and every change has to keep its claims.
 import ./bracket {
-  Bracket, Fact, MatchNumber, Minute, Place, PlayerId, are_apart, Progress, Side, is_in_order,
-  is_next_match_waiting, is_over_by, is_same_but_for, tally,
+  Bracket, Fact, MatchLength, MatchNumber, Minute, Place, PlayerId, are_apart, Progress, Side,
+  is_in_order, is_next_match_waiting, is_over_by, is_same_but_for, tally,
 }
 import ./numbering { number_afresh, without_numbers }
 import ./players { Player, is_same_name }
@@ -242,12 +242,13 @@ pub fn Night.free_table(self, now: Minute) -> Int? {
 }
 
 // Seats a match at the first free table.
-pub fn Night.start(edit self, place: [Side], now: Minute) {
+pub fn Night.start(edit self, place: [Side], now: Minute, length: MatchLength) {
   spec is_ready = old (@tree.progress_at(place) == :waiting and are_feeders_over(@tree, place, now))
   claim if fails { identical(self, old self) } else { is_ready and @changes_only(place, old self) }
   claim if succeeds {
-    @tree.progress_at(place) is some(:playing(table, from))
+    @tree.progress_at(place) is some(:playing(table, from, meant))
       and from == now
+      and meant == length
       and 1 <= table <= @tables
       and tally(old @tree, :in_play(table)) == 0
   }
@@ -263,7 +264,7 @@ pub fn Night.start(edit self, place: [Side], now: Minute) {
   if not @tree.is_open(place) { fail Refusal.locked }
   if not top.is_settled_by(now) or not bottom.is_settled_by(now) { fail Refusal.not_ready }
   table = @free_table(now) else fail Refusal.no_free_table
-  @tree.put(place, :match(top, bottom, :playing(table, now), number))
+  @tree.put(place, :match(top, bottom, :playing(table, now, length), number))
 }
 
 // Takes back a start or a result that was a mistake.
@@ -292,7 +293,7 @@ pub fn Night.decide(edit self, place: [Side], winner: Side, now: Minute) {
   claim if succeeds and (old @tree).progress_at(place) is some(before) {
     @tree.progress_at(place) == match before {
       :waiting => Progress.awarded(now, winner)
-      :playing(table, from) => :played(table, from, max(from, now), winner)
+      :playing(table, from, _) => :played(table, from, max(from, now), winner)
       :played(table, from, to, _) => :played(table, from, to, winner)
       :awarded(at, _) => :awarded(at, winner)
     }
@@ -304,7 +305,7 @@ pub fn Night.decide(edit self, place: [Side], winner: Side, now: Minute) {
   if not top.is_settled_by(now) or not bottom.is_settled_by(now) { fail Refusal.not_ready }
   decided: Progress = match progress {
     :waiting => :awarded(now, winner)
-    :playing(table, from) => :played(table, from, max(from, now), winner)
+    :playing(table, from, _) => :played(table, from, max(from, now), winner)
     :played(table, from, to, _) => :played(table, from, to, winner)
     :awarded(at, _) => :awarded(at, winner)
   }

@@ -89,7 +89,7 @@ test "the chances agree with listing every outcome" (picks: [u8; 6], seed: u16) 
     }
 
     for place in night.tree.places() {
-      some(:match(top, bottom, :waiting | :playing(_, _), _)) = night.tree.at(place) else continue
+      some(:match(top, bottom, :waiting | :playing(..), _)) = night.tree.at(place) else continue
       ways = outcomes(night, night.tree.at(place) else top, place)
       won = ways.filter(it => top.players().has(it.winner))
       expect is_chance_of(section_chance(night, top, bottom), won)

@@ -36,7 +36,7 @@ test "a section moves across the tree, toward the final, or into its opponent's 
 }
 
 test "a started match can't be lifted or split, but its winner can be given a new opponent" {
-  tree = five_players(progress: :playing(1, 0))
+  tree = five_players(progress: :playing(1, 0, 40))
   expect not can_lift(tree, [:top, :top, :top]) and not can_lift(tree, [:top, :top])
   expect not can_lift(tree, [:top]) and can_lift(tree, [:top, :bottom])
   expect not can_move(tree, [:bottom, :top], [:top, :top, :top])

@@ -6,13 +6,14 @@ import ./forecast { usual_schedule }
 import ./journal { Change, Evening }
 import ./night { Night }
 import ./odds
+import ./pacing { Pace }
 import ./schedule { booking }
 
 // Fills the free tables, in the order that the schedule assumes.
-pub fn seating(take night: Night, now: Minute) -> List<Change> {
+pub fn seating(take night: Night, now: Minute, pace: Pace) -> List<Change> {
   var starts = List<Change>()
   while next_up(night.tree, now) is some(place) {
-    night.start(place, now) catch _ { break }
+    night.start(place, now, pace.length_at(place)) catch _ { break }
     starts.push(:start(place, now))
   }
 
@@ -23,12 +24,12 @@ pub fn seating(take night: Night, now: Minute) -> List<Change> {
 // with winners who are drawn by their ratings.
 pub fn play_on(evening: Evening, seed: Int) -> List<Change> {
   (night, now) = (evening.night, evening.latest)
-  starts = seating(night, now)
+  starts = seating(night, now, evening.pace)
   if not starts.is_empty() { return starts }
 
   planned = usual_schedule(night, now, evening.pace)
-  playing = night.tree.places()
-    .filter(place => night.tree.at(place) is some(:match(_, _, :playing(_, _), _)))
+  playing =
+    night.tree.places().filter(place => night.tree.at(place) is some(:match(_, _, :playing(..), _)))
   due = playing.filter_map(place => booking(planned, place)?.to).min() else return []
   var rng = random.new(seed), results = List<Change>()
   for place in playing.filter(it => booking(planned, it)?.to == due) {

@@ -3,6 +3,7 @@ import random
 import ./bracket { Bracket, MatchNumber, Minute, PlayerId, Side }
 import ./draws
 import ./night { Night }
+import ./pacing { Pace }
 import ./players { Player }
 
 pub fn versus(take top: Bracket, take bottom: Bracket, number: MatchNumber = 0) -> Bracket {
@@ -51,13 +52,22 @@ pub fn half_played_night(picks: [u8], seed: u16) -> (Night, Minute) {
     now += rng.below(3)
     is_waiting = night.tree.at(place) is some(:match(_, _, :waiting, _))
     if is_waiting and night.free_table(now) is not none and rng.chance(0.8) {
-      night.start(place, now)
+      night.start(place, now, 40)
     } else {
       night.decide(place, winner, now)
     }
   }
 
   (night, now)
+}
+
+pub fn any_pace(edit rng: random.Rng) -> Pace {
+  Pace {
+    usual: 1 + rng.below(20),
+    spread: rng.below(20),
+    semifinal: if rng.chance(0.5) { 1 + rng.below(30) } else { none },
+    final: if rng.chance(0.5) { 1 + rng.below(30) } else { none },
+  }
 }
 
 // The players who haven't lost in the section.

@@ -1,12 +1,19 @@
 // A schedule is the night itself, played forward to its end. It's made by the same `start` and
 // `decide` that the organizer uses, so the claims on Night hold for it too.
-import ./bracket { Bracket, Minute, Place, Side, is_in_order, tally }
+import ./bracket { Bracket, MatchLength, Minute, Place, Side, is_in_order, tally }
 import ./dry_run { DryRun, Length, end_time, is_on_course, is_plan_for, steps_left }
 import ./night { Night }
+import ./pacing { Pace }
 
-// `length` is given the minutes that a match has taken so far, and says how long it takes in all.
-// Who wins makes no difference to the times, so the winners in the result mean nothing.
-pub fn play_out(take night: Night, now: Minute, length: fn(Size) -> Length) -> Bracket {
+// `length` is given the minutes that a match is meant to take and has taken so far, and says how
+// long it takes in all. Who wins makes no difference to the times, so the winners in the result
+// mean nothing.
+pub fn play_out(
+  take night: Night,
+  now: Minute,
+  pace: Pace,
+  length: fn(MatchLength, Size) -> Length,
+) -> Bracket {
   claim terminates
   claim never panics except [end_time, "deep recursion"]
   claim result is :seat(_) or (result is :match(_, _, final, _) and final.winner() is not none)
@@ -34,12 +41,12 @@ pub fn play_out(take night: Night, now: Minute, length: fn(Size) -> Length) -> B
     invariant is_on_course(old night, run.night, now) and run.minute >= now
     decreases steps_left(run.night.tree)
 
-    run.fill_tables(length)
+    run.fill_tables(pace, length)
     run.end_next_matches()
   }
 
   prove every place: Place {
-    run.night.tree.progress_at(place) is not some(:waiting | :playing(_, _))
+    run.night.tree.progress_at(place) is not some(:waiting | :playing(..))
   } by {
     all_end_before_the_final(run.night.tree, place)
   }
@@ -48,8 +55,8 @@ pub fn play_out(take night: Night, now: Minute, length: fn(Size) -> Length) -> B
 }
 
 proof fn all_end_before_the_final(tree: Bracket, place: [Side]) {
-  require is_in_order(tree) and tree is not :match(_, _, :waiting | :playing(_, _), _)
-  claim tree.progress_at(place) is not some(:waiting | :playing(_, _))
+  require is_in_order(tree) and tree is not :match(_, _, :waiting | :playing(..), _)
+  claim tree.progress_at(place) is not some(:waiting | :playing(..))
 
   if tree is :match(top, bottom, ..) and place.size > 0 {
     all_end_before_the_final(if place[0] == :top { top } else { bottom }, place[1..])

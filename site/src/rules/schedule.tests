@@ -4,7 +4,7 @@ import ./samples { grown_night, half_played_night, night_of }
 fn finish(players: Int, tables: TableCount) -> Minute? {
   var night = night_of(players)
   night.set_tables(tables)
-  end_of(play_out(night, 0, _ => 10))
+  end_of(play_out(night, 0, Pace {}, (_, _) => 10))
 }
 
 test "thirteen players need five turns at four tables, and four at five" {
@@ -13,8 +13,8 @@ test "thirteen players need five turns at four tables, and four at five" {
 
 test "a match that's being played keeps its table and its start" {
   var night = night_of(4)
-  night.start([:bottom], 100)
-  planned = play_out(night, 110, _ => 30)
+  night.start([:bottom], 100, 40)
+  planned = play_out(night, 110, Pace {}, (_, _) => 30)
   expect booking(planned, [:bottom]) == Booking { table: 1, from: 100, to: 130 }
   expect booking(planned, [:top]) == Booking { table: 2, from: 110, to: 140 }
   expect booking(planned, []) == Booking { table: 1, from: 140, to: 170 }
@@ -23,16 +23,17 @@ test "a match that's being played keeps its table and its start" {
 test "a plan waits for a result that's recorded ahead of the clock" {
   var night = night_of(3)
   night.decide([:bottom], :top, 1200)
-  expect booking(play_out(night, 1110, _ => 30), []) == Booking { table: 1, from: 1200, to: 1230 }
+  expect booking(play_out(night, 1110, Pace {}, (_, _) => 30), [])
+    == Booking { table: 1, from: 1200, to: 1230 }
 }
 
 test "a match that was played on a table that has since gone keeps it, and no other takes it" {
   var night = night_of(8)
-  night.start([:top, :top], 0)
-  night.start([:top, :bottom], 0)
+  night.start([:top, :top], 0, 40)
+  night.start([:top, :bottom], 0, 40)
   night.decide([:top, :bottom], :top, 10)
   night.set_tables(1)
-  planned = play_out(night, 10, _ => 30)
+  planned = play_out(night, 10, Pace {}, (_, _) => 30)
   expect booking(planned, [:top, :bottom]) == Booking { table: 2, from: 0, to: 10 }
   expect booking(planned, []) == Booking { table: 1, from: 150, to: 180 }
 }
@@ -40,7 +41,7 @@ test "a match that was played on a table that has since gone keeps it, and no ot
 test "with equal matches, no schedule could be shorter" (picks: [u8; 12], spare: u8) {
   var night = grown_night(picks)
   night.set_tables(1 + Int(spare % 5))
-  planned = play_out(night, 0, _ => 1)
+  planned = play_out(night, 0, Pace {}, (_, _) => 1)
   matches = planned.places().filter(place => booking(planned, place) is not none)
   expect matches.size == 13
   expect matches.filter_map(place => booking(planned, place)).all(it => it.table <= night.tables)
@@ -75,7 +76,7 @@ test "part of the way through a night, no schedule could be shorter" (picks: [u8
   for place in night.tree.places() {
     match night.tree.at(place) {
       some(:match(_, _, :waiting, _)) => left.push(place)
-      some(:match(_, _, :playing(table, from), _)) => {
+      some(:match(_, _, :playing(table, from, _), _)) => {
         tables[table - 1] = max(from + length, now)
         ends[place] = tables[table - 1]
       }
@@ -84,7 +85,7 @@ test "part of the way through a night, no schedule could be shorter" (picks: [u8
     }
   }
 
-  planned = play_out(night, now, _ => length)
+  planned = play_out(night, now, Pace {}, (_, _) => length)
   expect end_of(planned) == soonest_end(left, ends, tables, length)
   expect left.all(place => booking(planned, place) is some(it) and it.to - it.from == length)
 }

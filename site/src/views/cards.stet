@@ -74,7 +74,7 @@ fn when(node: Node, progress: Progress) -> Text {
   booked = schedule.booking(desk.schedule, node.place) else return "No table used"
   match progress {
     :waiting => "{words.clock(booked.from)} · table {booked.table}"
-    :playing(table, from) => "Table {table} · {words.duration(desk.now - from)} in"
+    :playing(table, from, _) => "Table {table} · {words.duration(desk.now - from)} in"
     else => "Ended {words.clock(booked.to)}"
   }
 }

@@ -1,8 +1,9 @@
 // Whether the final will end before the shop closes, and the settings that decide it.
 import time { TimeOfDay }
 import ../desk
-import ../rules/forecast { Pace, trials }
+import ../rules/forecast { trials }
 import ../rules/hours { Hours, MinuteOfDay, day }
+import ../rules/pacing { Pace }
 import ../words { clock, percent, time_of_day }
 import ./finish_chart { FinishChart }
 

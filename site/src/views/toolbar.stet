@@ -42,7 +42,7 @@ view Planning() {
 }
 
 view Running() {
-  live starts = running.seating(desk.night, desk.now)
+  live starts = running.seating(desk.night, desk.now, desk.evening.pace)
 
   <p class="say">
     if desk.night.tree.winner() is none {
