@@ -37,3 +37,30 @@ pub fn enter(tab: BrowserTab, field: Str, text: Str) {
   tab.type(field, text)
   tab.press("enter")
 }
+
+// Enters the settings, with no give or take, so that every simulated night follows the plan.
+pub fn set_exactly(tab: BrowserTab, settings: [(Str, Str)]) {
+  enter(tab, "Give or take", "0")
+  for (field, text) in settings { enter(tab, field, text) }
+}
+
+// When the timetable has each of these matches on an evening, as in "6:30–7:10 7:20–8:00".
+pub fn times(tab: BrowserTab, numbers: [Int]) -> Text {
+  spans = numbers.map(number => {
+    label = tab.attribute(css(".slot[aria-label^='Match {number},']"), "aria-label")
+    span = (label else "").cut_last(',').1 else panic("a slot's label ends with its times")
+    span.replace("\u{202f}", " ").replace(" PM", "").replace(" to ", "–").replace(" ", "")
+  })
+
+  spans.join(" ")
+}
+
+// The entry changes nothing, and the page gives this reason.
+pub fn expect_refusal(tab: BrowserTab, field: Str, text: Str, reason: Str) {
+  before = (tab.stored(:local, "night"), tab.value(field))
+  enter(tab, field, text)
+  said = tab.texts(css("[role=alert], [role=status]"))
+  expect said.any(it => it.starts_with(field) and it.contains(reason))
+  tab.press("tab")
+  expect (tab.stored(:local, "night"), tab.value(field)) == before
+}

@@ -1,6 +1,7 @@
 // Whether the final will end before the shop closes, and the settings that decide it.
 import time { TimeOfDay }
 import ../desk
+import ../rules/bracket { MatchLength }
 import ../rules/forecast { trials }
 import ../rules/hours { Hours, MinuteOfDay, day }
 import ../rules/pacing { Pace }
@@ -98,8 +99,33 @@ view Settings() {
         on.change={desk.make([:set_pace(Pace { ..pace, spread: value })])}
       />
     </label>
+    <RoundLength
+      label="Semifinal minutes"
+      length={pace.semifinal}
+      on.change={desk.make([:set_pace(Pace { ..pace, semifinal: value })])}
+    />
+    <RoundLength
+      label="Final minutes"
+      length={pace.final}
+      on.change={desk.make([:set_pace(Pace { ..pace, final: value })])}
+    />
   </div>
   if desk.evening.closes().floor_div(day) > desk.evening.start().floor_div(day) {
     <p class="note">"That closing time is on the next day."</p>
   }
+}
+
+// While it's blank, it hints at the length that it follows.
+view RoundLength(label: Str, length: MatchLength?, on.change: MatchLength?) {
+  <label>
+    {label}
+    <input
+      type="number"
+      min="1"
+      max="600"
+      placeholder="{desk.evening.pace.usual}"
+      value={length}
+      on.change={on.change(value)}
+    />
+  </label>
 }

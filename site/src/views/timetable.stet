@@ -2,9 +2,10 @@
 import ../desk
 import ../hand
 import ../layout { Node }
-import ../rules/bracket { Minute, Side }
+import ../rules/bracket { Bracket, Minute, Side }
+import ../rules/pacing { Pace }
 import ../rules/schedule { Booking, booking }
-import ../words { clock }
+import ../words { clock, duration }
 
 // The stretch of time that's drawn.
 data Axis { from: Minute, to: Minute }
@@ -23,6 +24,30 @@ fn axis_around(bookings: [Booking], closes: Minute) -> Axis {
   Axis { from, to: last + (last - from).ceil_div(20) }
 }
 
+fn lengths(pace: Pace) -> Text {
+  usual = duration(pace.usual)
+  match (pace.semifinal.map(it => duration(it)), pace.final.map(it => duration(it))) {
+    (none, none) => "each match takes exactly {usual}"
+    (some(semifinal), none) => "a semifinal takes exactly {semifinal} and any other match {usual}"
+    (none, some(final)) => "the final takes exactly {final} and any other match {usual}"
+    (some(semifinal), some(final)) =>
+      "a semifinal takes exactly {semifinal}, the final {final} and any other match {usual}"
+  }
+}
+
+fn caption(tree: Bracket, pace: Pace) -> Text {
+  var said = "The plan if {lengths(pace)}. "
+  has_kept_length = tree.places().any(place => {
+    tree.at(place) is some(:match(_, _, :playing(_, _, kept), _)) and kept != pace.length_at(place)
+  })
+
+  if has_kept_length {
+    said += "A match that's being played keeps the length that it started with. "
+  }
+
+  said + "The likely finish lets their lengths vary, so it can differ."
+}
+
 pub view Timetable() {
   live booked = desk.board.nodes.values()
     .filter_map(node => some((node, try booking(desk.schedule, node.place))))
@@ -32,9 +57,7 @@ pub view Timetable() {
 
   <section class="panel">
     <h2>"At the tables"</h2>
-    <p class="note">
-      "The plan if each match takes exactly {words.duration(desk.evening.pace.usual)}. The likely finish lets their lengths vary, so it can differ."
-    </p>
+    <p id="caption" class="note">{caption(desk.night.tree, desk.evening.pace)}</p>
     if @booked.is_empty() { <p>"Every match was decided without a table."</p> }
     <div class="scroller" hidden={@booked.is_empty()}>
       <div class="plan" style.min-width="{max(46, 2 * @booked.size / max(@tables_used, 1))}rem">

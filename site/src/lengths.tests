@@ -1,0 +1,58 @@
+// Semifinals and finals that have their own lengths.
+import test_tabs
+import ./app
+import ./pages { enter, expect_refusal, open_five, set_exactly, shown, times }
+
+with test_tabs
+
+test "a match keeps the length that it started with, until it's reset" {
+  tab = open_five()
+  set_exactly(tab, [("Semifinal minutes", "50"), ("Final minutes", "60")])
+  for step in ["Rehearse", "Start match 1", "Select Ana", "Withdraw"] { tab.click(step) }
+
+  expect times(tab, [1, 3, 4]) == "6:30–7:10 6:30–7:20 7:20–8:20"
+  enter(tab, "Semifinal minutes", "30")
+  for _ in 0..2 {
+    expect times(tab, [1, 3]) == "6:30–7:10 6:30–7:00" and shown(tab, "#finish") == "8:10 PM"
+    tab.reload()
+  }
+
+  for step in ["Select Match 1", "Reset match"] { tab.click(step) }
+
+  expect times(tab, [1]) == "6:30–7:00" and shown(tab, "#finish") == "8:00 PM"
+}
+
+test "a length that's cleared follows Match minutes again" {
+  tab = open_five()
+  set_exactly(tab, [("Final minutes", "60"), ("Match minutes", "30")])
+  expect times(tab, [2, 4]) == "7:00–7:30 7:30–8:30"
+  enter(tab, "Final minutes", "")
+  expect times(tab, [4]) == "7:30–8:00"
+}
+
+test "a length that isn't a whole number from 1 to 600 is refused, with a reason" {
+  (tab, field) = (open_five(), each("Semifinal minutes", "Final minutes"))
+  enter(tab, field, "600")
+  expect_refusal(tab, field, "0", "greater than or equal to 1")
+  expect_refusal(tab, field, "601", "less than or equal to 600")
+  expect_refusal(tab, field, "7.5", "nearest valid values are 7 and 8")
+
+  // A browser gives this as empty text, which mustn't pass for a blank.
+  expect_refusal(tab, field, "1e", "enter a number")
+}
+
+test "the timetable's caption gives the lengths that the plan uses" {
+  tab = open_five(changes: [:rehearse, :start([:bottom], 1110)])
+  ending = "The likely finish lets their lengths vary, so it can differ."
+  kept = "A match that's being played keeps the length that it started with."
+  expect shown(tab, "#caption") == "The plan if each match takes exactly 40 min. {ending}"
+  enter(tab, "Final minutes", "60")
+  expect shown(tab, "#caption")
+    == "The plan if the final takes exactly 1 h and any other match 40 min. {ending}"
+  enter(tab, "Semifinal minutes", "50")
+  opening = "The plan if a semifinal takes exactly 50 min"
+  expect shown(tab, "#caption")
+    == "{opening}, the final 1 h and any other match 40 min. {kept} {ending}"
+  enter(tab, "Final minutes", "")
+  expect shown(tab, "#caption") == "{opening} and any other match 40 min. {kept} {ending}"
+}
