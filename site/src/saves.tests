@@ -110,7 +110,7 @@ test "a saved redraw comes back in the same shape" {
 test "a match in an old save has the length that it started with, and not a later one" {
   changes = `"rehearse",{"start":[["bottom"],1110]},{"set_pace":{"usual":25,"spread":0}}`
   evening = (read_journal(three_players_with(changes)) else panic("it loads")).replay()
-  expect evening.pace == Pace { usual: 25, spread: 0, semifinal: none, final: none }
+  expect evening.pace == Pace { usual: 25, spread: 0, semifinal: none, final: none, rest: 0 }
   expect end_of(usual_schedule(evening.night, 1110, evening.pace)) == 1110 + 40 + 25
 }
 

@@ -4,13 +4,17 @@ import ./bracket {
   Bracket, MatchLength, Minute, Place, Progress, Side, is_in_order, is_next_match_waiting,
   is_same_but_for, tally,
 }
+import ./breaks { rested_at }
 import ./night { Night, are_feeders_over }
-import ./pacing { Pace }
+import ./pacing { BreakLength, Pace }
 
 // The minutes that a match takes in all.
 pub type Length = Int where it >= 1
 
 type Running { place: Place, ends: Minute }
+
+// A match whose players are known, and the minute from which both have rested.
+pub data Turn { place: Place, from: Minute }
 
 pub type DryRun { pub readonly night: Night, pub readonly minute: Minute, running: List<Running> }
   claim tally(@night.tree, :recorded_after(@minute)) == 0
@@ -50,21 +54,26 @@ pub fn DryRun.new(
   DryRun { night, minute, running }
 }
 
-// Starts matches until no table is free, or no match is ready.
+// Starts matches until no table is free, or none can start before the next one ends. The clock
+// moves on to any that has to wait for a break.
 pub fn DryRun.fill_tables(edit self, pace: Pace, length: fn(MatchLength, Size) -> Length) {
   claim terminates
   claim never panics except [end_time, "deep recursion"]
-  claim is_on_course(old @night, @night, @minute) and @minute == old @minute
+  claim is_on_course(old @night, @night, old @minute) and @minute >= old @minute
   claim steps_left(@night.tree) <= steps_left(old @night.tree)
   claim if (old @night.tree).winner() is none { tally(@night.tree, :in_play_anywhere) > 0 }
 
-  while @night.free_table(@minute) is not none and next_up(@night.tree, @minute) is some(place) {
+  while @night.free_table(@minute) is not none
+      and next_up(@night.tree, @minute, pace.rest) is some(turn) {
     decreases steps_left(@night.tree)
 
-    @start(place, pace.length_at(place), length)
+    if turn.from > @minute and @running.any(it => it.ends <= turn.from) { break }
+    proof nothing_is_recorded_later(@night.tree, @minute, turn.from)
+    @minute = turn.from
+    @start(turn.place, pace.length_at(turn.place), length)
   }
 
-  proof idle_night_can_go_on(@night.tree, @minute)
+  proof idle_night_can_go_on(@night.tree, @minute, pace.rest)
 }
 
 fn DryRun.start(
@@ -119,22 +128,34 @@ fn DryRun.end(edit self, index: Int) {
   proof counts_one_step(old @night.tree, @night.tree, place)
 }
 
-// The ready match that's farthest from the final, since the most matches are waiting on it. If all
-// matches take equally long, no other order finishes sooner (Hu, 1961).
-pub fn next_up(section: Bracket, now: Minute) -> Place? {
-  claim if result is some(place) {
-    section.progress_at(place) == :waiting and are_feeders_over(section, place, now)
+// The match that can start soonest. Of several, it's the one that's farthest from the final, since
+// the most matches are waiting on it. If all matches take equally long and there are no breaks, no
+// other order finishes sooner (Hu, 1961).
+pub fn next_up(section: Bracket, now: Minute, rest: BreakLength) -> Turn? {
+  claim if result is some(turn) {
+    section.progress_at(turn.place) == :waiting
+      and are_feeders_over(section, turn.place, now)
+      and turn.from >= now
   }
 
   :match(top, bottom, :waiting, _) = section else return none
-  if top.is_settled_by(now) and bottom.is_settled_by(now) { return Place() }
-  match (next_up(top, now), next_up(bottom, now)) {
-    (some(upper), some(lower)) if lower.size > upper.size => [Side.bottom] + lower
-    (some(upper), _) => [Side.top] + upper
-    (none, some(lower)) => [Side.bottom] + lower
+  if top.is_settled_by(now) and bottom.is_settled_by(now) {
+    return Turn { place: [], from: max(rested_at(top, now, rest), rested_at(bottom, now, rest)) }
+  }
+
+  match (next_up(top, now, rest), next_up(bottom, now, rest)) {
+    (some(upper), some(lower)) if lower.goes_before(upper) => lower.within(:bottom)
+    (some(upper), _) => upper.within(:top)
+    (none, some(lower)) => lower.within(:bottom)
     (none, none) => none
   }
 }
+
+fn Turn.goes_before(self, other: Turn) -> Bool {
+  @from < other.from or (@from == other.from and @place.size > other.place.size)
+}
+
+fn Turn.within(self, side: Side) -> Turn { Turn { place: [side] + @place, from: @from } }
 
 fn places_in_play(section: Bracket) -> List<Place> {
   claim result.size == tally(section, :in_play_anywhere)
@@ -240,15 +261,15 @@ proof fn nothing_is_recorded_later(tree: Bracket, minute: Minute, later: Minute)
   claim tally(tree, :recorded_after(later)) == 0
 }
 
-proof fn idle_night_can_go_on(tree: Bracket, minute: Minute) {
+proof fn idle_night_can_go_on(tree: Bracket, minute: Minute, rest: BreakLength) {
   require tally(tree, :recorded_after(minute)) == 0
   claim if tally(tree, :in_play_anywhere) == 0 {
     tree.is_table_free(1, minute)
-      and (tree.is_settled_by(minute) or next_up(tree, minute) is not none)
+      and (tree.is_settled_by(minute) or next_up(tree, minute, rest) is not none)
   }
 
   if tree is :match(top, bottom, ..) {
-    idle_night_can_go_on(top, minute)
-    idle_night_can_go_on(bottom, minute)
+    idle_night_can_go_on(top, minute, rest)
+    idle_night_can_go_on(bottom, minute, rest)
   }
 }

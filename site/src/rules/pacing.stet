@@ -1,8 +1,9 @@
-// How long the matches are meant to take.
+// How long the matches are meant to take, and how long their winners rest.
 import json { Json }
 import ./bracket { MatchLength, Side }
 
 pub type Spread = Int where 0 <= it <= 600, "Give or take from 0 to 600 minutes."
+pub type BreakLength = Int where 0 <= it <= 30, "A break takes from 0 to 30 minutes."
 
 // A match takes `usual` minutes unless its round has a length of its own, give or take `spread`.
 pub data Pace {
@@ -10,6 +11,7 @@ pub data Pace {
   spread: Spread = 10,
   semifinal: MatchLength? = none,
   final: MatchLength? = none,
+  rest: BreakLength = 0,
 }
 
 pub Pace is Json

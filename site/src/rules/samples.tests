@@ -2,6 +2,7 @@
 import random
 import ./bracket { Bracket, MatchNumber, Minute, PlayerId, Side }
 import ./draws
+import ./journal { Change, Evening, Journal }
 import ./night { Night }
 import ./pacing { Pace }
 import ./players { Player }
@@ -67,7 +68,38 @@ pub fn any_pace(edit rng: random.Rng) -> Pace {
     spread: rng.below(20),
     semifinal: if rng.chance(0.5) { 1 + rng.below(30) } else { none },
     final: if rng.chance(0.5) { 1 + rng.below(30) } else { none },
+    rest: if rng.chance(0.8) { rng.below(31) } else { 0 },
   }
+}
+
+// A rehearsal that's some way through. On the way, its shape and pace change, players go early or
+// concede, and results are corrected or reset.
+pub fn half_played_evening(seed: Int) -> Evening {
+  var rng = random.new(seed)
+  roster = List.filled_by(2 + rng.below(11), id => Player { name: "P{id}" })
+  changes: List<Change> = [:set_tables(1 + rng.below(4)), :set_pace(any_pace(edit rng)), :rehearse]
+  var evening = Journal { roster, changes }.replay()
+  for _ in 0..rng.below(4 * roster.size) {
+    tree = copy evening.night.tree
+    places = tree.places()
+    ready = places.filter(place => {
+      some(:match(top, bottom, ..)) = tree.at(place) else return false
+      tree.is_open(place) and top.winner() is not none and bottom.winner() is not none
+    })
+
+    (game, now) = (ready[rng.below(ready.size)], evening.latest + rng.below(5))
+    change: Change = match rng.below(12) {
+      0 => :set_pace(any_pace(edit rng))
+      1 | 2 => :move(places[rng.below(places.size)], places[rng.below(places.size)])
+      3 => :reset(game)
+      4..=8 => :start(game, now)
+      else => :decide(game, Side.all[rng.below(2)], now)
+    }
+
+    evening.apply(change) catch _ { continue }
+  }
+
+  evening
 }
 
 // The players who haven't lost in the section.
