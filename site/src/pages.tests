@@ -59,7 +59,7 @@ pub fn times(tab: BrowserTab, numbers: [Int]) -> Text {
 pub fn expect_refusal(tab: BrowserTab, field: Str, text: Str, reason: Str) {
   before = (tab.stored(:local, "night"), tab.value(field))
   enter(tab, field, text)
-  said = tab.texts(css("[role=alert], [role=status]"))
+  said = tab.texts(css("[role=alert], [role=status], .toast"))
   expect said.any(it => it.starts_with(field) and it.contains(reason))
   tab.press("tab")
   expect (tab.stored(:local, "night"), tab.value(field)) == before

@@ -56,6 +56,12 @@ button.entrant:hover { background: #cfe9d9; }
 }
 .start:hover { background: #17644a; }
 
+/* On a narrow card, a break takes two lines. */
+.resting { white-space: normal; line-height: 12px; }
+.resting span { white-space: nowrap; }
+header:has(.start) .resting { font-size: 10px; }
+header:has(.resting) .start { padding: 0 4px; font-size: 11px; }
+
 .champion {
   position: absolute; inset: calc(100% + 10px) 0 auto; display: grid; justify-items: center; gap: 4px;
   color: var(--gold); font: 700 1.2rem/1.15 var(--font-heading); text-align: center; overflow-wrap: anywhere;

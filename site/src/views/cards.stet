@@ -4,7 +4,8 @@ import ../desk
 import ../friends
 import ../hand
 import ../layout { Node }
-import ../rules/bracket { Progress, Side }
+import ../rules/bracket { Minute, Progress, Side }
+import ../rules/breaks { rested_at }
 import ../rules/odds { Prospect }
 import ../rules/reshaping { can_lift }
 import ../rules/schedule
@@ -70,6 +71,15 @@ fn can_decide(node: Node) -> Bool {
     and Side.all.all(side => desk.night.tree.at(node.side(side))?.winner() is not none)
 }
 
+// When the later break ends, if the match has both of its players and is waiting for either.
+fn break_end(node: Node) -> Minute? {
+  some(:match(top, bottom, :waiting, _)) = desk.night.tree.at(node.place) else return none
+  if top.winner() is none or bottom.winner() is none { return none }
+  rest = desk.evening.pace.rest
+  end = max(rested_at(top, desk.now, rest), rested_at(bottom, desk.now, rest))
+  if end > desk.now { end } else { none }
+}
+
 fn when(node: Node, progress: Progress) -> Text {
   booked = schedule.booking(desk.schedule, node.place) else return "No table used"
   match progress {
@@ -88,9 +98,13 @@ pub view MatchCard(node: Node) {
     <header>
       <Grip node={node}>
         <b class="match-number">"{node.number}"</b>
-        <small class="when">
-          if can_start { "Ready" } else { {when(node, progress)} }
-        </small>
+        if break_end(node) is some(end) {
+          <small class="when resting">"Break until " <span>{words.clock(end)}</span></small>
+        } else {
+          <small class="when">
+            if can_start { "Ready" } else { {when(node, progress)} }
+          </small>
+        }
       </Grip>
       if can_start and hand.held is none {
         <button

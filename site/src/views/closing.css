@@ -6,7 +6,7 @@
 .verdict strong { color: var(--tone); font: 700 2.1rem/1.05 var(--font-heading); }
 .verdict b { line-height: 1.6; color: var(--tone); font-size: 1.1rem; }
 
-.settings { display: grid; grid-template-columns: repeat(6, minmax(0, 1fr)); gap: 0.5rem; }
+.settings { display: grid; grid-template-columns: repeat(6, minmax(0, 1fr)); align-items: end; gap: 0.5rem; }
 .settings label { grid-column: span 2; gap: 2px; font-size: 0.78rem; }
 .settings .half { grid-column: span 3; }
 .settings input { width: 100%; min-width: 0; }

@@ -1,10 +1,11 @@
 // Whether the final will end before the shop closes, and the settings that decide it.
 import time { TimeOfDay }
+import widgets/toasts
 import ../desk
 import ../rules/bracket { MatchLength }
 import ../rules/forecast { trials }
 import ../rules/hours { Hours, MinuteOfDay, day }
-import ../rules/pacing { Pace }
+import ../rules/pacing { BreakLength, Pace }
 import ../words { clock, percent, time_of_day }
 import ./finish_chart { FinishChart }
 
@@ -49,6 +50,15 @@ fn margin(spare: Int) -> Text {
 }
 
 fn minute_of(time: TimeOfDay) -> MinuteOfDay { time.ms_since_midnight() / 60_000 }
+
+// The field gives its own reason for any other bad entry, but would drop a blank in silence.
+fn set_break(entered: BreakLength?) {
+  if entered is some(rest) {
+    desk.make([:set_pace(Pace { ..desk.evening.pace, rest })])
+  } else {
+    toasts.show("Break minutes can't be blank. Enter 0 for no break.", kind: :warning)
+  }
+}
 
 view Settings() {
   (times, pace) = (desk.evening.hours, desk.evening.pace)
@@ -109,13 +119,17 @@ view Settings() {
       length={pace.final}
       on.change={desk.make([:set_pace(Pace { ..pace, final: value })])}
     />
+    <label>
+      "Break minutes"
+      <input type="number" min="0" max="30" value={some(pace.rest)} on.change={set_break(value)}/>
+    </label>
   </div>
   if desk.evening.closes().floor_div(day) > desk.evening.start().floor_div(day) {
     <p class="note">"That closing time is on the next day."</p>
   }
 }
 
-// While it's blank, it hints at the length that it follows.
+// While it's blank, the round follows Match minutes.
 view RoundLength(label: Str, length: MatchLength?, on.change: MatchLength?) {
   <label>
     {label}
@@ -123,7 +137,7 @@ view RoundLength(label: Str, length: MatchLength?, on.change: MatchLength?) {
       type="number"
       min="1"
       max="600"
-      placeholder="{desk.evening.pace.usual}"
+      placeholder="Same"
       value={length}
       on.change={on.change(value)}
     />

@@ -36,7 +36,8 @@ fn lengths(pace: Pace) -> Text {
 }
 
 fn caption(tree: Bracket, pace: Pace) -> Text {
-  var said = "The plan if {lengths(pace)}. "
+  breaks = if pace.rest > 0 { ", with breaks of {duration(pace.rest)}" } else { "" }
+  var said = "The plan if {lengths(pace)}{breaks}. "
   has_kept_length = tree.places().any(place => {
     tree.at(place) is some(:match(_, _, :playing(_, _, kept), _)) and kept != pace.length_at(place)
   })
