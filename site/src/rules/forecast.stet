@@ -29,15 +29,35 @@ fn draw_length(meant: MatchLength, spread: Spread, so_far: Size, edit rng: rando
 pub type Forecast { pub readonly finishes: List<Minute> }
 
 // The seeds are fixed, so that a figure only moves when the night does.
-pub fn Forecast.new(night: Night, now: Minute, pace: Pace) -> Forecast {
-  finishes = List.filled_by(trials, trial => {
-    var rng = random.new(trial)
-    played = schedule.play_out(copy night, now, pace, (meant, so_far) => {
-      draw_length(meant, pace.spread, so_far, edit rng)
-    })
-
-    schedule.end_of(played) else now
+fn finish_of(trial: Int, night: Night, now: Minute, pace: Pace) -> Minute {
+  var rng = random.new(trial)
+  played = schedule.play_out(night, now, pace, (meant, so_far) => {
+    draw_length(meant, pace.spread, so_far, edit rng)
   })
+
+  schedule.end_of(played) else now
+}
+
+pub fn Forecast.new(night: Night, now: Minute, pace: Pace) -> Forecast {
+  finishes = List.filled_by(trials, trial => finish_of(trial, night, now, pace))
+  Forecast { finishes: finishes.sorted() }
+}
+
+// Whether at least 9 in 10 of the nights had ended by closing time.
+pub fn Forecast.is_in_time(self, closing: Minute) -> Bool {
+  10 * @finishes.count(finish => finish <= closing) >= 9 * @finishes.size
+}
+
+// The forecast, if it's in time. This gives up as soon as too many nights have been late, so that
+// many hopeless changes can be tried quickly.
+pub fn forecast_in_time(night: Night, now: Minute, pace: Pace, closing: Minute) -> Forecast? {
+  var finishes = List<Minute>(), late = 0
+  for trial in 0..trials {
+    finish = finish_of(trial, night, now, pace)
+    finishes.push(finish)
+    if finish > closing { late += 1 }
+    if 10 * late > trials { return none }
+  }
 
   Forecast { finishes: finishes.sorted() }
 }
