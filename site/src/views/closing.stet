@@ -7,6 +7,7 @@ import ../rules/forecast { trials }
 import ../rules/hours { Hours, MinuteOfDay, day }
 import ../rules/pacing { BreakLength, Pace }
 import ../words { clock, percent, time_of_day }
+import ./find_time { FindTime }
 import ./finish_chart { FinishChart }
 
 pub view ClosingPanel() {
@@ -14,7 +15,7 @@ pub view ClosingPanel() {
   live finish = desk.outlook.likely_finish()
   live is_over = desk.night.tree.winner() is not none
 
-  <section class="panel">
+  <section class="panel" tabindex="-1">
     <h2>"Done before closing?"</h2>
     <div class="verdict" class.late={@finish > @closes}>
       <p>
@@ -37,6 +38,9 @@ pub view ClosingPanel() {
       </p>
     }
     <Settings/>
+
+    // It's below the settings, so that they don't move under the pointer as it comes and goes.
+    if not @is_over and not desk.outlook.is_in_time(@closes) { <FindTime/> }
   </section>
 }
 
