@@ -108,3 +108,16 @@ test "a warning names the three pairs who could then meet soonest, and counts th
     "and 2 more",
   ]
 }
+
+test "thirty-letter names stay inside the households panel" {
+  names = ["A", "B", "C", "D", "E"].map(initial => initial + "W".repeat(29))
+  tab = open_list(
+    names.map(name => "{name}, 1500, {if name < "C" { "" } else { "Lee" }}").join("\n")
+  )
+  expect tab.count(css(".remedy button")) == 1 and tab.count(css(".price")) == 1
+  for width in [1440, 700, 360] {
+    tab.resize(width, 900)
+    expect not tab.overflows_horizontally(css(".panel:has(.housemates) ul"))
+    expect not tab.overflows_horizontally(css("html"))
+  }
+}

@@ -3,7 +3,7 @@
   gap: 0.4rem; min-height: 3.5rem; padding: 0.4rem 1.25rem; outline: none;
   border-radius: 14px 14px 0 0; background: #0d2f25;
 }
-.say { flex: 1 1 15rem; margin: 0; color: var(--felt-text); font-size: 0.875rem; line-height: 1.3; }
+.say { flex: 1 1 15rem; margin: 0; color: var(--felt-text); font-size: 0.875rem; line-height: 1.3; overflow-wrap: anywhere; }
 .say :global(b) { color: var(--paper); }
 .say :global(ul) { display: flex; flex-wrap: wrap; gap: 0 1.2rem; margin: 0; padding: 0; list-style: none; }
 .toolbar :global(button.small) { border-color: #ffffff38; background: #ffffff14; color: var(--paper); }
