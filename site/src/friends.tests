@@ -1,7 +1,7 @@
 import json
 import test_tabs { BrowserTab, css, open_tab }
 import ./pages { open_five, shown, sides }
-import ./rules/journal { Journal }
+import ./rules/journal { Change, Journal }
 import ./rules/players { Player }
 
 with test_tabs
@@ -40,6 +40,24 @@ test "no swap is offered into or out of a match that has started" {
     :start([:bottom], 1110),
   ])
   expect shown(tab, ".remedy") == "No swap of players who haven't started would help."
+}
+
+test "housemates in the middle of their match are said to be playing, even in the final" {
+  tab = open_five(
+    changes: [(1, "Bo"), (3, "Di"), (4, "Ed")].map(((id, name)) => Change.revise(id, Player {
+      name,
+      household: "Lee",
+    }))
+  )
+  for step in ["Rehearse", "Start 2 matches"] { tab.click(step) }
+
+  expect shown(tab, ".housemates:has(.remedy) > *")
+    == "Di & Ed | Quarterfinal | Playing each other now."
+  for step in ["Di wins match 1", "Di wins match 2", "Bo wins match 3"] { tab.click(step) }
+
+  expect shown(tab, ".remedy") == ""
+  tab.click("Start match 4")
+  expect shown(tab, ".remedy") == "Playing each other now."
 }
 
 test "a family that's already playing doesn't hide the swap for another" {

@@ -92,6 +92,10 @@ view Advice(pair: Housemates) {
       <span class="badge success">"Not until the final"</span>
     } else {
       <span class="badge warning">{round_of(pair.place)}</span>
+    }
+    if desk.night.tree.at(pair.place) is some(:match(_, _, :playing(..), _)) {
+      <p class="note remedy">"Playing each other now."</p>
+    } else if not pair.place.is_empty() {
       if households.suggest(desk.night, pair) is some(swap) {
         <Suggestion pair={pair} swap={swap}/>
       } else {
