@@ -106,6 +106,32 @@ test "the timetable puts each match on a table, after its feeders" {
   expect closing.x.is_near(final.x + final.width / 2.0, 2.0)
 }
 
+test "the timetable fits its matches when closing is over an hour after them" {
+  tab = open_five()
+  enter(tab, "Shop closes", "21:30")
+  expect shown(tab, ".marker.closes, #far-closing") == "Closing"
+  enter(tab, "Shop closes", "21:31")
+  expect shown(tab, ".marker.closes, #far-closing")
+    == "The shop closes at 9:31 PM, 1 h 1 min after the plan ends."
+
+  // Three rounds of five minutes, and a minute's margin.
+  enter(tab, "Match minutes", "5")
+  expect shown(tab, ".tick") == "6:30 PM | 6:35 PM | 6:40 PM | 6:45 PM"
+  (plan, slot) = (tab.bounding_box(css(".plan")), tab.bounding_box(css("[data-table='2'] .slot")))
+  expect slot.width.is_near(plan.width * 5.0 / 16.0, 2.0)
+}
+
+test "the timetable is drawn for a night that took no time" {
+  tab = open_five(changes: [:rehearse])
+  has_table = each(true, false)
+  if has_table { tab.click("Start match 1") }
+  for number in 1..=4 { tab.click(css("[data-match='{number}'] header + .entrant")) }
+
+  expect shown(tab, ".slot b") == if has_table { "1" } else { "" }
+  expect shown(tab, "#far-closing")
+    == "The shop closes at 10:00 PM, 3 h 30 min after the plan ends."
+}
+
 test "the table of chances says what each bye is worth" {
   tab = open_five()
   expect shown(tab, "#who-gains").starts_with("Ana gains most from byes, with +12.5 points")

@@ -4,7 +4,7 @@ import ../hand
 import ../layout { Node }
 import ../rules/bracket { Bracket, Minute, Side }
 import ../rules/pacing { Pace }
-import ../rules/schedule { Booking, booking }
+import ../rules/schedule { Booking, booking, end_of }
 import ../words { clock, duration }
 
 // The stretch of time that's drawn.
@@ -13,14 +13,16 @@ data Axis { from: Minute, to: Minute }
 fn Axis.percent(self, minute: Minute) -> F64 { 100.0 * F64(minute - @from) / F64(@to - @from) }
 
 fn Axis.ticks(self) -> List<Minute> {
-  step = 30 * (@to - @from).ceil_div(30 * 8)
+  step = if @to - @from < 30 { 5 } else { 30 * (@to - @from).ceil_div(30 * 8) }
   first = @from.ceil_div(step)
   List.filled_by(@to.ceil_div(step) - first, index => (first + index) * step)
 }
 
-fn axis_around(bookings: [Booking], closes: Minute) -> Axis {
+// It's never under ten minutes long, even if the matches took no time.
+fn axis_around(bookings: [Booking], closes: Minute, shows_closing: Bool) -> Axis {
   from = min(bookings.map(it => it.from).min() else closes, closes - 10)
-  last = max(bookings.map(it => it.to).max() else closes, closes)
+  reach = if shows_closing { closes } else { from + 10 }
+  last = max(bookings.map(it => it.to).max() else reach, reach)
   Axis { from, to: last + (last - from).ceil_div(20) }
 }
 
@@ -53,7 +55,11 @@ pub view Timetable() {
   live booked = desk.board.nodes.values()
     .filter_map(node => some((node, try booking(desk.schedule, node.place))))
   live closes = desk.evening.closes()
-  live axis = axis_around(@booked.map(it => it.1), @closes)
+  live spare = @closes - (end_of(desk.schedule) else panic("a plan reaches the end of the final"))
+
+  // A closing time that's far off would squeeze the slots.
+  live shows_closing = @spare <= 60
+  live axis = axis_around(@booked.map(it => it.1), @closes, @shows_closing)
   live tables_used = @booked.map(it => it.1.table).max() else 0
 
   <section class="panel">
@@ -75,14 +81,21 @@ pub view Timetable() {
             }
           </div>
         }
-        <span class="marker closes" style.left="{@axis.percent(@closes)}%">
-          <span>"Closing"</span>
-        </span>
+        if @shows_closing {
+          <span class="marker closes" style.left="{@axis.percent(@closes)}%">
+            <span>"Closing"</span>
+          </span>
+        }
         if desk.evening.phase != :planning and @axis.from <= desk.now <= @axis.to {
           <span class="marker" style.left="{@axis.percent(desk.now)}%"><span>"Now"</span></span>
         }
       </div>
     </div>
+    if not @shows_closing {
+      <p id="far-closing" class="note">
+        "The shop closes at {clock(@closes)}, {duration(@spare)} after the plan ends."
+      </p>
+    }
   </section>
 }
 
