@@ -114,6 +114,12 @@ test "a match in an old save has the length that it started with, and not a late
   expect end_of(usual_schedule(evening.night, 1110, evening.pace)) == 1110 + 40 + 25
 }
 
+test "a saved break and saved lengths come back" {
+  changes = `{"set_pace":{"usual":25,"spread":3,"semifinal":50,"final":60,"rest":5}}`
+  evening = (read_journal(three_players_with(changes)) else panic("it loads")).replay()
+  expect evening.pace == Pace { usual: 25, spread: 3, semifinal: 50, final: 60, rest: 5 }
+}
+
 test "a night that someone joined during the final, as was once possible, still loads" {
   changes =
     `"rehearse",{"decide":[["bottom"],"top",1110]},{"start":[[],1110]},{"add":[{"name":"D"},[]]}`
