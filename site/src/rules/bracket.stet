@@ -229,6 +229,8 @@ pub spec fn is_in_order(bracket: Bracket) -> Bool {
 
 // The player has a seat in the section, and has won every match on the way out of it.
 pub spec fn has_won_through(section: Bracket, id: PlayerId) -> Bool {
+  claim if result { section.has_player(id) }
+
   match section {
     :seat(seated) => seated == id
     :match(top, _, :played(_, _, _, :top) | :awarded(_, :top), _) => has_won_through(top, id)

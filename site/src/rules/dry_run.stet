@@ -4,7 +4,7 @@ import ./bracket {
   Bracket, MatchLength, Minute, Place, Progress, Side, is_in_order, is_next_match_waiting,
   is_same_but_for, tally,
 }
-import ./breaks { rested_at }
+import ./breaks { feeders, have_rested, keeps_breaks, keeps_feeders, rested_at, step_keeps_feeders }
 import ./night { Night, are_feeders_over }
 import ./pacing { BreakLength, Pace }
 
@@ -58,8 +58,10 @@ pub fn DryRun.new(
 // moves on to any that has to wait for a break.
 pub fn DryRun.fill_tables(edit self, pace: Pace, length: fn(MatchLength, Size) -> Length) {
   claim terminates
-  claim never panics except [end_time, "deep recursion"]
+  claim never panics except [end_time, rested_at, "deep recursion"]
   claim is_on_course(old @night, @night, old @minute) and @minute >= old @minute
+  claim keeps_feeders(old @night.tree, @night.tree)
+  claim keeps_breaks(old @night.tree, @night.tree, pace.rest)
   claim steps_left(@night.tree) <= steps_left(old @night.tree)
   claim if (old @night.tree).winner() is none { tally(@night.tree, :in_play_anywhere) > 0 }
 
@@ -87,10 +89,23 @@ fn DryRun.start(
   proved require @night.free_table(@minute) is not none
   claim never panics except [end_time, "deep recursion"]
   claim is_on_course(old @night, @night, @minute) and @minute == old @minute
+  claim keeps_feeders(old @night.tree, @night.tree)
   claim steps_left(@night.tree) < steps_left(old @night.tree)
+  claim @night.changes_only(place, old @night)
+  claim @night.tree.progress_at(place) is some(:playing(_, from, _)) and from == @minute
+  claim feeders(@night.tree, place) == feeders(old @night.tree, place)
 
   @night.start(place, @minute, meant) catch _ { panic("the match is ready, and a table is free") }
   proof counts_one_step(old @night.tree, @night.tree, place)
+  proof bracket.unfinished_match_is_open(old @night.tree, place)
+  prove every other: Place {
+    if other == place or (old @night.tree).progress_at(other) != :waiting {
+      feeders(@night.tree, other) == feeders(old @night.tree, other)
+    }
+  } by {
+    step_keeps_feeders(old @night.tree, @night.tree, place, other)
+  }
+
   @running.push(Running { place, ends: end_time(@minute, meant, @minute, length) })
 }
 
@@ -101,6 +116,7 @@ pub fn DryRun.end_next_matches(edit self) {
   claim never panics except ["deep recursion"]
   claim is_on_course(old @night, @night, old @minute) and @minute >= old @minute
   claim steps_left(@night.tree) < steps_left(old @night.tree)
+  claim keeps_feeders(old @night.tree, @night.tree) and starts_nothing(old @night.tree, @night.tree)
 
   due = @running.map(it => it.ends).min() else panic("a match is being played")
   proof nothing_is_recorded_later(@night.tree, @minute, due)
@@ -120,12 +136,22 @@ fn DryRun.end(edit self, index: Int) {
   proved require 0 <= index < @running.size and @running[index].ends == @minute
   claim never panics except ["deep recursion"]
   claim is_on_course(old @night, @night, @minute) and @minute == old @minute
+  claim keeps_feeders(old @night.tree, @night.tree)
   claim steps_left(@night.tree) < steps_left(old @night.tree)
+  claim starts_nothing(old @night.tree, @night.tree)
 
   place = @running.remove(index).place
   proof running_match_can_end(@night.tree, place, @minute)
   @night.decide(place, :top, @minute) catch _ { panic("a running match can end") }
   proof counts_one_step(old @night.tree, @night.tree, place)
+  proof bracket.unfinished_match_is_open(old @night.tree, place)
+  prove every other: Place {
+    if other == place or (old @night.tree).progress_at(other) != :waiting {
+      feeders(@night.tree, other) == feeders(old @night.tree, other)
+    }
+  } by {
+    step_keeps_feeders(old @night.tree, @night.tree, place, other)
+  }
 }
 
 // The match that can start soonest. Of several, it's the one that's farthest from the final, since
@@ -136,6 +162,7 @@ pub fn next_up(section: Bracket, now: Minute, rest: BreakLength) -> Turn? {
     section.progress_at(turn.place) == :waiting
       and are_feeders_over(section, turn.place, now)
       and turn.from >= now
+      and have_rested(section, turn.place, turn.from, rest)
   }
 
   :match(top, bottom, :waiting, _) = section else return none
@@ -203,6 +230,12 @@ pub spec fn is_on_course(night: Night, plan: Night, now: Minute) -> Bool {
       (some(:waiting), some(:playing(table, from, _))) => 1 <= table <= night.tables and from >= now
       else => planned == progress or is_plan_for(progress, planned, night.tables, now)
     }
+  }
+}
+
+pub spec fn starts_nothing(before: Bracket, after: Bracket) -> Bool {
+  every place: Place {
+    if before.progress_at(place) == :waiting { after.progress_at(place) == :waiting }
   }
 }
 

@@ -39,7 +39,11 @@ fn finish_of(trial: Int, night: Night, now: Minute, pace: Pace) -> Minute {
 }
 
 pub fn Forecast.new(night: Night, now: Minute, pace: Pace) -> Forecast {
+  claim result.finishes
+    == range_list(0, trials).map(trial => finish_of(trial, night, now, pace)).sorted()
+
   finishes = List.filled_by(trials, trial => finish_of(trial, night, now, pace))
+  prove finishes == range_list(0, trials).map(trial => finish_of(trial, night, now, pace))
   Forecast { finishes: finishes.sorted() }
 }
 
@@ -51,15 +55,40 @@ pub fn Forecast.is_in_time(self, closing: Minute) -> Bool {
 // The forecast, if it's in time. This gives up as soon as too many nights have been late, so that
 // many hopeless changes can be tried quickly.
 pub fn forecast_in_time(night: Night, now: Minute, pace: Pace, closing: Minute) -> Forecast? {
+  claim if Forecast(night, now, pace) returns whole {
+    result == if whole.is_in_time(closing) { some(whole) } else { none }
+  }
+
+  spec all = range_list(0, trials).map(trial => finish_of(trial, night, now, pace))
+  prove if Forecast(night, now, pace) returns whole { whole.finishes == all.sorted() }
+  proof sorting_keeps_the_count(all, closing)
   var finishes = List<Minute>(), late = 0
   for trial in 0..trials {
+    invariant finishes == all[..trial] and late == trial - finishes.count(it => it <= closing)
+    invariant 10 * late <= trials
+
     finish = finish_of(trial, night, now, pace)
     finishes.push(finish)
     if finish > closing { late += 1 }
+    prove all == finishes + all[trial + 1..]
+    prove all.count(it => it <= closing) <= trials - late
     if 10 * late > trials { return none }
   }
 
+  prove finishes == all
   Forecast { finishes: finishes.sorted() }
+}
+
+proof fn sorting_keeps_the_count(finishes: [Minute], closing: Minute) {
+  claim finishes.sorted().count(it => it <= closing) == finishes.count(it => it <= closing)
+
+  prove is_permutation(finishes.sorted(), finishes)
+
+  permutation_filter(finishes.sorted(), finishes, it => it <= closing)
+  permutation_size(
+    finishes.sorted().filter(it => it <= closing),
+    finishes.filter(it => it <= closing),
+  )
 }
 
 // The time by which this share of the nights had finished.

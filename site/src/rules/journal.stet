@@ -7,7 +7,9 @@ import ./hours { Hours, day }
 import ./night { Night, Refusal, TableCount }
 import ./pacing { Pace }
 import ./players { Player }
-import ./reshaping { has_moved, has_no_play, is_untouched, keeps_numbers_around, swaps_numbers }
+import ./reshaping {
+  has_moved, has_no_play, is_untouched, keeps_numbers_around, keeps_started_matches, swaps_numbers,
+}
 
 pub type Change =
   | add(Player, against: Place)
@@ -98,6 +100,16 @@ pub fn Evening.apply(edit self, change: Change) {
       and old @phase != :planning
       and change is not :redraw(_, _) | :back_to_planning {
     keeps_numbers(old @night, @night, change) and @night.reuses_no_number(old @night)
+  }
+
+  // A match starts with its round's length, and no setting alters one that has started.
+  claim if succeeds and change is :start(place, _) {
+    @night.tree.progress_at(place) is some(:playing(_, _, length))
+      and length == @pace.length_at(place)
+  }
+
+  claim if change is :set_tables(_) | :set_hours(_) | :set_pace(_) {
+    keeps_started_matches(old @night.tree, @night.tree)
   }
 
   if @phase == :planning and change is :start(_, _) | :decide(_, _, _) { fail Refusal.not_begun }

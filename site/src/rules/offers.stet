@@ -4,6 +4,7 @@ import ./forecast { Forecast, forecast_in_time }
 import ./journal { Change, Evening }
 import ./night { TableCount }
 import ./pacing { BreakLength, Pace }
+import ./reshaping { keeps_started_matches }
 
 // No offer leaves a match shorter than this.
 const shortest_match = 10
@@ -15,6 +16,8 @@ pub data Offer { key remedy: Remedy, change: Change, outlook: Forecast }
 
 // The mildest remedy of each kind that's enough by itself.
 pub fn find_time(evening: Evening, now: Minute) -> List<Offer> {
+  claim every offer in result { offer.is_honest(evening, now) }
+
   kinds = [
     [1, 2, 3, 4].map(count => Remedy.add_tables(count)),
     [25, 20, 15, 10, 5, 0].map(rest => Remedy.cut_breaks(rest)),
@@ -25,6 +28,8 @@ pub fn find_time(evening: Evening, now: Minute) -> List<Offer> {
 
 // Each is tried in turn, since a stronger remedy can change the order of play for the worse.
 fn first_offer(evening: Evening, now: Minute, remedies: [Remedy]) -> Offer? {
+  claim if result is some(offer) { offer.is_honest(evening, now) }
+
   for remedy in remedies {
     change = remedy.change(evening) else continue
     after = changed(copy evening, change)
@@ -57,4 +62,15 @@ fn shortened(length: MatchLength, minutes: Int) -> MatchLength? {
 fn changed(take evening: Evening, change: Change) -> Evening {
   evening.apply(change) catch _ { panic("more tables and a new pace are never refused") }
   evening
+}
+
+// Taking the offer gives just the forecast that it shows, which is in time, and changes no match
+// that has started.
+spec fn Offer.is_honest(self, evening: Evening, now: Minute) -> Bool {
+  if changed(evening, @change) returns after {
+    keeps_started_matches(evening.night.tree, after.night.tree)
+      and if Forecast(after.night, now, after.pace) returns given {
+        given == @outlook and given.is_in_time(after.closes())
+      }
+  }
 }

@@ -1,6 +1,7 @@
 // A schedule is the night itself, played forward to its end. It's made by the same `start` and
 // `decide` that the organizer uses, so the claims on Night hold for it too.
 import ./bracket { Bracket, MatchLength, Minute, Place, Side, is_in_order, tally }
+import ./breaks { keeps_breaks, rested_at }
 import ./dry_run { DryRun, Length, end_time, is_on_course, is_plan_for, steps_left }
 import ./night { Night }
 import ./pacing { Pace }
@@ -15,7 +16,7 @@ pub fn play_out(
   length: fn(MatchLength, Size) -> Length,
 ) -> Bracket {
   claim terminates
-  claim never panics except [end_time, "deep recursion"]
+  claim never panics except [end_time, rested_at, "deep recursion"]
   claim result is :seat(_) or (result is :match(_, _, final, _) and final.winner() is not none)
   claim every id: Int {
     tally(result, :entry(id)) == (if (old night).players.has(id) { 1 } else { 0 })
@@ -31,6 +32,7 @@ pub fn play_out(
       )
   }
 
+  claim keeps_breaks((old night).tree, result, pace.rest)
   claim is_in_order(result)
   claim every table: Int {
     every at: Minute { tally(result, :table_taken(table, at)) <= 1 }
@@ -39,6 +41,7 @@ pub fn play_out(
   var run = DryRun(night, now, length)
   while run.night.tree.winner() is none {
     invariant is_on_course(old night, run.night, now) and run.minute >= now
+    invariant keeps_breaks((old night).tree, run.night.tree, pace.rest)
     decreases steps_left(run.night.tree)
 
     run.fill_tables(pace, length)
