@@ -43,7 +43,6 @@ pub fn Forecast.new(night: Night, now: Minute, pace: Pace) -> Forecast {
     == range_list(0, trials).map(trial => finish_of(trial, night, now, pace)).sorted()
 
   finishes = List.filled_by(trials, trial => finish_of(trial, night, now, pace))
-  prove finishes == range_list(0, trials).map(trial => finish_of(trial, night, now, pace))
   Forecast { finishes: finishes.sorted() }
 }
 
@@ -60,7 +59,6 @@ pub fn forecast_in_time(night: Night, now: Minute, pace: Pace, closing: Minute) 
   }
 
   spec all = range_list(0, trials).map(trial => finish_of(trial, night, now, pace))
-  prove if Forecast(night, now, pace) returns whole { whole.finishes == all.sorted() }
   proof sorting_keeps_the_count(all, closing)
   var finishes = List<Minute>(), late = 0
   for trial in 0..trials {
@@ -71,11 +69,9 @@ pub fn forecast_in_time(night: Night, now: Minute, pace: Pace, closing: Minute) 
     finishes.push(finish)
     if finish > closing { late += 1 }
     prove all == finishes + all[trial + 1..]
-    prove all.count(it => it <= closing) <= trials - late
     if 10 * late > trials { return none }
   }
 
-  prove finishes == all
   Forecast { finishes: finishes.sorted() }
 }
 

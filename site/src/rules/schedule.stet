@@ -41,6 +41,8 @@ pub fn play_out(
   var run = DryRun(night, now, length)
   while run.night.tree.winner() is none {
     invariant is_on_course(old night, run.night, now) and run.minute >= now
+
+    // A break that was kept stays kept, since no step changes what feeds a started match.
     invariant keeps_breaks((old night).tree, run.night.tree, pace.rest)
     decreases steps_left(run.night.tree)
 
