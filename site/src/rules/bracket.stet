@@ -1,4 +1,4 @@
-// The tree of matches, and the one edit that all the others are made from.
+// The tree of matches, and the two edits that all the others are made from.
 import json { Json }
 
 pub type PlayerId = Int
@@ -29,6 +29,9 @@ pub type Progress =
   // Decided without taking a table, as when someone concedes.
   | awarded(at: Minute, winner: Side)
 
+// One of the two times that are recorded for a match at a table.
+pub type Boundary = start | end
+
 // A whole bracket, or any section of one. A match with a missing side can't be written, so a bye
 // is just a seat that's nearer to the final than the farthest one.
 pub type Bracket =
@@ -39,6 +42,15 @@ pub fn Progress.winner(self) -> Side? {
   match self {
     :played(_, _, _, winner) | :awarded(_, winner) => winner
     :waiting | :playing(..) => none
+  }
+}
+
+// It's none unless the match has taken a table, and has got that far.
+pub fn Progress.time_of(self, boundary: Boundary) -> Minute? {
+  match (self, boundary) {
+    (:playing(_, from, _), :start) | (:played(_, from, _, _), :start) => from
+    (:played(_, _, to, _), :end) => to
+    else => none
   }
 }
 
@@ -136,6 +148,30 @@ pub fn Bracket.is_table_free(self, table: Int, from: Minute) -> Bool {
   }
 
   not is_in_the_way and top.is_table_free(table, from) and bottom.is_table_free(table, from)
+}
+
+// Whether no match had the table in any minute from `from`, up to but not including `to`.
+pub fn Bracket.was_table_free(self, table: Int, from: Minute, to: Minute) -> Bool {
+  :match(top, bottom, progress, _) = self else return true
+  was_in_the_way = match progress {
+    :playing(used, start, _) => used == table and max(from, start) < to
+    :played(used, start, end, _) => used == table and max(from, start) < min(to, end)
+    :waiting | :awarded(_, _) => false
+  }
+
+  not was_in_the_way
+    and top.was_table_free(table, from, to)
+    and bottom.was_table_free(table, from, to)
+}
+
+// When the match that this place feeds was started or conceded, if it has been.
+pub fn Bracket.next_match_start(self, place: [Side]) -> Minute? {
+  if place.is_empty() { return none }
+  some(:match(_, _, progress, _)) = @at(place[..place.size - 1]) else return none
+  match progress {
+    :waiting => none
+    :playing(_, from, _) | :played(_, from, _, _) | :awarded(from, _) => from
+  }
 }
 
 // It's 0 if no match is being played.
@@ -361,4 +397,14 @@ pub fn Bracket.put(edit self, place: [Side], take section: Bracket) {
 
   :match(top, bottom, ..) = edit self else panic("an open place exists")
   if side == :top { top.put(place[1..], section) } else { bottom.put(place[1..], section) }
+}
+
+// Rewrites what's recorded for one match, even if those that it leads to have started.
+pub fn Bracket.set_progress(edit self, place: [Side], progress: Progress) {
+  :match(top, bottom, recorded, _) = edit self else panic("there's a match at the place")
+  match place.first() {
+    none => recorded = progress
+    some(:top) => top.set_progress(place[1..], progress)
+    some(:bottom) => bottom.set_progress(place[1..], progress)
+  }
 }

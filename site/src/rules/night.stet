@@ -1,7 +1,7 @@
 // A knockout night. Only this file can change one, and every change has to keep its claims.
 import ./bracket {
-  Bracket, Fact, MatchLength, MatchNumber, Minute, Place, PlayerId, are_apart, Progress, Side,
-  is_in_order, is_next_match_waiting, is_over_by, is_same_but_for, tally,
+  Boundary, Bracket, Fact, MatchLength, MatchNumber, Minute, Place, PlayerId, are_apart, Progress,
+  Side, is_in_order, is_next_match_waiting, is_over_by, is_same_but_for, tally,
 }
 import ./numbering { number_afresh, without_numbers }
 import ./players { Player, is_same_name }
@@ -26,6 +26,11 @@ pub table Refusal | reason: Str {
   already_begun   | "The night has already begun."
   too_late        | "Nobody can join once the final has started."
   no_such_time    | "No clock could show that time."
+  not_recorded    | "That match has no such time to correct."
+  backward        | "A match can't end before it starts."
+  before_feeder   | "A match can't start before both of the matches that feed it have ended."
+  after_next      | "A match can't end after its winner's next match began."
+  table_was_taken | "Another match had that table then, so correct its time first."
 }
 
 pub type Night {
@@ -311,6 +316,34 @@ pub fn Night.decide(edit self, place: [Side], winner: Side, now: Minute) {
   }
 
   @tree.put(place, :match(top, bottom, decided, number))
+}
+
+// Changes when a match started or ended, however far the night has gone on since.
+pub fn Night.correct(edit self, place: [Side], boundary: Boundary, time: Minute) {
+  some(:match(top, bottom, progress, _)) = @tree.at(place) else fail Refusal.no_such_match
+
+  // With it comes the stretch for which the match would newly have its table, which may be empty.
+  (corrected, table, gained_from, gained_to) = match (progress, boundary) {
+    (:playing(used, from, length), :start) =>
+      (Progress.playing(used, time, length), used, time, from)
+    (:played(used, from, to, winner), :start) =>
+      (Progress.played(used, time, to, winner), used, time, from)
+    (:played(used, from, to, winner), :end) =>
+      (Progress.played(used, from, time, winner), used, to, time)
+    else => fail Refusal.not_recorded
+  }
+
+  if corrected is :played(_, from, to, _) and to < from { fail Refusal.backward }
+  if boundary == :start and not (top.is_settled_by(time) and bottom.is_settled_by(time)) {
+    fail Refusal.before_feeder
+  }
+
+  if boundary == :end and @tree.next_match_start(place) is some(next) and time > next {
+    fail Refusal.after_next
+  }
+
+  if not @tree.was_table_free(table, gained_from, gained_to) { fail Refusal.table_was_taken }
+  @tree.set_progress(place, corrected)
 }
 
 pub fn Night.clear_results(edit self) {

@@ -70,3 +70,83 @@ test "a result can be corrected until the next match starts" {
   expect night.decide([:bottom], :top, 36) fails Refusal.locked
   expect night.withdraw([:top]) fails Refusal.locked
 }
+
+test "a time can be corrected after the next match has started, and nothing else changes" {
+  var night = night_of(3)
+  night.start([:bottom], 10, 40)
+  night.decide([:bottom], :bottom, 50)
+  night.start([], 50, 25)
+  night.correct([:bottom], :start, 0)
+  night.correct([:bottom], :end, 35)
+  night.correct([], :start, 45)
+  semifinal = Bracket.match(:seat(1), :seat(2), :played(1, 0, 35, :bottom), 1)
+  expect night.tree == Bracket.match(:seat(0), semifinal, :playing(1, 45, 25), 2)
+}
+
+test "only a time that was recorded at a table can be corrected" {
+  var night = night_of(4)
+  night.start([:top], 0, 40)
+  night.decide([:bottom], :top, 0)
+  boundary = each(Boundary.start, :end)
+  expect night.correct([], boundary, 0) fails Refusal.not_recorded
+  expect night.correct([:bottom], boundary, 0) fails Refusal.not_recorded
+  expect night.correct([:top], :end, 0) fails Refusal.not_recorded
+  expect night.correct([:top, :top], boundary, 0) fails Refusal.no_such_match
+}
+
+test "a corrected match may end in the minute that it starts, but no earlier" {
+  var night = night_of(2)
+  night.start([], 10, 40)
+  night.decide([], :top, 30)
+  expect night.correct([], :start, 31) fails Refusal.backward
+  expect night.correct([], :end, 9) fails Refusal.backward
+  expect night.correct([], each(Boundary.start, :end), each(10, 30)) succeeds
+}
+
+test "a correction keeps a match after its feeders, whether they were played or conceded" {
+  var night = night_of(4)
+  feeder = each(Side.top, :bottom)
+  night.decide([feeder.opposite()], :top, 0)
+  if each(true, false) { night.start([feeder], 0, 40) }
+  night.decide([feeder], :top, 30)
+  night.start([], 40, 40)
+  if each(true, false) { night.decide([], :top, 60) }
+  expect night.correct([], :start, 29) fails Refusal.before_feeder
+  night.correct([], :start, 30)
+}
+
+test "a correction keeps a match before the next, whether that's under way, over or conceded" {
+  var night = night_of(3)
+  night.start([:bottom], 0, 40)
+  night.decide([:bottom], :top, 30)
+  (has_table, has_result) = each((true, false), (true, true), (false, true))
+  if has_table { night.start([], 40, 40) }
+  if has_result {
+    night.decide([], :top, if has_table { 60 } else { 40 })
+  }
+
+  expect night.correct([:bottom], :end, 41) fails Refusal.after_next
+  night.correct([:bottom], :end, 40)
+}
+
+test "a correction never puts two matches on one table, even if another is free" {
+  var night = night_of(4)
+  night.start([:top], 10, 40)
+  night.decide([:top], :top, 30)
+  night.start([:bottom], 40, 40)
+  if each(true, false) { night.decide([:bottom], :top, 60) }
+  expect night.correct([:bottom], :start, each(0, 29)) fails Refusal.table_was_taken
+  expect night.correct([:top], :end, each(41, 70)) fails Refusal.table_was_taken
+  night.correct([:top], :end, 40)
+  night.correct([:top], :end, 20)
+  night.correct([:bottom], :start, 20)
+}
+
+test "a match that took no time is in no other's way at its table" {
+  var night = night_of(4)
+  night.start([:top], 10, 40)
+  night.decide([:top], :top, 10)
+  night.start([:bottom], 10, 40)
+  night.correct([:bottom], :start, 0)
+  expect night.correct([:top], :start, 9) fails Refusal.table_was_taken
+}
