@@ -10,7 +10,8 @@ import ./rules/night { Night }
 import ./rules/pacing { Pace }
 import ./rules/schedule { end_of }
 
-// It has every kind of change but a redraw, which would hide the opening draw. Ana and Cy tie.
+// It has every kind of change but a correction, which came later, and a redraw, which would hide
+// the opening draw. Ana and Cy tie.
 const half_played = `
   {"roster":[
     {"name":"Ana","rating":1500,"household":"Lee"},
@@ -120,6 +121,18 @@ test "a saved break and saved lengths come back" {
   expect evening.pace == Pace { usual: 25, spread: 3, semifinal: 50, final: 60, rest: 5 }
 }
 
+test "saved corrections come back, on the day that was meant" {
+  changes = `
+    {"begin":["2027-02-28T15:00:00.000Z",1420]},
+    {"start":[["bottom"],1430]},
+    {"decide":[["bottom"],"top",1455]},
+    {"correct":[["bottom"],"start",1425,1460]},
+    {"correct":[["bottom"],"end",5,1461]}
+    `
+  expect loaded(three_players_with(changes))
+    == ("(A v (B v C, table 1 from 1425 to 1445, top won))", 1455)
+}
+
 test "a night that someone joined during the final, as was once possible, still loads" {
   changes =
     `"rehearse",{"decide":[["bottom"],"top",1110]},{"start":[[],1110]},{"add":[{"name":"D"},[]]}`
@@ -164,7 +177,7 @@ test "a saved night's matches have the numbers that they began the night with" w
   expect shown(tab, ".match.playing .when") == "Table 1 · 0 min in"
 }
 
-// Each of these once panicked the page.
+// Each of these would panic the page if it were let in.
 test "a save that the page could never have written isn't loaded" with test_tabs {
   tab = open_tab("/")
   for changes in [
@@ -175,6 +188,7 @@ test "a save that the page could never have written isn't loaded" with test_tabs
     `{"begin":["2027-02-28T15:00:00.000Z",9223372036854775807]}`,
     `"rehearse",{"start":[["bottom"],-9223372036854775807]}`,
     `"rehearse",{"decide":[["bottom"],"top",9223372036854775807]}`,
+    `"rehearse",{"start":[["bottom"],1110]},{"correct":[["bottom"],"start",5,-9223372036854775807]}`,
     `{"redraw":["ladder",[` + "0,".repeat(50_000) + "0]]}",
   ] {
     tab.store(:local, "night", three_players_with(changes))

@@ -31,6 +31,7 @@ pub type Progress =
 
 // One of the two times that are recorded for a match at a table.
 pub type Boundary = start | end
+pub Boundary is Json
 
 // A whole bracket, or any section of one. A match with a missing side can't be written, so a bye
 // is just a seat that's nearer to the final than the farthest one.

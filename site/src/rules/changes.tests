@@ -2,7 +2,7 @@
 import json
 import random
 import ../layout { Layout }
-import ./bracket { Bracket, MatchNumber, Minute, Place, PlayerId, Progress, Side }
+import ./bracket { Boundary, Bracket, MatchNumber, Minute, Place, PlayerId, Progress, Side }
 import ./draws
 import ./forecast { usual_schedule }
 import ./hours { Hours }
@@ -11,7 +11,7 @@ import ./odds { junction }
 import ./pacing { Pace }
 import ./players { Player }
 import ./running
-import ./samples { any_pace, versus }
+import ./samples { any_pace, half_played_evening, versus }
 
 data Model {
   tree: Bracket,
@@ -171,7 +171,51 @@ fn Model.changed(self, change: Change) -> Model? {
       :playing(table, from, _) => Progress.played(table, from, max(from, now), winner)
       :played(table, from, to, _) => Progress.played(table, from, to, winner)
     })
+    :correct(place, boundary, time, now) => @corrected(place, boundary, time, now)
   }
+}
+
+// Winds the clock back until it shows the time, writes that in, and looks over the whole night.
+fn Model.corrected(self, place: Place, boundary: Boundary, time: Int, now: Minute) -> Model? {
+  var minute = now
+  while minute.floor_mod(1440) != time { minute -= 1 }
+
+  began = if @phase is :underway(_, at) { at } else { @hours.start }
+  if began - minute > 60 { return none }
+  some(:match(top, bottom, progress, number)) = @tree.at(place) else return none
+  var rewritten = copy progress
+  match (boundary, progress) {
+    (:start, :playing(table, _, length)) => rewritten = :playing(table, minute, length)
+    (:start, :played(table, _, to, winner)) => rewritten = :played(table, minute, to, winner)
+    (:end, :played(table, from, _, winner)) => rewritten = :played(table, from, minute, winner)
+    else => return none
+  }
+
+  tree = replaced(@tree, place, :match(top, bottom, rewritten, number))
+  clock = max(@clock, minute)
+  if could_have_happened(tree, clock) { Model { ..self, tree, clock } } else { none }
+}
+
+// Every match came after its feeders, and had its table to itself for each of its minutes.
+fn could_have_happened(tree: Bracket, now: Minute) -> Bool {
+  var taken = Set<(Int, Minute)>()
+  for (_, section) in sections(tree, []) {
+    :match(top, bottom, progress, _) = section else continue
+    (table, from, to) = match progress {
+      :waiting => continue
+      :awarded(at, _) => (0, at, at)
+      :playing(used, start, _) => (used, start, now + 1)
+      :played(used, start, end, _) => (used, start, end)
+    }
+
+    if to < from or not has_ended(top, from) or not has_ended(bottom, from) { return false }
+    for minute in from..to {
+      if taken.has((table, minute)) { return false }
+      taken.add((table, minute))
+    }
+  }
+
+  true
 }
 
 fn Model.begun(self, phase: Phase, clock: Minute) -> Model? {
@@ -229,6 +273,16 @@ fn any_change(model: Model, edit rng: random.Rng) -> Change {
   }
 }
 
+// It's mostly of a match that has taken a table, and to a time in the last twenty minutes.
+fn any_correction(model: Model, edit rng: random.Rng) -> Change {
+  var aims = sections(model.tree, [])
+  seated = aims.filter(it => it.1 is :match(_, _, :playing(..) | :played(..), _))
+  if not seated.is_empty() and rng.chance(0.9) { aims = seated }
+  now = model.clock + rng.below(12)
+  time = (now + 3 - rng.below(if rng.chance(0.8) { 24 } else { 120 })).floor_mod(1440)
+  :correct(aims[rng.below(aims.size)].0, Boundary.all[rng.below(2)], time, now)
+}
+
 // The number that the board shows on the match where each two players would meet.
 fn meeting_numbers(tree: Bracket) -> Map<(PlayerId, PlayerId), Int> {
   (board, seats) = (Layout(tree), tree.seats())
@@ -274,8 +328,13 @@ fn try_changes(seed: Int) -> List<(Text, Bool)> {
     highest_number: roster.size - 1,
   }
 
-  for _ in 0..80 {
-    change = any_change(model, edit rng)
+  for step in 0..120 {
+    change = if step % 3 == 2 {
+      any_correction(model, edit rng)
+    } else {
+      any_change(model, edit rng)
+    }
+
     expected = model.after(change)
     before = copy evening
     var is_accepted = true
@@ -316,5 +375,43 @@ test "the mix has every kind of change accepted, and refused if it can be" {
   tried = List.filled_by(40, seed => try_changes(seed)).flat_map(it => it)
   accepted = Set.of(tried.filter(it => it.1).map(it => it.0))
   refused = Set.of(tried.filter(it => not it.1).map(it => it.0))
-  expect accepted.size == 16 and refused.size == 12
+  expect accepted.size == 17 and refused.size == 13
+}
+
+// The mix seldom gets far into a night, which is where a correction has the most in its way.
+// Returns the reason for each that was refused.
+fn try_corrections(seed: Int) -> List<Text> {
+  var evening = half_played_evening(seed), rng = random.new(seed), reasons = List<Text>()
+  var model = Model {
+    tree: evening.night.tree,
+    players: evening.night.players,
+    arrivals: evening.night.players.size,
+    highest_number: evening.night.next_number - 1,
+    tables: evening.night.tables,
+    pace: evening.pace,
+    phase: :rehearsal,
+    clock: evening.latest,
+  }
+
+  for _ in 0..40 {
+    change = any_correction(model, edit rng)
+    if model.after(change) is some(after) { model = after }
+    _ = evening.apply(change) catch refusal { reasons.push(refusal.name) }
+    expect (change, model.is_same_as(evening)) == (change, true)
+  }
+
+  play_to_the_end(evening)
+  reasons
+}
+
+test "corrections to a half-played night do what the model does" (seed: Int) {
+  _ = try_corrections(seed)
+}
+
+test "those corrections are refused for every reason that they can be" {
+  reasons = Set.of(List.filled_by(40, seed => try_corrections(seed)).flat_map(it => it))
+  expect reasons == Set.of<Text>([
+    "no_such_match", "not_recorded", "outside_night", "backward", "before_feeder", "after_next",
+    "table_was_taken",
+  ])
 }

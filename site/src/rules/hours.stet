@@ -25,6 +25,12 @@ pub fn Hours.closes_for(self, began: Int) -> Int {
   began + (@closes() - @minute_for(began.floor_mod(day)))
 }
 
+// The last minute, up to now, at which the clock showed this time.
+pub fn last_showing(time: MinuteOfDay, now: Int) -> Int { now - (now - time).floor_mod(day) }
+
+expect [10, 11, day - 5].map(time => last_showing(time, day + 10)) == [day + 10, 11, day - 5]
+expect last_showing(day - 5, 10) == -5
+
 test "a night can run past midnight" {
   late = Hours { start: 23 * 60, closing: 60 }
   expect late.closes() == 25 * 60 and late.minute_for(10) == day + 10

@@ -1,9 +1,9 @@
 // What's saved is the list of changes, and a night is loaded by making them again. So nothing in
 // storage can give the page a night that its rules wouldn't have allowed.
 import json { Json }
-import ./bracket { Minute, Place, PlayerId, Side, tally }
+import ./bracket { Boundary, Minute, Place, PlayerId, Side, tally }
 import ./draws { Shape }
-import ./hours { Hours, day }
+import ./hours { Hours, MinuteOfDay, day, last_showing }
 import ./night { Night, Refusal, TableCount }
 import ./pacing { Pace }
 import ./players { Player }
@@ -28,6 +28,7 @@ pub type Change =
   | start(Place, Minute)
   | reset(Place)
   | decide(Place, Side, Minute)
+  | correct(Place, Boundary, time: MinuteOfDay, now: Minute)
 
 pub Change is Json
 
@@ -41,6 +42,9 @@ pub type Phase = planning | rehearsal | underway(midnight: Moment, began: ClockM
 const farthest_minute = 20_000_000_000
 
 pub type ClockMinute = Minute where -farthest_minute <= it <= farthest_minute
+
+// How long before the night began a match may be said to have, since that can be clicked late too.
+const longest_head_start = 60
 
 // `latest` is the last time at which anything was recorded.
 pub type Evening {
@@ -112,14 +116,20 @@ pub fn Evening.apply(edit self, change: Change) {
     keeps_started_matches(old @night.tree, @night.tree)
   }
 
-  if @phase == :planning and change is :start(_, _) | :decide(_, _, _) { fail Refusal.not_begun }
+  if @phase == :planning and change is :start(_, _) | :decide(_, _, _) | :correct(..) {
+    fail Refusal.not_begun
+  }
 
   // These set the clock, which could put it behind what has been played.
   if change is :rehearse | :begin(_, _) and not is_untouched(@night.tree) {
     fail Refusal.already_begun
   }
 
-  if change is :skip_to(now) | :begin(_, now) | :start(_, now) | :decide(_, _, now) {
+  if change is :skip_to(now)
+      | :begin(_, now)
+      | :start(_, now)
+      | :decide(_, _, now)
+      | :correct(_, _, _, now) {
     if ClockMinute.of(now) is none { fail Refusal.no_such_time }
   }
 
@@ -143,6 +153,14 @@ pub fn Evening.apply(edit self, change: Change) {
     :start(place, now) => @night.start(place, now, @pace.length_at(place))
     :reset(place) => @night.reset(place)
     :decide(place, winner, now) => @night.decide(place, winner, now)
+    :correct(place, boundary, time, now) => {
+      minute = last_showing(time, now)
+      if minute < @start() - longest_head_start { fail Refusal.outside_night }
+      @night.correct(place, boundary, minute)
+
+      // A real night's clock may have run on since anything was recorded.
+      @latest = max(@latest, minute)
+    }
   }
 
   if change is :skip_to(now) | :start(_, now) | :decide(_, _, now) { @latest = max(@latest, now) }

@@ -1,3 +1,4 @@
+import ./bracket { Bracket }
 import ./night { Refusal }
 import ./forecast
 
@@ -68,4 +69,32 @@ test "no mix of changes can panic, or leave a night that can't be finished" (
   }
 
   expect forecast.usual_schedule(evening.night, steps.size, Pace {}).winner() is not none
+}
+
+test "a corrected time is from an hour before the night began, up to now" {
+  var journal = three_players()
+  (opening, began) = each((Change.rehearse, 1110), (:begin(Clock.now(), 1200), 1200))
+  now = began + 30
+  journal.record([opening, :start([:bottom], now)])
+  for time in [began - 61, now + 1] {
+    expect journal.record([:correct([:bottom], :start, time, now)]) fails Refusal.outside_night
+  }
+
+  for time in [began - 60, now] {
+    journal.record([:correct([:bottom], :start, time, now)])
+    expect journal.replay().night.tree.at([:bottom])
+      == Bracket.match(:seat(1), :seat(2), :playing(1, time, 40), 1)
+  }
+}
+
+test "a correction leaves a real night's clock alone, but keeps it from going back past that time" {
+  var journal = three_players()
+  midnight = Clock.now()
+  journal.record([
+    :begin(midnight, 100),
+    :start([:bottom], 120),
+    :correct([:bottom], :start, 130, 150),
+  ])
+  expect journal.replay().now(midnight + 150m) == 150
+  expect journal.replay().now(midnight + 60m) == 130
 }

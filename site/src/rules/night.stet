@@ -27,6 +27,7 @@ pub table Refusal | reason: Str {
   too_late        | "Nobody can join once the final has started."
   no_such_time    | "No clock could show that time."
   not_recorded    | "That match has no such time to correct."
+  outside_night   | "A time can be no later than now, and at most an hour before the night began."
   backward        | "A match can't end before it starts."
   before_feeder   | "A match can't start before both of the matches that feed it have ended."
   after_next      | "A match can't end after its winner's next match began."

@@ -1,7 +1,8 @@
 // Helpers that the tests of the rules share.
 import random
-import ./bracket { Bracket, MatchNumber, Minute, PlayerId, Side }
+import ./bracket { Boundary, Bracket, MatchNumber, Minute, PlayerId, Side }
 import ./draws
+import ./hours { day }
 import ./journal { Change, Evening, Journal }
 import ./night { Night }
 import ./pacing { Pace }
@@ -73,7 +74,7 @@ pub fn any_pace(edit rng: random.Rng) -> Pace {
 }
 
 // A rehearsal that's some way through. On the way, its shape and pace change, players go early or
-// concede, and results are corrected or reset.
+// concede, results are corrected or reset, and times are corrected.
 pub fn half_played_evening(seed: Int) -> Evening {
   var rng = random.new(seed)
   roster = List.filled_by(2 + rng.below(11), id => Player { name: "P{id}" })
@@ -97,6 +98,11 @@ pub fn half_played_evening(seed: Int) -> Evening {
     }
 
     evening.apply(change) catch _ { continue }
+    if rng.chance(0.5) { continue }
+    time = (evening.latest - rng.below(20)).floor_mod(day)
+    evening.apply(:correct(game, Boundary.all[rng.below(2)], time, evening.latest)) catch _ {
+      continue
+    }
   }
 
   evening
