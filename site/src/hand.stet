@@ -1,13 +1,16 @@
 // What the organizer has selected, or is moving.
 import ./desk
-import ./rules/bracket { Bracket, Place }
+import ./rules/bracket { Bracket, Place, Progress }
 import ./rules/targets { Target, targets_for }
 
 // A place only means something in the tree where it was chosen.
 type Choice { tree: Bracket, place: Place, is_lifted: Bool = false, aimed: Target? = none }
 
 var choice: Choice? = none
-live current = if @choice?.tree == desk.night.tree { @choice } else { none }
+
+// A match stays selected while its times are corrected.
+live tree = without_times(desk.night.tree)
+live current = if @choice?.tree == @tree { @choice } else { none }
 
 pub live selected = @current?.place
 pub live held = if @current?.is_lifted == true { @selected } else { none }
@@ -16,17 +19,28 @@ pub live open_targets = @held.map(place => targets_for(desk.night.tree, place)) 
 
 // Without this, Undo would bring back an old selection along with its tree.
 task forget_choice {
-  restart on desk.night.tree
+  restart on @tree
 
   @choice = none
 }
 
+fn without_times(section: Bracket) -> Bracket {
+  :match(top, bottom, progress, number) = section else return section
+  untimed: Progress = match progress {
+    :playing(table, _, length) => :playing(table, 0, length)
+    :played(table, _, _, winner) => :played(table, 0, 0, winner)
+    :waiting | :awarded(_, _) => progress
+  }
+
+  :match(without_times(top), without_times(bottom), untimed, number)
+}
+
 pub fn select(place: Place) {
-  @choice = if @selected == place { none } else { Choice { tree: desk.night.tree, place } }
+  @choice = if @selected == place { none } else { Choice { tree: @tree, place } }
 }
 
 pub fn lift(place: Place) {
-  @choice = Choice { tree: desk.night.tree, place, is_lifted: true }
+  @choice = Choice { tree: @tree, place, is_lifted: true }
 }
 
 pub fn aim(target: Target?) {

@@ -25,6 +25,10 @@ pub fn time_of_day(minute: Minute) -> time.TimeOfDay {
   time.TimeOfDay.from_ms_since_midnight(minute.floor_mod(hours.day) * 60_000)
 }
 
+pub fn minute_of(entered: time.TimeOfDay) -> hours.MinuteOfDay {
+  entered.ms_since_midnight() / 60_000
+}
+
 pub fn clock(minute: Minute) -> Text { locale.time(time_of_day(minute)) }
 
 pub fn duration(minutes: Int) -> Text {

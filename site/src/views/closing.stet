@@ -1,12 +1,11 @@
 // Whether the final will end before the shop closes, and the settings that decide it.
-import time { TimeOfDay }
 import widgets/toasts
 import ../desk
 import ../rules/bracket { MatchLength }
 import ../rules/forecast { trials }
-import ../rules/hours { Hours, MinuteOfDay, day }
+import ../rules/hours { Hours, day }
 import ../rules/pacing { BreakLength, Pace }
-import ../words { clock, percent, time_of_day }
+import ../words { clock, minute_of, percent, time_of_day }
 import ./find_time { FindTime }
 import ./finish_chart { FinishChart }
 
@@ -52,8 +51,6 @@ fn margin(spare: Int) -> Text {
     "{words.duration(-spare)} past closing"
   }
 }
-
-fn minute_of(time: TimeOfDay) -> MinuteOfDay { time.ms_since_midnight() / 60_000 }
 
 // The field gives its own reason for any other bad entry, but would drop a blank in silence.
 fn set_break(entered: BreakLength?) {

@@ -10,6 +10,7 @@ import ../words
 import ./player_form { edit_player }
 import ./pointer
 import ./preview { Preview }
+import ./recorded_times { RecordedTimes }
 
 pub view Toolbar() {
   <div class="toolbar" tabindex="-1">
@@ -42,8 +43,6 @@ view Planning() {
 }
 
 view Running() {
-  live starts = running.seating(desk.night, desk.now, desk.evening.pace)
-
   <p class="say">
     if desk.night.tree.winner() is none {
       "Start a match as its players sit down, and click the winner's name when it ends."
@@ -51,6 +50,12 @@ view Running() {
       "Every match is decided."
     }
   </p>
+  <StartButton/>
+}
+
+view StartButton() {
+  live starts = running.seating(desk.night, desk.now, desk.evening.pace)
+
   if not @starts.is_empty() {
     <button class="small" on.click={desk.make(@starts)}>
       <Icon name={icons.play}/>
@@ -85,6 +90,7 @@ fn begin_move(place: Place) {
 
 view Selected(place: Place) {
   <p class="say"><b>{desk.section_name(place)}</b>" {standing(place)}"</p>
+  <RecordedTimes place={place}/>
   if can_lift(desk.night.tree, place) {
     <button class="small" on.click={begin_move(place)}><Icon name={icons.move}/>"Move"</button>
   }
@@ -95,6 +101,9 @@ view Selected(place: Place) {
       <Icon name={icons.rotate_ccw}/>"Reset match"
     </button>
   }
+
+  // Correcting this match's end can finish its winner's break.
+  if desk.night.tree.at(place) is some(:match(_, _, :played(..), _)) { <StartButton/> }
   if bye_target(desk.night.tree, place) is some(target) {
     <button class="small" on.click={hand.put_down(target)}>
       <Icon name={icons.chevrons_right}/>"Give a bye"
