@@ -1,5 +1,5 @@
 // Correcting a time that was clicked late. The first eight tests are the ticket's cases.
-import test_tabs { BrowserTab, css, wait }
+import test_tabs { BrowserTab, css, open_tab, wait }
 import ./app
 import ./pages { enter, open_five, set_exactly, shown, sides, times }
 import ./rules/pacing { Pace }
@@ -149,4 +149,134 @@ test "the final's end can be corrected once there's a champion" {
   enter(tab, "Ended at", "20:20")
   expect tab.is_visible("The final ended at") and shown(tab, ".champion") == champion
   expect shown(tab, "#now, #finish, #margin") == "8:30 PM | 8:20 PM | 1 h 40 min to spare"
+}
+
+// At 7:20, match 1 was on table 1 from 6:40 to 7:00, and match 2 has had it since 7:10.
+fn open_midway() -> BrowserTab {
+  tab = open_five(changes: [
+    :set_pace(Pace { spread: 0 }),
+    :rehearse,
+    :start([:top, :bottom], 1120),
+    :decide([:top, :bottom], :top, 1140),
+    :start([:top], 1150),
+    :skip_to(1160),
+  ])
+  tab.click("Select Match 1")
+  tab
+}
+
+// Unlike `type`, this fills in the hour and the minutes a digit at a time, as a person does.
+fn key_in(tab: BrowserTab, field: Str, keys: Str) {
+  tab.focus(field)
+  for key in keys.words() { tab.press(key) }
+}
+
+test "a time that's typed a key at a time counts once it's whole, as one step for Undo" {
+  set_time_limit(120s)
+  tab = open_midway()
+  key_in(tab, "Ended at", "0 6 5 5")
+  expect times(tab, [1]) == "6:40–7:00" and tab.is_disabled("Undo") and shown(tab, ".toast") == ""
+  match each(0..4) {
+    0 => tab.press("enter")
+    1 => for _ in 0..2 { tab.press("tab") }
+    2 => tab.click("Started at")
+    else => tab.click("Select Match 2")
+  }
+
+  expect times(tab, [1, 2]) == "6:40–6:55 7:10–7:50" and shown(tab, ".toast") == ""
+  tab.click("Undo")
+  expect times(tab, [1]) == "6:40–7:00" and tab.is_disabled("Undo")
+}
+
+test "Tab goes from a corrected start to the end, which can be corrected next" {
+  tab = open_midway()
+  key_in(tab, "Started at", "0 6 3 5 tab")
+  expect tab.is_focused("Ended at")
+  for key in ["0", "6", "5", "0", "enter"] { tab.press(key) }
+
+  expect times(tab, [1]) == "6:35–6:50"
+}
+
+test "a real night's clock doesn't disturb a time that's half typed" {
+  tab = open_five(changes: [:begin(Clock.now() - 1130m, 1110), :start([:bottom], 1130)])
+  tab.click("Select Match 3")
+  key_in(tab, "Started at", "0")
+  wait(2m)
+  for key in ["6", "5", "1", "enter"] { tab.press(key) }
+
+  expect status(tab, 3) == "Table 1 · 1 min in"
+}
+
+test "a time with a part rubbed out is refused as a blank, and is put back" {
+  tab = open_midway()
+  key_in(tab, "Started at", "right backspace")
+  if each(true, false) { tab.press("enter") } else { tab.click("Ended at") }
+  expect tab.is_visible("Started at can't be blank.") and tab.count(css(".toast")) == 1
+  expect tab.value("Started at") == "18:40" and tab.is_disabled("Undo")
+}
+
+test "nothing is saved by Escape, or by a time that's left as it was" {
+  tab = open_midway()
+  key_in(tab, "Started at", each("0 6 3 5 escape", "0 6 4 0 enter escape", "enter escape"))
+  tab.click("Select Match 1")
+  expect tab.value("Started at") == "18:40" and tab.is_disabled("Undo")
+}
+
+test "a time that's picked without a key is taken at once" {
+  tab = open_midway()
+  tab.type("Started at", "18:35")
+  tab.fire_event("Started at", "change")
+  expect times(tab, [1]) == "6:35–7:00"
+}
+
+test "a time is refused if it crosses the next match or a feeder, or its table was taken" {
+  tab = open_midway()
+  expect_refused(tab, "Ended at", "19:11", "A match can't end after its winner's next match began.")
+  tab.click("Select Match 2")
+  too_soon = "A match can't start before both of the matches that feed it have ended."
+  expect_refused(tab, "Started at", "18:59", too_soon)
+  click_all(tab, ["Ana wins match 2", "Start match 3", "Select Match 3"])
+  taken = "Another match had that table then, so correct its time first."
+  expect_refused(tab, "Started at", "19:15", taken)
+  tab.click("Select Match 2")
+  enter(tab, "Ended at", "19:15")
+  tab.click("Select Match 3")
+  enter(tab, "Started at", "19:15")
+  expect times(tab, [1, 2, 3]) == "6:40–7:00 7:10–7:15 7:15–7:55"
+}
+
+test "Find time follows a corrected time" {
+  tab = open_midway()
+  enter(tab, "Shop closes", "20:30")
+  click_all(tab, ["Start match 3", "Find time", "Select Match 3"])
+  expect shown(tab, ".offer button") == "Take 10 min off each match"
+  enter(tab, "Started at", "19:15")
+  expect shown(tab, ".offer button") == "Take 5 min off each match"
+  enter(tab, "Started at", "19:10")
+  expect shown(tab, "#finish, .offer, #find-time") == "8:30 PM"
+}
+
+test "two tabs can each correct a time, and neither's field puts back an old one" {
+  (tab, other) = (open_midway(), open_tab("/"))
+  tab.focus("Started at")
+  other.click("Select Match 1")
+  enter(other, "Started at", "18:35")
+  expect tab.value("Started at") == "18:35"
+  enter(tab, "Ended at", "18:55")
+  expect times(tab, [1]) == "6:35–6:55" and other.value("Ended at") == "18:55"
+}
+
+test "the fields fit a phone, and don't push the board down" {
+  tab = open_five(changes: [:rehearse, :start([:bottom], 1320), :decide([:bottom], :top, 1360)])
+  tab.resize(each(360, 390), 800)
+  strip = tab.bounding_box(css(".toolbar"))
+  tab.click("Select Match 3")
+  expect tab.is_visible("Reset match") and tab.is_visible("Start 1 match")
+  expect tab.bounding_box(css(".toolbar")).height == strip.height
+  expect not tab.overflows_horizontally(css("html"))
+  for field in ["Started at", "Ended at"] {
+    box = tab.bounding_box(field)
+    expect strip.x <= box.x and box.x + box.width <= strip.x + strip.width
+    expect not tab.overflows_horizontally(field)
+  }
 }
