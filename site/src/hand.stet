@@ -39,9 +39,7 @@ pub fn select(place: Place) {
   @choice = if @selected == place { none } else { Choice { tree: @tree, place } }
 }
 
-pub fn lift(place: Place) {
-  @choice = Choice { tree: @tree, place, is_lifted: true }
-}
+pub fn lift(place: Place) { @choice = Choice { tree: @tree, place, is_lifted: true } }
 
 pub fn aim(target: Target?) {
   if edit @choice is some(chosen) { chosen.aimed = target }

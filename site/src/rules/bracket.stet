@@ -151,18 +151,24 @@ pub fn Bracket.is_table_free(self, table: Int, from: Minute) -> Bool {
   not is_in_the_way and top.is_table_free(table, from) and bottom.is_table_free(table, from)
 }
 
-// Whether no match had the table in any minute from `from`, up to but not including `to`.
-pub fn Bracket.was_table_free(self, table: Int, from: Minute, to: Minute) -> Bool {
-  :match(top, bottom, progress, _) = self else return true
-  was_in_the_way = match progress {
-    :playing(used, start, _) => used == table and max(from, start) < to
-    :played(used, start, end, _) => used == table and max(from, start) < min(to, end)
-    :waiting | :awarded(_, _) => false
+// A minute in which some match had the table, from `from` up to but not including `to`.
+pub fn Bracket.minute_taken(self, table: Int, from: Minute, to: Minute) -> Minute? {
+  claim if result is some(at) { from <= at < to and tally(self, :table_taken(table, at)) > 0 }
+  claim if result is none {
+    every at in from..to { tally(self, :table_taken(table, at)) == 0 }
   }
 
-  not was_in_the_way
-    and top.was_table_free(table, from, to)
-    and bottom.was_table_free(table, from, to)
+  :match(top, bottom, progress, _) = self else return none
+  match progress {
+    :playing(used, start, _) if used == table and max(from, start) < to => max(from, start)
+    :played(used, start, end, _) if used == table and max(from, start) < min(to, end) =>
+      max(from, start)
+    else => if top.minute_taken(table, from, to) is some(at) {
+      at
+    } else {
+      bottom.minute_taken(table, from, to)
+    }
+  }
 }
 
 // When the match that this place feeds was started or conceded, if it has been.
@@ -332,6 +338,67 @@ pub spec fn is_same_but_for(before: Bracket, after: Bracket, place: [Side]) -> B
   }
 }
 
+// One match has this time for its start or its end. All else is the same, down to that match's
+// table, length, other time and winner.
+pub spec fn is_corrected(
+  before: Bracket,
+  after: Bracket,
+  place: [Side],
+  boundary: Boundary,
+  time: Minute,
+) -> Bool {
+  is_same_but_for(before, after, place) and match (before.progress_at(place), boundary) {
+    (some(:playing(table, _, length)), :start) =>
+      after.progress_at(place) == :playing(table, time, length)
+    (some(:played(table, _, to, winner)), :start) =>
+      after.progress_at(place) == :played(table, time, to, winner)
+    (some(:played(table, from, _, winner)), :end) =>
+      after.progress_at(place) == :played(table, from, time, winner)
+    else => false
+  }
+}
+
+// The counts move only by what the corrected match shows, and the order depends only on that
+// match and the next.
+pub proof fn correction_is_local(
+  before: Bracket,
+  after: Bracket,
+  place: [Side],
+  boundary: Boundary,
+  time: Minute,
+) {
+  about is_corrected(before, after, place, boundary, time)
+
+  require is_in_order(before) and is_corrected(before, after, place, boundary, time)
+
+  claim before.at(place) is some(was) and after.at(place) is some(corrected) and every fact: Fact {
+    fact is :started(_)
+      or tally(after, fact) - tally(before, fact)
+        == (if shows(corrected, fact) { 1 } else { 0 }) - (if shows(was, fact) { 1 } else { 0 })
+  }
+
+  claim before.at(place) is some(was)
+    and after.at(place) is some(corrected)
+    and is_in_order(was)
+    and is_same_but_for(was, corrected, [])
+  claim after.at(place) is some(corrected)
+    and is_in_order(after)
+      == (is_in_order(corrected)
+        and if before.next_match_start(place) is some(next) { is_over_by(corrected, next) })
+  claim before.at(place) is some(was)
+    and if before.next_match_start(place) is some(next) { is_over_by(was, next) }
+
+  if before is :match(top, bottom, ..)
+      and after is :match(new_top, new_bottom, ..)
+      and place.size > 0 {
+    if place[0] == :top {
+      correction_is_local(top, new_top, place[1..], boundary, time)
+    } else {
+      correction_is_local(bottom, new_bottom, place[1..], boundary, time)
+    }
+  }
+}
+
 // Whether the place is the final's, or feeds a match that hasn't started.
 pub spec fn is_next_match_waiting(tree: Bracket, place: [Side]) -> Bool {
   place.is_empty() or tree.at(place[..place.size - 1]) is some(:match(_, _, :waiting, _))
@@ -402,6 +469,9 @@ pub fn Bracket.put(edit self, place: [Side], take section: Bracket) {
 
 // Rewrites what's recorded for one match, even if those that it leads to have started.
 pub fn Bracket.set_progress(edit self, place: [Side], progress: Progress) {
+  proved require @progress_at(place) is not none
+  claim is_same_but_for(old self, self, place) and @progress_at(place) == progress
+
   :match(top, bottom, recorded, _) = edit self else panic("there's a match at the place")
   match place.first() {
     none => recorded = progress

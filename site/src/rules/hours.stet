@@ -26,7 +26,11 @@ pub fn Hours.closes_for(self, began: Int) -> Int {
 }
 
 // The last minute, up to now, at which the clock showed this time.
-pub fn last_showing(time: MinuteOfDay, now: Int) -> Int { now - (now - time).floor_mod(day) }
+pub fn last_showing(time: MinuteOfDay, now: Int) -> Int {
+  claim now - day < result <= now and result.floor_mod(day) == time
+
+  now - (now - time).floor_mod(day)
+}
 
 expect [10, 11, day - 5].map(time => last_showing(time, day + 10)) == [day + 10, 11, day - 5]
 expect last_showing(day - 5, 10) == -5

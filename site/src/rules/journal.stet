@@ -1,7 +1,7 @@
 // What's saved is the list of changes, and a night is loaded by making them again. So nothing in
 // storage can give the page a night that its rules wouldn't have allowed.
 import json { Json }
-import ./bracket { Boundary, Minute, Place, PlayerId, Side, tally }
+import ./bracket { Boundary, Minute, Place, PlayerId, Side, is_corrected, tally }
 import ./draws { Shape }
 import ./hours { Hours, MinuteOfDay, day, last_showing }
 import ./night { Night, Refusal, TableCount }
@@ -114,6 +114,23 @@ pub fn Evening.apply(edit self, change: Change) {
 
   claim if change is :set_tables(_) | :set_hours(_) | :set_pace(_) {
     keeps_started_matches(old @night.tree, @night.tree)
+  }
+
+  // A correction changes one recorded time, to one that's from an hour before the night began up
+  // to now. It doesn't move a clock that has reached `now`.
+  claim if change is :correct(place, boundary, time, now) {
+    if fails {
+      identical(self, old self)
+    } else {
+      minute = last_showing(time, now)
+      is_corrected(old @night.tree, @night.tree, place, boundary, minute)
+        and @night.changes_only(place, old @night)
+        and @start() - 60 <= minute <= now
+        and identical(self, Evening { ..old self, night: @night, latest: @latest })
+        and every moment: Moment {
+          (old self).now(moment) < now or @now(moment) == (old self).now(moment)
+        }
+    }
   }
 
   if @phase == :planning and change is :start(_, _) | :decide(_, _, _) | :correct(..) {

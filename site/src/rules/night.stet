@@ -1,7 +1,7 @@
 // A knockout night. Only this file can change one, and every change has to keep its claims.
 import ./bracket {
   Boundary, Bracket, Fact, MatchLength, MatchNumber, Minute, Place, PlayerId, are_apart, Progress,
-  Side, is_in_order, is_next_match_waiting, is_over_by, is_same_but_for, tally,
+  Side, is_corrected, is_in_order, is_next_match_waiting, is_over_by, is_same_but_for, tally,
 }
 import ./numbering { number_afresh, without_numbers }
 import ./players { Player, is_same_name }
@@ -321,6 +321,25 @@ pub fn Night.decide(edit self, place: [Side], winner: Side, now: Minute) {
 
 // Changes when a match started or ended, however far the night has gone on since.
 pub fn Night.correct(edit self, place: [Side], boundary: Boundary, time: Minute) {
+  claim if fails {
+    identical(self, old self)
+  } else {
+    @changes_only(place, old self) and is_corrected(old @tree, @tree, place, boundary, time)
+  }
+
+  // It's only refused if there's no such time, or the night couldn't have gone that way.
+  claim every wanted: Bracket {
+    if fails and is_corrected(old @tree, wanted, place, boundary, time) {
+      not is_in_order(wanted) or has_double_booking(wanted)
+    }
+  }
+
+  claim every minute: Minute {
+    if minute >= time and tally(old @tree, :recorded_after(minute)) == 0 {
+      tally(@tree, :recorded_after(minute)) == 0
+    }
+  }
+
   some(:match(top, bottom, progress, _)) = @tree.at(place) else fail Refusal.no_such_match
 
   // With it comes the stretch for which the match would newly have its table, which may be empty.
@@ -343,8 +362,19 @@ pub fn Night.correct(edit self, place: [Side], boundary: Boundary, time: Minute)
     fail Refusal.after_next
   }
 
-  if not @tree.was_table_free(table, gained_from, gained_to) { fail Refusal.table_was_taken }
+  prove every wanted: Bracket {
+    if is_corrected(@tree, wanted, place, boundary, time) {
+      every at in gained_from..gained_to {
+        tally(wanted, :table_taken(table, at)) == tally(@tree, :table_taken(table, at)) + 1
+      }
+    }
+  }
+
+  if @tree.minute_taken(table, gained_from, gained_to) is not none { fail Refusal.table_was_taken }
   @tree.set_progress(place, corrected)
+  prove is_corrected(old @tree, @tree, place, boundary, time)
+  proof bracket.correction_is_local(old @tree, @tree, place, boundary, time)
+  prove @tree.at(place) is some(section) and is_in_order(section)
 }
 
 pub fn Night.clear_results(edit self) {
@@ -386,6 +416,12 @@ pub spec fn are_feeders_over(tree: Bracket, place: [Side], minute: Minute) -> Bo
   tree.at(place) is some(:match(top, bottom, ..))
     and is_over_by(top, minute)
     and is_over_by(bottom, minute)
+}
+
+spec fn has_double_booking(tree: Bracket) -> Bool {
+  any table: Int {
+    any at: Minute { tally(tree, :table_taken(table, at)) > 1 }
+  }
 }
 
 // The same matches have started, with the same players, tables, times and results.
