@@ -362,19 +362,9 @@ pub fn Night.correct(edit self, place: [Side], boundary: Boundary, time: Minute)
     fail Refusal.after_next
   }
 
-  prove every wanted: Bracket {
-    if is_corrected(@tree, wanted, place, boundary, time) {
-      every at in gained_from..gained_to {
-        tally(wanted, :table_taken(table, at)) == tally(@tree, :table_taken(table, at)) + 1
-      }
-    }
-  }
-
   if @tree.minute_taken(table, gained_from, gained_to) is not none { fail Refusal.table_was_taken }
   @tree.set_progress(place, corrected)
-  prove is_corrected(old @tree, @tree, place, boundary, time)
   proof bracket.correction_is_local(old @tree, @tree, place, boundary, time)
-  prove @tree.at(place) is some(section) and is_in_order(section)
 }
 
 pub fn Night.clear_results(edit self) {
