@@ -21,6 +21,21 @@ pub fn open_five(changes: List<Change> = []) -> BrowserTab {
   tab
 }
 
+// The opening sample, in a window of this size.
+pub fn open_sized(width: Int, height: Int, is_touch_screen: Bool = false) -> BrowserTab {
+  tab = open_blank_tab()
+  if is_touch_screen { tab.add_touch_screen() }
+  tab.resize(width, height)
+  tab.visit("/")
+  tab
+}
+
+pub fn draw_list(tab: BrowserTab, lines: [Str]) {
+  tab.click("New night")
+  tab.paste("Players", lines.join("\n"))
+  tab.click("Draw the bracket")
+}
+
 pub fn seated(tab: BrowserTab) -> Text { tab.texts(css(".seat .name")).join(" ") }
 pub fn title_chances(tab: BrowserTab) -> Text { tab.texts(css(".seat .chance")).join(" ") }
 
