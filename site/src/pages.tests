@@ -1,7 +1,8 @@
 // Helpers that the page tests share.
 import json
+import random
 import test_tabs { BrowserTab, css, open_blank_tab }
-import ./rules/journal { Change, Journal }
+import ./rules/journal { Change, Journal, read_journal }
 import ./rules/players { Player }
 
 // Five equal players, so that every chance is a power of a half. The shape is
@@ -34,6 +35,31 @@ pub fn draw_list(tab: BrowserTab, lines: [Str]) {
   tab.click("New night")
   tab.paste("Players", lines.join("\n"))
   tab.click("Draw the bracket")
+}
+
+// From 3 to 8 players, with names of up to 60 letters, which may have no space to wrap at.
+pub fn any_night(edit rng: random.Rng) -> Journal {
+  (longest, syllable) = ([1, 5, 20][rng.below(3)], ["Wam", "Wa "][rng.below(2)])
+  var roster = List<Player>()
+  for id in 0..(3 + rng.below(6)) {
+    name = "{syllable.repeat(1 + rng.below(longest))}{id}"
+    roster.push(Player { name, rating: 1300 + rng.below(400) })
+  }
+
+  Journal { roster, changes: if rng.chance(0.5) { [:rehearse] } else { [] } }
+}
+
+pub fn saved_night(tab: BrowserTab) -> Journal {
+  read_journal(tab.stored(:local, "night") else "") else panic("a night is saved")
+}
+
+// Every line of the note is in the window, and fits the note's width.
+pub fn expect_whole_note(tab: BrowserTab, note: Str, width: Int, height: Int) {
+  expect tab.count(css("{note} li")) > 0 and not tab.overflows_horizontally(css(note))
+  for box in tab.bounding_boxes(css("{note}, {note} :is(strong, b, li)")) {
+    expect 0.0 <= box.x and box.x + box.width <= F64(width)
+    expect 0.0 <= box.y and box.y + box.height <= F64(height)
+  }
 }
 
 pub fn seated(tab: BrowserTab) -> Text { tab.texts(css(".seat .name")).join(" ") }

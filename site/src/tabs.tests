@@ -1,8 +1,8 @@
 // One night that's open in several tabs.
 import test_tabs { BrowserTab, open_tab }
 import ./app
-import ./pages { open_five, save_of_five, seated, shown, sides }
-import ./rules/journal { Change, read_journal }
+import ./pages { open_five, save_of_five, saved_night, seated, shown, sides }
+import ./rules/journal { Change }
 import ./rules/players { Player }
 
 with test_tabs
@@ -124,6 +124,5 @@ test "a form changes only what was typed in it, whatever another tab does meanwh
 }
 
 fn saved_players(tab: BrowserTab) -> Map<Int, Player> {
-  journal = read_journal(tab.stored(:local, "night") else "") else panic("a night is saved")
-  journal.replay().night.players
+  saved_night(tab).replay().night.players
 }
