@@ -8,9 +8,10 @@ import ../rules/bracket { Place }
 import ../rules/reshaping { can_lift }
 import ../rules/targets { Target }
 import ./preview { Preview }
+import ./toolbar
 
 live drag = dragging.drag<Place>(
-  on.lift: hand.lift(value),
+  on.lift: toolbar.lift(value),
   on.follow: aim(),
   on.drop: drop(),
   on.cancel: hand.let_go(),

@@ -9,6 +9,14 @@
 .toolbar :global(button.small) { border-color: #ffffff38; background: #ffffff14; color: var(--paper); }
 .toolbar :global(button.small:hover) { background: #ffffff2b; }
 
+/* A note that's too tall for the strip hangs over the board, and lets the pointer through. */
+.moving { flex-wrap: nowrap; align-items: safe center; padding-block: 0; }
+.moving .say {
+  margin-inline-start: -0.5rem; padding: 0.4rem 0.5rem; border-radius: 8px;
+  background: inherit; pointer-events: none;
+}
+.moving button { flex: none; }
+
 /* The board mustn't shift under a finger when the words above it wrap. */
 @media (max-width: 44rem) {
   .toolbar { min-height: 7rem; padding-inline: 0.75rem; }

@@ -1,5 +1,6 @@
 // The strip above the bracket, which says what can be done with whatever is selected.
 import icons { Icon }
+import page
 import ../desk
 import ../hand
 import ../rules/bracket { Place }
@@ -12,8 +13,24 @@ import ./pointer
 import ./preview { Preview }
 import ./recorded_times { RecordedTimes }
 
+var height_at_lift: F64? = none
+
+// The strip keeps its height while something is held, or the bracket would shift under the pointer
+// as the words in it changed.
+pub fn lift(place: Place) {
+  @height_at_lift = page.rect(".bracket .toolbar")?.height
+  hand.lift(place)
+}
+
 pub view Toolbar() {
-  <div class="toolbar" tabindex="-1">
+  live height = if hand.held is none { none } else { @height_at_lift }
+
+  <div
+    class="toolbar"
+    class.moving={hand.held is not none}
+    tabindex="-1"
+    style.height={if @height is some(pixels) { "{pixels}px" } else { none }}
+  >
     if hand.held is some(place) {
       <Moving place={place}/>
     } else if hand.selected is some(place) {
@@ -84,7 +101,7 @@ fn standing(place: Place) -> Text {
 }
 
 fn begin_move(place: Place) {
-  hand.lift(place)
+  lift(place)
   Window.focus("board")
 }
 
