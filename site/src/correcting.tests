@@ -1,7 +1,7 @@
 // Correcting a time that was clicked late. The first eight tests are the ticket's cases.
 import test_tabs { BrowserTab, css, open_tab, wait }
 import ./app
-import ./pages { enter, open_five, set_exactly, shown, sides, times }
+import ./pages { enter, key_in, open_five, set_exactly, shown, sides, times }
 import ./rules/pacing { Pace }
 
 with test_tabs
@@ -163,12 +163,6 @@ fn open_midway() -> BrowserTab {
   ])
   tab.click("Select Match 1")
   tab
-}
-
-// Unlike `type`, this fills in the hour and the minutes a digit at a time, as a person does.
-fn key_in(tab: BrowserTab, field: Str, keys: Str) {
-  tab.focus(field)
-  for key in keys.words() { tab.press(key) }
 }
 
 test "a time that's typed a key at a time counts once it's whole, as one step for Undo" {

@@ -79,6 +79,12 @@ pub fn enter(tab: BrowserTab, field: Str, text: Str) {
   tab.press("enter")
 }
 
+// Unlike `type`, this fills in the hour and the minutes a digit at a time, as a person does.
+pub fn key_in(tab: BrowserTab, field: Str, keys: Str) {
+  tab.focus(field)
+  for key in keys.words() { tab.press(key) }
+}
+
 // Enters the settings, with no give or take, so that every simulated night follows the plan.
 pub fn set_exactly(tab: BrowserTab, settings: [(Str, Str)]) {
   enter(tab, "Give or take", "0")
