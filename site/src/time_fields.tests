@@ -1,7 +1,8 @@
 // How a time is typed in.
-import test_tabs { open_tab }
+import random
+import test_tabs { BrowserTab, css, open_tab }
 import ./app
-import ./pages { key_in, shown }
+import ./pages { key_in, open_five, saved_night, shown }
 
 with test_tabs
 
@@ -26,4 +27,68 @@ test "one click on Rehearse takes a planned start that's still in its field" {
   key_in(tab, "Planned start", "7 1 5")
   tab.click("Rehearse")
   expect shown(tab, "#now") == "7:15 PM"
+}
+
+// Each field takes any time in the forty minutes from `earliest`, and shows none of them at first.
+table TimedField | label: Str      | earliest: Int {
+  planned_start  | "Planned start" | 19 * 60 + 10
+  shop_closes    | "Shop closes"   | 20 * 60 + 40
+  started_at     | "Started at"    | 17 * 60 + 45
+  ended_at       | "Ended at"      | 18 * 60 + 45
+}
+
+fn open_with(field: TimedField) -> BrowserTab {
+  if field == :planned_start { return open_five() }
+  tab = open_five(changes: [:rehearse, :start([:bottom], 1120), :decide([:bottom], :top, 1170)])
+  tab.click("Select Match 3")
+  tab
+}
+
+type Ending = enter | tab_away | click_away | picker | escape
+
+test "in every time field, a time counts whole, as one step, or else not at all" {
+  set_time_limit(120s)
+  field = TimedField.all[each(0..TimedField.all.size)]
+  tab = open_with(field)
+  var rng = random.new(Int(field))
+  (before, shown_before) = (saved_night(tab), tab.value(field.label))
+  for ending in Ending.all {
+    time = field.earliest + rng.below(40)
+    meant = "{time / 60}:{(time % 60).zero_pad(2)}"
+    if ending == :picker {
+      tab.type(field.label, meant)
+    } else {
+      key_in(tab, field.label, "0 {time / 60 - 12} {time % 60 / 10} {time % 10}")
+    }
+
+    expect saved_night(tab) == before
+    match ending {
+      :enter => tab.press("enter")
+      :tab_away => for _ in 0..2 { tab.press("tab") }
+      :click_away => {}
+      :picker => tab.fire_event(field.label, "change")
+      :escape => tab.press("escape")
+    }
+
+    if ending is :click_away | :escape { tab.click(css("h1")) }
+    if ending != :escape {
+      expect saved_night(tab).changes.size == before.changes.size + 1
+      expect tab.value(field.label) == meant
+      tab.click("Undo")
+      expect tab.value(field.label) == shown_before
+    }
+
+    expect saved_night(tab) == before and tab.is_disabled("Undo")
+    tab.click(css("h1"))
+  }
+}
+
+test "in every time field, a blank changes nothing, and the time is put back" {
+  field = TimedField.all[each(0..TimedField.all.size)]
+  tab = open_with(field)
+  before = (saved_night(tab), tab.value(field.label))
+  key_in(tab, field.label, "right backspace {each("enter", "escape", "")}")
+  tab.click(css("h1"))
+  if not tab.is_visible(field.label) { tab.click("Select Match 3") }
+  expect (saved_night(tab), tab.value(field.label)) == before
 }
