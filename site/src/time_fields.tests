@@ -89,6 +89,8 @@ test "in every time field, a blank changes nothing, and the time is put back" {
   before = (saved_night(tab), tab.value(field.label))
   key_in(tab, field.label, "right backspace {each("enter", "escape", "")}")
   tab.click(css("h1"))
-  if not tab.is_visible(field.label) { tab.click("Select Match 3") }
+
+  // Escape also lets go of the match.
+  if field != :planned_start and tab.count(css(".selected")) == 0 { tab.click("Select Match 3") }
   expect (saved_night(tab), tab.value(field.label)) == before
 }

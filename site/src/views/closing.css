@@ -7,6 +7,6 @@
 .verdict b { line-height: 1.6; color: var(--tone); font-size: 1.1rem; }
 
 .settings { display: grid; grid-template-columns: repeat(6, minmax(0, 1fr)); align-items: end; gap: 0.5rem; }
-.settings label { grid-column: span 2; gap: 2px; font-size: 0.78rem; }
-.settings .half { grid-column: span 3; }
-.settings input { width: 100%; min-width: 0; }
+.settings :global(label) { grid-column: span 2; gap: 2px; font-size: 0.78rem; }
+.settings :global(label:has([type="time"])) { grid-column: span 3; }
+.settings :global(input) { width: 100%; min-width: 0; }

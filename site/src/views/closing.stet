@@ -5,7 +5,8 @@ import ../rules/bracket { MatchLength }
 import ../rules/forecast { trials }
 import ../rules/hours { Hours, day }
 import ../rules/pacing { BreakLength, Pace }
-import ../words { clock, minute_of, percent, time_of_day }
+import ../words { clock, percent }
+import ./fields { TimeField }
 import ./find_time { FindTime }
 import ./finish_chart { FinishChart }
 
@@ -65,23 +66,17 @@ view Settings() {
   (times, pace) = (desk.evening.hours, desk.evening.pace)
 
   <div class="settings">
-    <label class="half">
-      "Planned start"
-      <input
-        type="time"
-        disabled={desk.evening.phase != :planning}
-        value={time_of_day(times.start)}
-        on.change={desk.make([:set_hours(Hours { ..times, start: minute_of(value) })])}
-      />
-    </label>
-    <label class="half">
-      "Shop closes"
-      <input
-        type="time"
-        value={time_of_day(times.closing)}
-        on.change={desk.make([:set_hours(Hours { ..times, closing: minute_of(value) })])}
-      />
-    </label>
+    <TimeField
+      label="Planned start"
+      minute={times.start}
+      disabled={desk.evening.phase != :planning}
+      on.change={desk.make([:set_hours(Hours { ..times, start: value })])}
+    />
+    <TimeField
+      label="Shop closes"
+      minute={times.closing}
+      on.change={desk.make([:set_hours(Hours { ..times, closing: value })])}
+    />
     <label>
       "Tables"
       <input

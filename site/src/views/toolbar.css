@@ -8,6 +8,8 @@
 .say :global(ul) { display: flex; flex-wrap: wrap; gap: 0 1.2rem; margin: 0; padding: 0; list-style: none; }
 .toolbar :global(button.small) { border-color: #ffffff38; background: #ffffff14; color: var(--paper); }
 .toolbar :global(button.small:hover) { background: #ffffff2b; }
+.toolbar :global(label) { display: flex; align-items: center; gap: 0.4rem; color: var(--felt-text); font-size: 0.8rem; white-space: nowrap; }
+.toolbar :global(input) { width: auto; min-height: 2rem; padding: 0 0.5rem; border-color: #ffffff38; background: #ffffff14; color: var(--paper); }
 
 /* A note that's too tall for the strip hangs over the board, and lets the pointer through. */
 .moving { flex-wrap: nowrap; align-items: safe center; padding-block: 0; }
