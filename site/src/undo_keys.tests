@@ -1,7 +1,9 @@
 // Ctrl+Z and Ctrl+Shift+Z, from wherever the focus is.
-import test_tabs { open_tab }
+import random
+import test_tabs { BrowserTab, css, open_tab }
 import ./app
-import ./pages { enter, key_in, shown }
+import ./pages { enter, key_in, open_five, saved_night, shown }
+import ./rules/journal { Journal }
 
 with test_tabs
 
@@ -37,4 +39,104 @@ test "Ctrl+Z in a setting takes back one change, or else only what hasn't counte
   expect fields.map(field => tab.value(field)) == ["4", "22:00", "50"]
   tab.press("ctrl+z")
   expect fields.map(field => tab.value(field)) == ["4", "22:00", "40"] and tab.is_disabled("Undo")
+}
+
+// Every field that's outside a dialog. `keys` begins an entry that it accepts, which any last digit
+// completes.
+table Field     | label: Str          | keys: Str {
+  planned_start | "Planned start"     | "0 7 1"
+  shop_closes   | "Shop closes"       | "0 9 3"
+  started_at    | "Started at"        | "0 6 2"
+  ended_at      | "Ended at"          | "0 7 1"
+  tables        | "Tables"            | "ctrl+a 1"
+  usual         | "Match minutes"     | "ctrl+a 5"
+  spread        | "Give or take"      | "ctrl+a 2"
+  semifinal     | "Semifinal minutes" | "ctrl+a 6"
+  final         | "Final minutes"     | "ctrl+a 7"
+  rest          | "Break minutes"     | "ctrl+a 1"
+}
+
+// The night that's saved, and what each field shows.
+data Snapshot { night: Journal, values: List<Text> }
+
+fn snapshot(tab: BrowserTab, fields: [Field]) -> Snapshot {
+  Snapshot { night: saved_night(tab), values: fields.map(field => tab.value(field.label)) }
+}
+
+// Coming from elsewhere puts the caret on a time's hour.
+fn key_in_afresh(tab: BrowserTab, field: Field, keys: Str) {
+  tab.focus("New night")
+  key_in(tab, field.label, keys)
+}
+
+test "in every field, the keys undo and redo one change, or only drop what hasn't counted" {
+  set_time_limit(120s)
+  field = Field.all[each(0..Field.all.size)]
+  var rng = random.new(Int(field))
+  is_recorded = field is :started_at | :ended_at
+  tab = if is_recorded {
+    open_five(changes: [:rehearse, :start([:bottom], 1120), :decide([:bottom], :top, 1170)])
+  } else {
+    open_five()
+  }
+
+  if is_recorded { tab.click("Select Match 3") }
+  others = [Field.shop_closes, :tables, :usual, :spread].filter(it => it != field)
+  watched = [field] + others
+
+  // Two other fields are changed, and then this one twice.
+  var steps = [snapshot(tab, watched)].list()
+  for digit, changed in [others[0], others[1 + rng.below(2)], field, field] {
+    key_in_afresh(tab, changed, "{changed.keys} {digit} enter")
+    steps.push(snapshot(tab, watched))
+    expect steps[digit + 1].night.changes.size == steps[digit].night.changes.size + 1
+  }
+
+  tab.press("ctrl+z")
+  expect snapshot(tab, watched) == steps[3]
+
+  // The typing may be good, refused, no entry at all, or just what the field had.
+  for typing in ["{field.keys} 9", "{field.keys} 9 9 9", "backspace e", "{field.keys} 2"] {
+    key_in_afresh(tab, field, typing)
+    typed = Snapshot { ..snapshot(tab, watched), night: steps[3].night }
+    tab.press("ctrl+shift+z")
+    expect snapshot(tab, watched) == typed
+    tab.press("ctrl+z")
+    expect snapshot(tab, watched) == steps[3]
+  }
+
+  var at = 3
+  for is_undo in [false, false] + List.filled(5, true) + List.filled_by(6, _ => rng.chance(0.4)) {
+    tab.press(if is_undo { "ctrl+z" } else { "ctrl+shift+z" })
+    at = (at + (if is_undo { -1 } else { 1 })).clamp(0, 4)
+    expect snapshot(tab, watched) == steps[at]
+  }
+
+  // Nothing was left in a field, to count as the focus goes.
+  for other in watched { tab.focus(other.label) }
+
+  tab.click(css("h1"))
+  expect snapshot(tab, watched) == steps[at] and shown(tab, ".toast, [role=alert]") == ""
+}
+
+test "in a dialog, the keys touch only what's typed in it" {
+  tab = open_five()
+  watched = [Field.tables, :usual]
+  first = snapshot(tab, watched)
+  key_in(tab, "Tables", "ctrl+a 1 2 enter")
+  second = snapshot(tab, watched)
+  (opener, field) = each(("Add player", "Name"), ("New night", "Players"))
+  tab.click(opener)
+  key_in(tab, field, "j o ctrl+z")
+  expect tab.value(field) == ""
+  tab.press("ctrl+shift+z")
+  expect tab.value(field) == "jo"
+  for _ in 0..3 { tab.press("ctrl+z") }
+
+  tab.press_in("Cancel", "ctrl+z")
+  tab.click("Cancel")
+  tab.focus("Tables")
+  expect snapshot(tab, watched) == second
+  tab.press("ctrl+z")
+  expect snapshot(tab, watched) == first
 }
