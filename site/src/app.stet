@@ -1,9 +1,9 @@
 import widgets/dialog
-import widgets/shortcuts { Command }
 import widgets/toasts
 import widgets/tooltips
 import ./desk
 import ./hand
+import ./keys { Shortcut, shortcut_for }
 import ./rules/journal { Evening }
 import ./views/board { Board }
 import ./views/chances { ChancesPanel }
@@ -19,8 +19,6 @@ claim before desk.replace_night(_) {
   Evening.is_in_play returned false or dialog.confirm returned true
 }
 
-type Shortcut = undo | redo | let_go
-
 fn run(shortcut: Shortcut) {
   match shortcut {
     :undo => desk.undo_step()
@@ -30,14 +28,7 @@ fn run(shortcut: Shortcut) {
 }
 
 view Page() {
-  var listener = shortcuts.Listener()
-  live commands = [
-    Command { id: Shortcut.undo, label: "Undo", keys: "mod+z" },
-    Command { id: Shortcut.redo, label: "Redo", keys: "mod+shift+z" },
-    Command { id: Shortcut.let_go, label: "Let go", keys: "escape" },
-  ]
-
-  <div class="app" on.keydown={if @listener.press(event, @commands) is some(id) { run(id) }}>
+  <div class="app" on.keydown={if shortcut_for(event) is some(shortcut) { run(shortcut) }}>
     <Masthead/>
     if desk.is_save_unreadable {
       <p class="alert warning" role="alert">

@@ -140,3 +140,24 @@ test "in a dialog, the keys touch only what's typed in it" {
   tab.press("ctrl+z")
   expect snapshot(tab, watched) == first
 }
+
+test "a bad entry is still dropped after Enter, and the next entry counts once" {
+  tab = open_five()
+  enter(tab, "Tables", "2")
+  enter(tab, "Tables", each("0", "1e", ""))
+  said = shown(tab, "[role=alert]")
+  tab.press("ctrl+z")
+  expect tab.value("Tables") == "2" and tab.is_focused("Tables")
+  tab.press("ctrl+z")
+  expect tab.value("Tables") == "4" and tab.is_disabled("Undo")
+  expect shown(tab, "[role=alert]") == said
+  key_in(tab, "Tables", "ctrl+a 2 enter")
+  expect saved_night(tab).changes == [:set_tables(2)]
+}
+
+test "a digit that leaves a time as it was is still typing" {
+  tab = open_five()
+  enter(tab, "Tables", "2")
+  key_in(tab, "Planned start", "6 ctrl+z")
+  expect tab.value("Tables") == "2" and tab.value("Planned start") == "18:30"
+}

@@ -6,7 +6,7 @@ import ../rules/forecast { trials }
 import ../rules/hours { Hours, day }
 import ../rules/pacing { BreakLength, Pace }
 import ../words { clock, percent }
-import ./fields { TimeField }
+import ./fields { NumberField, TimeField }
 import ./find_time { FindTime }
 import ./finish_chart { FinishChart }
 
@@ -77,8 +77,7 @@ view Settings() {
       minute={times.closing}
       on.change={desk.make([:set_hours(Hours { ..times, closing: value })])}
     />
-    <label>
-      "Tables"
+    <NumberField label="Tables" number={desk.night.tables}>
       <input
         type="number"
         min="1"
@@ -86,25 +85,23 @@ view Settings() {
         value={desk.night.tables}
         on.change={desk.make([:set_tables(value)])}
       />
-    </label>
-    <label>
-      "Match minutes"
+    </NumberField>
+    <NumberField label="Match minutes" number={pace.usual}>
       <input
         type="number"
         min="1"
         value={pace.usual}
         on.change={desk.make([:set_pace(Pace { ..pace, usual: value })])}
       />
-    </label>
-    <label>
-      "Give or take"
+    </NumberField>
+    <NumberField label="Give or take" number={pace.spread}>
       <input
         type="number"
         min="0"
         value={pace.spread}
         on.change={desk.make([:set_pace(Pace { ..pace, spread: value })])}
       />
-    </label>
+    </NumberField>
     <RoundLength
       label="Semifinal minutes"
       length={pace.semifinal}
@@ -115,10 +112,9 @@ view Settings() {
       length={pace.final}
       on.change={desk.make([:set_pace(Pace { ..pace, final: value })])}
     />
-    <label>
-      "Break minutes"
+    <NumberField label="Break minutes" number={pace.rest}>
       <input type="number" min="0" max="30" value={some(pace.rest)} on.change={set_break(value)}/>
-    </label>
+    </NumberField>
   </div>
   if desk.evening.closes().floor_div(day) > desk.evening.start().floor_div(day) {
     <p class="note">"That closing time is on the next day."</p>
@@ -127,8 +123,7 @@ view Settings() {
 
 // While it's blank, the round follows Match minutes.
 view RoundLength(label: Str, length: MatchLength?, on.change: MatchLength?) {
-  <label>
-    {label}
+  <NumberField label={label} number={length}>
     <input
       type="number"
       min="1"
@@ -137,5 +132,5 @@ view RoundLength(label: Str, length: MatchLength?, on.change: MatchLength?) {
       value={length}
       on.change={on.change(value)}
     />
-  </label>
+  </NumberField>
 }
