@@ -47,3 +47,13 @@ test "a night that was saved with both Anas loads, and can be played to its end"
 
   expect shown(tab, ".champion") == "Ana Lee wins the night"
 }
+
+test "either of those Anas can be given a new rating" {
+  tab = open_tab("/")
+  tab.store(:local, "night", both_anas)
+  tab.click(css(".seat.movable .grip"))
+  tab.click("Edit")
+  tab.type("Rating", "1900")
+  tab.click("Save")
+  expect shown(tab, ".seat small") == "1900 | 1500 | 1500"
+}

@@ -123,6 +123,4 @@ test "a form changes only what was typed in it, whatever another tab does meanwh
     != is_as_opened
 }
 
-fn saved_players(tab: BrowserTab) -> Map<Int, Player> {
-  saved_night(tab).replay().night.players
-}
+fn saved_players(tab: BrowserTab) -> Map<Int, Player> { saved_night(tab).replay().night.players }

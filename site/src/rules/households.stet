@@ -1,8 +1,8 @@
 // Finds housemates who could meet early, and swaps that would put that off.
-import unicode
 import ./bracket { Place, PlayerId }
 import ./night { Night }
 import ./odds { junction }
+import ./players { name_key }
 import ./reshaping { is_yet_to_play }
 
 // `place` is that of the match where they could meet.
@@ -21,7 +21,7 @@ fn entrants(night: Night) -> List<Entrant> {
   still_in = odds.chances(night, night.tree)
   everyone = night.tree.seats().map((id, seat) => {
     player = night.player(id)
-    Entrant { id, seat, household: unicode.name_key(player.household), rating: player.rating }
+    Entrant { id, seat, household: name_key(player.household), rating: player.rating }
   })
 
   everyone.filter(entrant => still_in.has(entrant.id))

@@ -208,20 +208,28 @@ pub fn Journal.replay(self) -> Evening {
   evening
 }
 
+// These refusals aren't in `apply`, since the page once let such changes through, and those nights
+// must still load.
+fn Evening.apply_new(edit self, change: Change) {
+  match change {
+    :add(player, _) => {
+      if @night.tree is not :match(_, _, :waiting, _) { fail Refusal.too_late }
+      if @night.is_name_taken(player.name, none) { fail Refusal.name_taken }
+    }
+    :revise(id, player) => if @night.is_name_taken(player.name, id) { fail Refusal.name_taken }
+    else => {}
+  }
+
+  @apply(change)
+}
+
 // Records all of the changes, or fails and records none of them.
 pub fn Journal.record(edit self, changes: [Change]) {
   claim identical(self, Journal { ..old self, changes: @changes })
   claim identical(@changes, if fails { old @changes } else { old @changes + changes })
 
   var evening = @replay()
-  for change in changes {
-    // This isn't in `apply`, since the page once let it happen, and those nights must still load.
-    if change is :add(_, _) and evening.night.tree is not :match(_, _, :waiting, _) {
-      fail Refusal.too_late
-    }
-
-    evening.apply(change)
-  }
+  for change in changes { evening.apply_new(change) }
 
   @changes.extend(changes)
 }

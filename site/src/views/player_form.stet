@@ -3,7 +3,7 @@ import widgets/dialog
 import ../desk
 import ../rules/bracket { PlayerId }
 import ../rules/draws { place_for_newcomer }
-import ../rules/players { Name, Player, Rating, is_same_name, usual_rating }
+import ../rules/players { Name, Player, Rating, usual_rating }
 
 type Subject = newcomer | player(PlayerId)
 
@@ -29,8 +29,7 @@ view Form(id: PlayerId?, known: Player?) {
   // By now the id may even be someone else's, in a new night.
   live is_outdated = known != @as_opened
   live title = if id is none { "Add a player" } else { "Edit player" }
-  live is_taken =
-    desk.night.players.any((other, it) => other != id and is_same_name(it.name, @name.trim()))
+  live is_taken = desk.night.is_name_taken(@name.trim(), id)
   live households = Set.of(desk.night.players.map((_, it) => copy it.household))
 
   fn save() {
