@@ -1,6 +1,6 @@
 import test_tabs { BrowserTab, css, open_blank_tab, open_tab, wait }
 import ./app
-import ./pages { open_five, seated, shown, sides, title_chances }
+import ./pages { expect_whole_note, open_five, open_sized, seated, shown, sides, title_chances }
 
 with test_tabs
 
@@ -64,4 +64,25 @@ test "a player in a started match can't be dragged" {
   tab.point_at("Select Ana", 20, 20)
   tab.pointer_up()
   expect tab.is_disabled("Undo")
+}
+
+test "a drag's note stays above the bottom of the window" {
+  (width, height, rival) = each((1366, 700, "Noor"), (1440, 900, "Bea"))
+  tab = open_sized(width, height)
+  pick_up(tab, "Jun")
+  tab.point_at("Swap with {rival}", 90, 20)
+  expect_whole_note(tab, ".held", width, height)
+  if rival == "Noor" {
+    expect shown(tab, ".held :is(b, li)")
+      == "Swap with Noor | Mina 36% → 38% | Dmitri 25% → 24% | Walt <1% → 1% | Same finish"
+  }
+}
+
+test "a finger's note stays inside the right edge of a phone" {
+  tab = open_sized(390, 800, is_touch_screen: true)
+  tab.finger_down("Select Jun", 20, 20)
+  wait(1s)
+  tab.finger_move("Play the winner of Match 2", 10, 38)
+  expect shown(tab, ".held b") == "Play the winner of Match 2"
+  expect_whole_note(tab, ".held", 390, 800)
 }
