@@ -1,6 +1,10 @@
+import json
+import random
 import test_tabs { BrowserTab, css, open_blank_tab, open_tab, wait }
 import ./app
-import ./pages { expect_whole_note, open_five, open_sized, seated, shown, sides, title_chances }
+import ./pages {
+  any_night, expect_whole_note, open_five, open_sized, seated, shown, sides, title_chances,
+}
 
 with test_tabs
 
@@ -85,4 +89,40 @@ test "a finger's note stays inside the right edge of a phone" {
   tab.finger_move("Play the winner of Match 2", 10, 38)
   expect shown(tab, ".held b") == "Play the winner of Match 2"
   expect_whole_note(tab, ".held", 390, 800)
+}
+
+const windows = [(320, 568), (390, 800), (800, 360), (1366, 600)]
+
+test "in any window, a drag's whole note stays in it, over every target and at every edge" {
+  set_time_limit(240s)
+  seed = each(0..8)
+  var rng = random.new(seed)
+  ((width, height), is_finger) = (windows[seed / 2], seed % 2 == 0)
+  (tab, journal) = (open_sized(width, height, is_touch_screen: is_finger), any_night(edit rng))
+  tab.set_frame_rate(10)
+  tab.store(:local, "night", json.encode(journal))
+  name = journal.roster[rng.below(journal.roster.size)].name
+  if is_finger {
+    tab.finger_down("Select {name}", 20, 20)
+    wait(1s)
+  } else {
+    pick_up(tab, name)
+  }
+
+  for index in 0..tab.count(css(".landing")) {
+    drag_over(tab, css(".landing:nth-of-type({index + 1})"), 15, 20, is_finger)
+    expect_whole_note(tab, ".held", width, height)
+  }
+
+  for x in [1, width / 2, width - 1] {
+    for y in [1, height / 2, height - 1] {
+      strip = tab.bounding_box(css(".toolbar"))
+      drag_over(tab, css(".toolbar"), F64(x) - strip.x, F64(y) - strip.y, is_finger)
+      expect_whole_note(tab, ".held", width, height)
+    }
+  }
+}
+
+fn drag_over(tab: BrowserTab, target: Str, x: F64, y: F64, is_finger: Bool) {
+  if is_finger { tab.finger_move(target, x, y) } else { tab.point_at(target, x, y) }
 }

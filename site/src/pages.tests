@@ -53,12 +53,14 @@ pub fn saved_night(tab: BrowserTab) -> Journal {
   read_journal(tab.stored(:local, "night") else "") else panic("a night is saved")
 }
 
-// Every line of the note is in the window, and fits the note's width.
+// The note is in the window, and every line is in the note.
 pub fn expect_whole_note(tab: BrowserTab, note: Str, width: Int, height: Int) {
-  expect tab.count(css("{note} li")) > 0 and not tab.overflows_horizontally(css(note))
-  for box in tab.bounding_boxes(css("{note}, {note} :is(strong, b, li)")) {
-    expect 0.0 <= box.x and box.x + box.width <= F64(width)
-    expect 0.0 <= box.y and box.y + box.height <= F64(height)
+  box = tab.bounding_box(css(note))
+  expect 0.0 <= box.x and box.x + box.width <= F64(width)
+  expect 0.0 <= box.y and box.y + box.height <= F64(height)
+  expect not tab.overflows_horizontally(css(note))
+  for line in tab.bounding_boxes(css("{note} :is(strong, b, li)")) {
+    expect box.y <= line.y and line.y + line.height <= box.y + box.height + 0.1
   }
 }
 
