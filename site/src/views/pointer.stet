@@ -2,6 +2,7 @@
 import browser
 import page
 import extra/sortable/dragging
+import widgets/floating { Placement }
 import ../desk
 import ../hand
 import ../rules/bracket { Place }
@@ -68,15 +69,34 @@ task scroll_at_edges {
 
 // The card that follows the pointer.
 pub view Ghost() {
-  if @is_dragging and hand.held is some(place) {
-    <div
-      class="held"
-      style.left="{@drag.pointer.x}px"
-      style.top="{@drag.pointer.y}px"
-      aria-hidden="true"
-    >
+  if @is_dragging and hand.held is some(place) { <Note place={place}/> }
+}
+
+const beside_mouse = Placement { gap: 14, align_offset: 18 }
+const above_finger = Placement { side: :top, align: :center, gap: 36 }
+
+// The window, without its scroll bars.
+fn visible_size() -> (F64, F64) {
+  (F64(document.document_element.client_width), F64(document.document_element.client_height))
+}
+
+view Note(place: Place) {
+  var is_touch_screen = Window.matches_media("(pointer: coarse)")
+  var room = visible_size()
+
+  // A mouse can be dragged out of the window, and the panel would follow it there.
+  live x = @drag.pointer.x.clamp(0.0, @room.0)
+  live y = @drag.pointer.y.clamp(0.0, @room.1)
+
+  <floating.Panel
+    id="held"
+    popup_class="held"
+    anchor={:point(@x, @y)}
+    placement={if @is_touch_screen { above_finger } else { beside_mouse }}
+  >
+    <div aria-hidden="true">
       <strong>{desk.section_name(place)}</strong>
       if hand.aimed is some(target) { <Preview from={place} target={target}/> }
     </div>
-  }
+  </floating.Panel>
 }
