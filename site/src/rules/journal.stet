@@ -6,7 +6,7 @@ import ./draws { Shape }
 import ./hours { Hours, MinuteOfDay, day, last_showing }
 import ./night { Night, Refusal, TableCount }
 import ./pacing { Pace }
-import ./players { Player }
+import ./players { Player, is_same_name }
 import ./reshaping {
   has_moved, has_no_play, is_untouched, keeps_numbers_around, keeps_started_matches, swaps_numbers,
 }
@@ -211,6 +211,15 @@ pub fn Journal.replay(self) -> Evening {
 // These refusals aren't in `apply`, since the page once let such changes through, and those nights
 // must still load.
 fn Evening.apply_new(edit self, change: Change) {
+  // Two players never come to share a name.
+  claim if succeeds {
+    every one: PlayerId {
+      every other: PlayerId {
+        not are_namesakes(@night, one, other) or are_namesakes(old @night, one, other)
+      }
+    }
+  }
+
   match change {
     :add(player, _) => {
       if @night.tree is not :match(_, _, :waiting, _) { fail Refusal.too_late }
@@ -221,6 +230,13 @@ fn Evening.apply_new(edit self, change: Change) {
   }
 
   @apply(change)
+}
+
+spec fn are_namesakes(night: Night, one: PlayerId, other: PlayerId) -> Bool {
+  one != other
+    and night.players.get(one) is some(first)
+    and night.players.get(other) is some(second)
+    and is_same_name(first.name, second.name)
 }
 
 // Records all of the changes, or fails and records none of them.
