@@ -1,5 +1,5 @@
 import test_tabs { css, open_tab }
-import ./pages { enter, open_five, seated, shown, sides, title_chances }
+import ./pages { decide_all, enter, open_five, seated, shown, sides, title_chances }
 import ./rules/pacing { Pace }
 
 with test_tabs
@@ -125,8 +125,7 @@ test "the timetable is drawn for a night that took no time" {
   tab = open_five(changes: [:rehearse])
   has_table = each(true, false)
   if has_table { tab.click("Start match 1") }
-  for number in 1..=4 { tab.click(css("[data-match='{number}'] header + .entrant")) }
-
+  decide_all(tab, 4)
   expect shown(tab, ".slot b") == if has_table { "1" } else { "" }
   expect shown(tab, "#far-closing")
     == "The shop closes at 10:00 PM, 3 h 30 min after the plan ends."

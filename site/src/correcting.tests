@@ -1,7 +1,10 @@
 // Correcting a time that was clicked late. The first eight tests are the ticket's cases.
 import test_tabs { BrowserTab, css, open_tab, wait }
 import ./app
-import ./pages { enter, key_in, open_five, set_exactly, shown, sides, times }
+import ./pages {
+  click_all, enter, expect_refusal, go_on, key_in, open_five, set_exactly, shown, sides, status,
+  times,
+}
 import ./rules/pacing { Pace }
 
 with test_tabs
@@ -10,25 +13,7 @@ const outside_night = "A time can be no later than now, and at most an hour befo
 
 fn open_exact() -> BrowserTab { open_five(changes: [:set_pace(Pace { spread: 0 })]) }
 
-fn click_all(tab: BrowserTab, steps: [Str]) {
-  for step in steps { tab.click(step) }
-}
-
-fn go_on(tab: BrowserTab, minutes: Int) {
-  for _ in 0..(minutes / 10) { tab.click("+10 min") }
-}
-
-fn status(tab: BrowserTab, number: Int) -> Text { shown(tab, "[data-match='{number}'] .when") }
 fn fields(tab: BrowserTab) -> Text { shown(tab, ".toolbar label") }
-
-// The entry changes nothing, the page gives this reason, and the field has its time back.
-fn expect_refused(tab: BrowserTab, field: Str, text: Str, reason: Str) {
-  wait(30s)
-  expect not tab.is_visible(reason)
-  before = (tab.stored(:local, "night"), tab.value(field))
-  enter(tab, field, text)
-  expect tab.is_visible(reason) and (tab.stored(:local, "night"), tab.value(field)) == before
-}
 
 test "an earlier start moves the card, the plan and the finish, and is undone in one step" {
   tab = open_exact()
@@ -80,10 +65,10 @@ test "a time that's blank, out of the night or back to front is refused, up to t
   tab = open_exact()
   click_all(tab, ["Rehearse", "+10 min", "Start match 1", "+10 min", "+10 min"])
   click_all(tab, ["Ed wins match 1", "Select Match 1"])
-  expect_refused(tab, "Ended at", "19:01", outside_night)
-  expect_refused(tab, "Ended at", "18:39", "A match can't end before it starts.")
-  expect_refused(tab, "Started at", "17:29", outside_night)
-  expect_refused(tab, "Started at", "", "Started at can't be blank.")
+  expect_refusal(tab, "Ended at", "19:01", outside_night)
+  expect_refusal(tab, "Ended at", "18:39", "A match can't end before it starts.")
+  expect_refusal(tab, "Started at", "17:29", outside_night)
+  expect_refusal(tab, "Started at", "", "Started at can't be blank.")
   expect (tab.value("Started at"), tab.value("Ended at")) == ("18:40", "19:00")
   enter(tab, "Ended at", "18:40")
   enter(tab, "Started at", "17:30")
@@ -114,7 +99,7 @@ test "just after midnight, 11:55 PM is a few minutes ago" {
   click_all(tab, ["Start match 1", "Select Match 1"])
   enter(tab, "Started at", "23:55")
   expect status(tab, 1) == "Table 1 · 15 min in" and times(tab, [1]) == "11:55–12:35AM"
-  expect_refused(tab, "Started at", "00:15", outside_night)
+  expect_refusal(tab, "Started at", "00:15", outside_night)
 }
 
 test "on a real night, a start can be put before the night began" {
@@ -225,13 +210,13 @@ test "a time that's picked without a key is taken at once" {
 
 test "a time is refused if it crosses the next match or a feeder, or its table was taken" {
   tab = open_midway()
-  expect_refused(tab, "Ended at", "19:11", "A match can't end after its winner's next match began.")
+  expect_refusal(tab, "Ended at", "19:11", "A match can't end after its winner's next match began.")
   tab.click("Select Match 2")
   too_soon = "A match can't start before both of the matches that feed it have ended."
-  expect_refused(tab, "Started at", "18:59", too_soon)
+  expect_refusal(tab, "Started at", "18:59", too_soon)
   click_all(tab, ["Ana wins match 2", "Start match 3", "Select Match 3"])
   taken = "Another match had that table then, so correct its time first."
-  expect_refused(tab, "Started at", "19:15", taken)
+  expect_refusal(tab, "Started at", "19:15", taken)
   tab.click("Select Match 2")
   enter(tab, "Ended at", "19:15")
   tab.click("Select Match 3")

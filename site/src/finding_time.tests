@@ -1,7 +1,7 @@
 // The offers for a night that's likely to run late.
 import test_tabs { BrowserTab, css, open_tab, wait }
 import ./app
-import ./pages { enter, open_five, set_exactly, shown, times }
+import ./pages { click_all, decide_all, enter, open_five, set_exactly, shown, times }
 
 with test_tabs
 
@@ -51,8 +51,7 @@ test "an offer counts on no time from a match that has started, and takes none" 
   tab.click("Find time")
   expect shown(tab, "#finish") == "8:30 PM"
   expect offered(tab) == certain("Take 5 min off each match", "8:15")
-  for step in ["Rehearse", "Start 2 matches", "+10 min"] { tab.click(step) }
-
+  click_all(tab, ["Rehearse", "Start 2 matches", "+10 min"])
   expect offered(tab) == certain("Take 10 min off each match", "8:10")
   tab.click("Take 10 min off each match")
   expect times(tab, [1, 3, 2, 4]) == "6:30–7:10 6:30–7:10 7:10–7:40 7:40–8:10"
@@ -67,8 +66,7 @@ test "the offers follow a real night's clock, and go once there's a champion" {
   expect offered(tab) == certain("Take 10 min off each match", "8:01")
 
   enter(tab, "Shop closes", "18:30")
-  for number in 1..=4 { tab.click(css("[data-match='{number}'] header + .entrant")) }
-
+  decide_all(tab, 4)
   expect shown(tab, "#margin") == "1 min past closing" and not tab.is_visible("Find time")
 }
 

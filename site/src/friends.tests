@@ -1,6 +1,6 @@
 import json
 import test_tabs { BrowserTab, css, open_tab }
-import ./pages { open_five, shown, sides }
+import ./pages { click_all, draw_list, open_five, shown, sides }
 import ./rules/journal { Change, Journal }
 import ./rules/players { Player }
 
@@ -49,12 +49,10 @@ test "housemates in the middle of their match are said to be playing, even in th
       household: "Lee",
     }))
   )
-  for step in ["Rehearse", "Start 2 matches"] { tab.click(step) }
-
+  click_all(tab, ["Rehearse", "Start 2 matches"])
   expect shown(tab, ".housemates:has(.remedy) > *")
     == "Di & Ed | Quarterfinal | Playing each other now."
-  for step in ["Di wins match 1", "Di wins match 2", "Bo wins match 3"] { tab.click(step) }
-
+  click_all(tab, ["Di wins match 1", "Di wins match 2", "Bo wins match 3"])
   expect shown(tab, ".remedy") == ""
   tab.click("Start match 4")
   expect shown(tab, ".remedy") == "Playing each other now."
@@ -84,14 +82,6 @@ test "a family that's already playing doesn't hide the swap for another" {
   expect tab.count(css(".housemates")) == 5 and shown(tab, ".remedy button") == ""
 }
 
-fn open_list(list: Str) -> BrowserTab {
-  tab = open_tab("/")
-  tab.click("New night")
-  tab.type("Players", list)
-  tab.click("Draw the bracket")
-  tab
-}
-
 // All that's said of the swap that a pair is offered.
 fn offer(tab: BrowserTab, pair: Str) -> Text {
   row = tab.texts(css(".housemates .link")).find(pair) else panic("the pair is listed")
@@ -99,24 +89,18 @@ fn offer(tab: BrowserTab, pair: Str) -> Text {
 }
 
 test "a swap that brings other housemates closer says so" {
-  tab = open_list("Ana, 2000\nBo, 1900\nCy, 1800, Lee\nDi, 1700, Lee\nEd, 1600, Lee")
+  tab = open_tab("/")
+  draw_list(tab, ["Ana, 2000", "Bo, 1900", "Cy, 1800, Lee", "Di, 1700, Lee", "Ed, 1600, Lee"])
   expect offer(tab, "Di & Ed")
     == "Swap Di and Bo | → Final | Brings Di & Cy closer: Final → Semifinal"
 }
 
 test "a warning names the three pairs who could then meet soonest, and counts the rest" {
-  tab = open_list("""
-    Ana, 2000, Roy
-    Bo, 1900, Roy
-    Cy, 1800
-    Di, 1700, Lee
-    Ed, 1600, Lee
-    Flo, 1500
-    Gus, 1400, Lee
-    Hal, 1300, Lee
-    Ivy, 1200, Lee
-    Jo, 1100, Lee
-    """)
+  tab = open_tab("/")
+  draw_list(tab, [
+    "Ana, 2000, Roy", "Bo, 1900, Roy", "Cy, 1800", "Di, 1700, Lee", "Ed, 1600, Lee", "Flo, 1500",
+    "Gus, 1400, Lee", "Hal, 1300, Lee", "Ivy, 1200, Lee", "Jo, 1100, Lee",
+  ])
   expect offer(tab, "Gus & Jo").split_text(" | ").list() == [
     "Swap Gus and Ana",
     "→ Final",
@@ -129,9 +113,8 @@ test "a warning names the three pairs who could then meet soonest, and counts th
 
 test "thirty-letter names stay inside the households panel" {
   names = ["A", "B", "C", "D", "E"].map(initial => initial + "W".repeat(29))
-  tab = open_list(
-    names.map(name => "{name}, 1500, {if name < "C" { "" } else { "Lee" }}").join("\n")
-  )
+  tab = open_tab("/")
+  draw_list(tab, names.map(name => "{name}, 1500, {if name < "C" { "" } else { "Lee" }}"))
   expect tab.count(css(".remedy button")) == 1 and tab.count(css(".price")) == 1
   for width in [1440, 700, 360] {
     tab.resize(width, 900)

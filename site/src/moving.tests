@@ -4,7 +4,9 @@ import random
 import test_tabs { BrowserTab, css, wait }
 import ./app
 import ./layout { Layout }
-import ./pages { any_night, draw_list, expect_whole_note, open_sized, saved_night, shown, sides }
+import ./pages {
+  any_night, click_all, draw_list, expect_whole_note, open_sized, saved_journal, shown, sides,
+}
 import ./rules/targets { targets_for }
 import ./words { section_name }
 
@@ -18,7 +20,7 @@ const full_names: List<Text> = [
 test "on a phone, one tap on a player's + makes a match against that player" {
   set_time_limit(120s)
   tab = open_sized(each(360, 390, 412), 800, is_touch_screen: true)
-  draw_list(tab, full_names.map(name => name[..]))
+  draw_list(tab, full_names)
   for rival in full_names[1..7] {
     for step in ["Select Christopher Hall", "Move", "Play {rival}"] {
       wait(1s)
@@ -32,9 +34,8 @@ test "on a phone, one tap on a player's + makes a match against that player" {
 
 test "a + stays put under a mouse, and takes a click just inside its top edge" {
   tab = open_sized(1200, 800)
-  draw_list(tab, full_names.map(name => name[..]))
-  for step in ["Select Christopher Hall", "Move"] { tab.click(step) }
-
+  draw_list(tab, full_names)
+  click_all(tab, ["Select Christopher Hall", "Move"])
   plus = tab.bounding_box("Play Alexandra Moreno")
   tab.point_at("Play Alexandra Moreno", 15, 2)
   expect tab.bounding_box("Play Alexandra Moreno") == plus
@@ -83,7 +84,7 @@ test "at any width, the bracket holds still during a move, which lands where it'
     tab.pointer_up()
   }
 
-  expect saved_night(tab).changes == journal.changes + [open[chosen].change(from)]
+  expect saved_journal(tab).changes == journal.changes + [open[chosen].change(from)]
 }
 
 test "at any width, a finger that lifts a card and doesn't move makes no move" {
@@ -91,8 +92,8 @@ test "at any width, a finger that lifts a card and doesn't move makes no move" {
   tab = open_sized(widths[each(0..widths.size)], 800, is_touch_screen: true)
   tab.set_frame_rate(10)
   long_name = "Wa ".repeat(20) + "Wam"
-  draw_list(tab, ["Ana", long_name, "Bo", "Cy"])
-  journal = saved_night(tab)
+  draw_list(tab, ["Ana", copy long_name, "Bo", "Cy"])
+  journal = saved_journal(tab)
 
   // Ana is lifted while the strip has the other's name and buttons.
   for name in [long_name[..], "Ana"] {
@@ -101,7 +102,7 @@ test "at any width, a finger that lifts a card and doesn't move makes no move" {
     wait(1s)
     expect tab.count(css(".held")) == 1 and board_top(tab).is_near(top, 0.1)
     tab.finger_up()
-    expect saved_night(tab) == journal
+    expect saved_journal(tab) == journal
     wait(1s)
     tab.click("Select {long_name}")
   }

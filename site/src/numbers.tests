@@ -1,7 +1,7 @@
 // Players are called by a match's number, and report by it.
 import test_tabs { BrowserTab, css, open_tab }
 import ./app
-import ./pages { shown, sides }
+import ./pages { click_all, shown, sides }
 
 with test_tabs
 
@@ -16,8 +16,7 @@ fn numbers(tab: BrowserTab) -> Text { tab.texts(css(".match-number")).join(" ") 
 // The sample's night, which Zed joins while match 5 is being played.
 fn open_with_latecomer() -> BrowserTab {
   tab = open_tab("/")
-  for step in ["Start the night", "Start match 5"] { tab.click(step) }
-
+  click_all(tab, ["Start the night", "Start match 5"])
   add_player(tab, "Zed")
   tab
 }
@@ -32,8 +31,7 @@ test "a latecomer's match takes a new number, and the others keep theirs" {
 
 test "a withdrawal's number isn't used again, until the night goes back to planning" {
   tab = open_with_latecomer()
-  for step in ["Select Walt", "Withdraw", "Select Zed", "Withdraw"] { tab.click(step) }
-
+  click_all(tab, ["Select Walt", "Withdraw", "Select Zed", "Withdraw"])
   expect numbers(tab) == "2 3 4 5 6 7 8 9 10 11 12"
   expect sides(tab, 6) == "Mina v Jun" and sides(tab, 9) == "Ada v Winner of 5"
   add_player(tab, "Yan")
@@ -44,19 +42,16 @@ test "a withdrawal's number isn't used again, until the night goes back to plann
     tab.reload()
   }
 
-  for step in ["Back to planning", "Clear results"] { tab.click(step) }
-
+  click_all(tab, ["Back to planning", "Clear results"])
   expect numbers(tab) == "1 2 3 4 5 6 7 8 9 10 11 12" and sides(tab, 1) == "Jun v Yan"
 }
 
 test "a swap takes its numbers along, a bye makes a new one, and Undo puts them back" {
   tab = open_tab("/")
-  for step in ["Rehearse", "Select Match 1", "Move", "Swap with Match 5"] { tab.click(step) }
-
+  click_all(tab, ["Rehearse", "Select Match 1", "Move", "Swap with Match 5"])
   expect sides(tab, 1) == "Jun v Walt" and sides(tab, 5) == "Sam v Bea"
   expect sides(tab, 6) == "Mina v Winner of 5" and sides(tab, 9) == "Ada v Winner of 1"
-  for step in ["Select Chidi", "Give a bye"] { tab.click(step) }
-
+  click_all(tab, ["Select Chidi", "Give a bye"])
   expect sides(tab, 2) == "" and sides(tab, 7) == "Theo v Winner of 3"
   expect sides(tab, 13) == "Winner of 7 v Chidi" and sides(tab, 10) == "Winner of 6 v Winner of 13"
   tab.click("Undo")
@@ -65,10 +60,7 @@ test "a swap takes its numbers along, a bye makes a new one, and Undo puts them 
 
 test "a redraw during the night numbers everything afresh" {
   tab = open_tab("/")
-  for step in ["Start the night", "Select Chidi", "Give a bye", "Redraw", "Out of a hat"] {
-    tab.click(step)
-  }
-
+  click_all(tab, ["Start the night", "Select Chidi", "Give a bye", "Redraw", "Out of a hat"])
   expect numbers(tab) == "1 2 3 4 5 6 7 8 9 10 11 12"
   add_player(tab, "Zed")
   expect sides(tab, 13).ends_with(" v Zed")

@@ -1,8 +1,9 @@
 // Helpers that the page tests share.
 import json
 import random
-import test_tabs { BrowserTab, css, open_blank_tab }
+import test_tabs { BrowserTab, css, open_blank_tab, wait }
 import ./rules/journal { Change, Journal, read_journal }
+import ./rules/night { Night }
 import ./rules/players { Player }
 
 // Five equal players, so that every chance is a power of a half. The shape is
@@ -31,7 +32,7 @@ pub fn open_sized(width: Int, height: Int, is_touch_screen: Bool = false) -> Bro
   tab
 }
 
-pub fn draw_list(tab: BrowserTab, lines: [Str]) {
+pub fn draw_list(tab: BrowserTab, lines: [Text]) {
   tab.click("New night")
   tab.paste("Players", lines.join("\n"))
   tab.click("Draw the bracket")
@@ -49,9 +50,11 @@ pub fn any_night(edit rng: random.Rng) -> Journal {
   Journal { roster, changes: if rng.chance(0.5) { [:rehearse] } else { [] } }
 }
 
-pub fn saved_night(tab: BrowserTab) -> Journal {
+pub fn saved_journal(tab: BrowserTab) -> Journal {
   read_journal(tab.stored(:local, "night") else "") else panic("a night is saved")
 }
+
+pub fn saved_night(tab: BrowserTab) -> Night { saved_journal(tab).replay().night }
 
 // The note is in the window, and every line is in the note.
 pub fn expect_whole_note(tab: BrowserTab, note: Str, width: Int, height: Int) {
@@ -74,6 +77,23 @@ pub fn sides(tab: BrowserTab, number: Int) -> Text {
 // All the text that a selector finds. A browser may put a narrow space in a time.
 pub fn shown(tab: BrowserTab, selector: Str) -> Text {
   tab.texts(css(selector)).join(" | ").replace("\u{202f}", " ")
+}
+
+// What a match's card says of how far it has got.
+pub fn status(tab: BrowserTab, number: Int) -> Text { shown(tab, "[data-match='{number}'] .when") }
+
+pub fn click_all(tab: BrowserTab, targets: [Str]) {
+  for target in targets { tab.click(target) }
+}
+
+// Moves a rehearsal's clock on.
+pub fn go_on(tab: BrowserTab, minutes: Int) {
+  for _ in 0..(minutes / 10) { tab.click("+10 min") }
+}
+
+// Gives each match, up to the one with this number, to its upper player.
+pub fn decide_all(tab: BrowserTab, last: Int) {
+  for number in 1..=last { tab.click(css("[data-match='{number}'] header + .entrant")) }
 }
 
 pub fn enter(tab: BrowserTab, field: Str, text: Str) {
@@ -104,12 +124,16 @@ pub fn times(tab: BrowserTab, numbers: [Int]) -> Text {
   spans.join(" ")
 }
 
-// The entry changes nothing, and the page gives this reason.
+// The entry changes nothing, and the page gives this reason. A time field has its time back at
+// once, and any field has its value back once it's left.
 pub fn expect_refusal(tab: BrowserTab, field: Str, text: Str, reason: Str) {
-  before = (tab.stored(:local, "night"), tab.value(field))
+  // An earlier refusal's message mustn't pass for this one's.
+  wait(30s)
+  expect not tab.is_visible(reason)
+  (saved, value) = (tab.stored(:local, "night"), tab.value(field))
   enter(tab, field, text)
-  said = tab.texts(css("[role=alert], [role=status], .toast"))
-  expect said.any(it => it.starts_with(field) and it.contains(reason))
+  expect tab.is_visible(reason) and tab.stored(:local, "night") == saved
+  if tab.attribute(field, "type") == "time" { expect tab.value(field) == value }
   tab.press("tab")
-  expect (tab.stored(:local, "night"), tab.value(field)) == before
+  expect tab.stored(:local, "night") == saved and tab.value(field) == value
 }

@@ -1,12 +1,12 @@
 // Winners' breaks, and all that the page predicts from them.
-import test_tabs { BrowserTab, css, open_tab, wait }
+import test_tabs { css, open_tab, wait }
 import ./app
-import ./pages { enter, expect_refusal, open_five, set_exactly, shown, times }
+import ./pages {
+  click_all, enter, expect_refusal, go_on, open_five, set_exactly, shown, status, times,
+}
 import ./rules/pacing { Pace }
 
 with test_tabs
-
-fn status(tab: BrowserTab, number: Int) -> Text { shown(tab, "[data-match='{number}'] .when") }
 
 test "the sample's plan follows the break and the lengths, and a rehearsal follows the plan" {
   set_time_limit(120s)
@@ -32,19 +32,23 @@ test "the sample's plan follows the break and the lengths, and a rehearsal follo
   }
 
   expect tab.is_visible("Every match is decided.") and times(tab, every_match) == planned
-  for step in ["New night", "Use the sample"] { tab.click(step) }
-
+  click_all(tab, ["New night", "Use the sample"])
   expect fields.map(it => tab.value(it)) == ["10", "50", "60"]
 }
 
 test "a break that isn't a whole number from 0 to 30 is refused, with a reason" {
-  tab = open_five()
-  enter(tab, "Break minutes", "30")
-  expect tab.value("Break minutes") == "30"
-  expect_refusal(tab, "Break minutes", "31", "less than or equal to 30")
-  expect_refusal(tab, "Break minutes", "-1", "greater than or equal to 0")
-  expect_refusal(tab, "Break minutes", "7.5", "nearest valid values are 7 and 8")
-  expect_refusal(tab, "Break minutes", "", "Enter 0 for no break.")
+  (tab, field) = (open_five(), "Break minutes")
+  enter(tab, field, "30")
+  expect tab.value(field) == "30"
+  expect_refusal(tab, field, "31", "{field}: Value must be less than or equal to 30.")
+  expect_refusal(tab, field, "-1", "{field}: Value must be greater than or equal to 0.")
+  expect_refusal(
+    tab,
+    field,
+    "7.5",
+    "{field}: Please enter a valid value. The two nearest valid values are 7 and 8.",
+  )
+  expect_refusal(tab, field, "", "Break minutes can't be blank. Enter 0 for no break.")
 }
 
 test "a table isn't held for a winner who's resting" {
@@ -56,10 +60,9 @@ test "a table isn't held for a winner who's resting" {
 test "a break under way follows the setting, and its players may go early" {
   tab = open_five()
   set_exactly(tab, [("Break minutes", "10")])
-  for step in ["Rehearse", "Start 2 matches", "+10 min", "+10 min", "+10 min", "Ed wins match 1"] {
-    tab.click(step)
-  }
-
+  click_all(tab, ["Rehearse", "Start 2 matches"])
+  go_on(tab, 30)
+  tab.click("Ed wins match 1")
   expect status(tab, 2) == "Break until 7:10 PM" and shown(tab, "#finish") == "8:40 PM"
   expect not tab.is_visible("Start 1 match")
   enter(tab, "Break minutes", "20")
@@ -71,13 +74,9 @@ test "a break under way follows the setting, and its players may go early" {
 test "a walkover earns no break, and doesn't end one" {
   tab = open_five()
   set_exactly(tab, [("Break minutes", "20")])
-  for step in [
-    "Rehearse", "Start match 1", "+10 min", "+10 min", "+10 min", "Ed wins match 1", "+10 min",
-    "Bo wins match 3", "Ed wins match 2",
-  ] {
-    tab.click(step)
-  }
-
+  click_all(tab, ["Rehearse", "Start match 1"])
+  go_on(tab, 30)
+  click_all(tab, ["Ed wins match 1", "+10 min", "Bo wins match 3", "Ed wins match 2"])
   expect status(tab, 4) == "Break until 7:20 PM" and times(tab, [4]) == "7:20–8:00"
   tab.click("Ana wins match 2")
   expect status(tab, 4) == "Ready" and times(tab, [4]) == "7:10–7:50"
@@ -85,8 +84,7 @@ test "a walkover earns no break, and doesn't end one" {
 
 test "a card gives the later break once both players are known, until the clock reaches it" {
   tab = open_five(changes: [:set_pace(Pace { rest: 10 }), :begin(Clock.now() - 1110m, 1110)])
-  for step in ["Di wins match 1", "Start 2 matches", "Di wins match 2"] { tab.click(step) }
-
+  click_all(tab, ["Di wins match 1", "Start 2 matches", "Di wins match 2"])
   expect status(tab, 4) == "7:20 PM · table 1"
   wait(3m)
   tab.click("Bo wins match 3")
@@ -98,15 +96,13 @@ test "a card gives the later break once both players are known, until the clock 
 
 test "a break shows when no table is free, but has no Start button" {
   tab = open_five(changes: [:set_tables(1), :set_pace(Pace { rest: 10 }), :rehearse])
-  for step in ["Start match 1", "Ed wins match 1", "Start 1 match"] { tab.click(step) }
-
+  click_all(tab, ["Start match 1", "Ed wins match 1", "Start 1 match"])
   expect status(tab, 2) == "Break until 6:40 PM" and not tab.is_visible("Start match 2")
 }
 
 test "the meeting panel and a move's note follow the break and the lengths" {
   tab = open_five(changes: [:set_pace(Pace { spread: 0, semifinal: 50, final: 60, rest: 5 })])
-  for step in ["Select Ana", "Select Bo"] { tab.click(step) }
-
+  click_all(tab, ["Select Ana", "Select Bo"])
   expect shown(tab, "#meeting").starts_with("Final, Match 4, at about 8:10 PM.")
   tab.click("Move")
   tab.focus("Play Ed")
@@ -115,8 +111,7 @@ test "the meeting panel and a move's note follow the break and the lengths" {
 
 test "a break's time isn't cut off by the Start button, even on a phone" {
   tab = open_five(changes: [:set_pace(Pace { rest: 10 }), :rehearse, :skip_to(1350)])
-  for step in ["Start match 1", "Ed wins match 1"] { tab.click(step) }
-
+  click_all(tab, ["Start match 1", "Ed wins match 1"])
   tab.resize(390, 800)
   expect status(tab, 2) == "Break until 10:40 PM"
   expect not tab.overflows_horizontally(css(".resting"))

@@ -1,5 +1,5 @@
-import test_tabs
-import ./pages { open_five, seated, shown, sides, title_chances }
+import test_tabs { open_tab }
+import ./pages { click_all, open_five, seated, shown, sides, title_chances }
 import ./rules/hours { Hours }
 import ./rules/pacing { Pace }
 import ./rules/players { Player }
@@ -26,7 +26,7 @@ test "nobody joins once the final has started, even from a form that was already
     :decide([:top], :top, 1110),
     :decide([:bottom], :top, 1110),
   ])
-  other = test_tabs.open_tab("/")
+  other = open_tab("/")
   tab.click("Add player")
   tab.type("Name", "Flo")
   other.click("Start match 4")
@@ -53,8 +53,7 @@ test "a new rating changes the chances, and an abandoned form changes nothing" {
 
 test "a player who withdraws leaves the bracket and the comparison" {
   tab = open_five()
-  for step in ["Select Ana", "Select Di", "Withdraw"] { tab.click(step) }
-
+  click_all(tab, ["Select Ana", "Select Di", "Withdraw"])
   expect seated(tab) == "Ana Ed Bo Cy" and shown(tab, ".bye") == ""
   expect shown(tab, "#meeting").starts_with("Choose two")
 }
@@ -78,8 +77,7 @@ test "a new night keeps the shop's tables, and can be redrawn and undone" {
 
 test "the sample keeps the shop's tables too" {
   tab = open_five(changes: [:set_tables(7)])
-  for step in ["New night", "Use the sample"] { tab.click(step) }
-
+  click_all(tab, ["New night", "Use the sample"])
   expect shown(tab, ".masthead hgroup p") == "13 players · 7 tables · 4 rounds"
 }
 
@@ -115,7 +113,7 @@ test "the largest night can be drawn from a hat, and takes nobody else" {
 }
 
 test "the byes can go to the underdogs" {
-  tab = test_tabs.open_tab("/")
+  tab = open_tab("/")
   tab.click("Redraw")
   tab.click("By rating, with byes for the underdogs")
   expect shown(tab, ".bye") == "Bye for Chidi | Bye for Mateo | Bye for Bea"

@@ -1,5 +1,5 @@
 import test_tabs { css, open_tab, wait }
-import ./pages { enter, open_five, shown, sides, title_chances }
+import ./pages { click_all, enter, open_five, shown, sides, title_chances }
 import ./rules/pacing { Pace }
 import ./rules/players { Player }
 
@@ -15,12 +15,9 @@ test "winners advance, and the forecast follows, until there's a champion" {
   expect shown(tab, "#finish") == "8:00 PM"
   tab.click("Start match 2")
   tab.click("+10 min")
-  for step in [
+  click_all(tab, [
     "Ed wins match 2", "Cy wins match 3", "Start match 4", "+10 min", "Cy wins match 4",
-  ] {
-    tab.click(step)
-  }
-
+  ])
   expect shown(tab, ".champion") == "Cy wins the night"
   expect shown(tab, "#finish, #margin") == "7:00 PM | 3 h to spare"
 }
@@ -45,8 +42,7 @@ test "a wrong result can be corrected or taken back, until the next match starts
   expect not tab.is_visible("Di wins match 1")
   tab.click("Select Ana")
   expect shown(tab, ".say") == "Ana stays put, since play there has begun."
-  for step in ["Select Match 2", "Reset match", "Select Match 1", "Reset match"] { tab.click(step) }
-
+  click_all(tab, ["Select Match 2", "Reset match", "Select Match 1", "Reset match"])
   expect sides(tab, 2) == "Ana v Winner of 1"
 }
 
@@ -111,7 +107,7 @@ test "the cards and the plan say how far each match has got" {
 
 test "with only the final left, the forecast is that match's own range" {
   tab = open_five(changes: [:set_pace(Pace { spread: 1 }), :rehearse])
-  for step in ["Di wins match 1", "Di wins match 2", "Bo wins match 3"] { tab.click(step) }
+  click_all(tab, ["Di wins match 1", "Di wins match 2", "Bo wins match 3"])
 
   // It takes 39, 40 or 41 minutes, each a third of the time.
   expect shown(tab, "#finish") == "7:10 PM"
@@ -131,8 +127,7 @@ test "a rehearsal's winners follow the ratings" {
 
 test "trying to put a player on their opponent's name doesn't knock them out" {
   tab = open_five(changes: [:rehearse])
-  for step in ["Select Di", "Move", css("[data-match='1'] .name", text: "Ed")] { tab.click(step) }
-
+  click_all(tab, ["Select Di", "Move", css("[data-match='1'] .name", text: "Ed")])
   expect sides(tab, 2) == "Ana v Winner of 1"
 }
 
@@ -143,8 +138,7 @@ test "while a card is held, nothing on the board records play, and Tab visits ea
 
   // Match 2 has nowhere to go, since all the rest has been played.
   (name, landings) = each(("Ana", 7), ("Di", 6), ("Match 1", 3), ("Match 2", 0))
-  for step in ["Select {name}", "Move"] { tab.click(step) }
-
+  click_all(tab, ["Select {name}", "Move"])
   expect tab.count(others) == 0 and tab.count(css(".landing")) == landings
   for _ in 0..landings {
     tab.press("tab")

@@ -1,7 +1,7 @@
 // Names and households that differ only in their spaces.
 import test_tabs { css, open_tab }
 import ./app
-import ./pages { draw_list, seated, shown }
+import ./pages { click_all, draw_list, seated, shown }
 
 with test_tabs
 
@@ -12,8 +12,7 @@ test "an extra space doesn't let a name in twice, by a list, Add player or Edit"
   tab.click("Cancel")
   draw_list(tab, ["Ana Lee", "AnaLee", "Bo"])
   for steps in [["Add player"].list(), ["Select Bo", "Edit"].list()] {
-    for step in steps { tab.click(step) }
-
+    click_all(tab, steps)
     tab.type("Name", "Ana  Lee")
     expect tab.is_visible("Someone already has that name.") and tab.is_disabled("Save")
     tab.click("Cancel")

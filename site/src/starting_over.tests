@@ -1,7 +1,7 @@
 // New night, when there's already a night to lose.
-import test_tabs { BrowserTab, css, open_tab }
+import test_tabs { BrowserTab, open_tab }
 import ./app
-import ./pages { open_five, save_of_five, seated, shown }
+import ./pages { click_all, decide_all, open_five, save_of_five, seated, shown }
 import ./rules/journal { Change }
 
 with test_tabs
@@ -10,8 +10,7 @@ const question = "Replace the night in play?"
 
 test "a night in play is replaced only after a yes, and a no keeps the list too" {
   tab = open_tab("/")
-  for step in ["Start the night", "Start match 5", "New night"] { tab.click(step) }
-
+  click_all(tab, ["Start the night", "Start match 5", "New night"])
   tab.type("Players", "Ana\nBo")
   for button in ["Draw the bracket", "Use the sample"] {
     tab.click(button)
@@ -20,8 +19,7 @@ test "a night in play is replaced only after a yes, and a no keeps the list too"
     expect shown(tab, ".match.playing .match-number") == "5" and tab.value("Players") == "Ana\nBo"
   }
 
-  for step in ["Draw the bracket", "Replace it"] { tab.click(step) }
-
+  click_all(tab, ["Draw the bracket", "Replace it"])
   expect seated(tab) == "Ana Bo" and not tab.is_visible("Who's playing?")
   tab.click("Undo")
   expect shown(tab, ".match.playing :is(.match-number, .name)") == "5 | Sam | Bea"
@@ -59,7 +57,7 @@ test "either button asks first just when a real night is part of the way through
     if is_real and is_part_played {
       tab.press("escape")
       expect tab.stored(:local, "night") == saved and tab.value("Players") == "Jo\nKit"
-      for step in [button, "Replace it"] { tab.click(step) }
+      click_all(tab, [button, "Replace it"])
     }
 
     expect seated(tab).starts_with(if button == "Use the sample" { "Mina Jun" } else { "Jo Kit" })
@@ -106,10 +104,10 @@ test "the sample is replaced unasked before any match, in a rehearsal, and after
   tab = open_tab("/")
   match each(0..3) {
     0 => tab.click("Start the night")
-    1 => for step in ["Rehearse", "Start match 5"] { tab.click(step) }
+    1 => click_all(tab, ["Rehearse", "Start match 5"])
     else => {
       tab.click("Start the night")
-      for number in 1..=12 { tab.click(css("[data-match='{number}'] header + .entrant")) }
+      decide_all(tab, 12)
     }
   }
 

@@ -1,7 +1,7 @@
 // One night that's open in several tabs.
 import test_tabs { BrowserTab, open_tab }
 import ./app
-import ./pages { open_five, save_of_five, saved_night, seated, shown, sides }
+import ./pages { click_all, open_five, save_of_five, saved_night, seated, shown, sides }
 import ./rules/journal { Change }
 import ./rules/players { Player }
 
@@ -51,15 +51,13 @@ test "a tab saves only over the night that it shows, and otherwise catches up an
   set_time_limit(120s)
   (steps, is_behind) = (ways_to_save[each(0..ways_to_save.size)], each(false, true))
   tab = open_five()
-  for step in ["Rehearse", "+10 min", "Undo"] { tab.click(step) }
-
+  click_all(tab, ["Rehearse", "+10 min", "Undo"])
   if is_behind {
     miss_a_save(tab, [:rehearse, :decide([:top, :bottom], :top, 1110)])
   }
 
   before = tab.stored(:local, "night")
-  for step in steps { tab.click(step) }
-
+  click_all(tab, steps)
   expect (tab.stored(:local, "night") == before) == is_behind
   expect tab.is_visible("Another tab has changed the night, so check it and try again.")
     == is_behind
@@ -71,8 +69,7 @@ test "a tab saves only over the night that it shows, and otherwise catches up an
 test "changes that couldn't be saved aren't taken for another tab's" {
   tab = open_five(changes: [:rehearse])
   tab.set_storage_full(true)
-  for step in ["Di wins match 1", "Cy wins match 3", "Undo", "Bo wins match 3"] { tab.click(step) }
-
+  click_all(tab, ["Di wins match 1", "Cy wins match 3", "Undo", "Bo wins match 3"])
   tab.set_storage_full(false)
   tab.click("Di wins match 2")
   tab.reload()
@@ -110,17 +107,14 @@ test "a form changes only what was typed in it, whatever another tab does meanwh
     :rehearse,
   )
   tab = open_five()
-  for step in ["Select Ana", "Edit"] { tab.click(step) }
-
+  click_all(tab, ["Select Ana", "Edit"])
   tab.type("Household", "Lee")
   tab.store(:local, "night", save_of_five([meanwhile]))
-  var expected = saved_players(tab)
+  var expected = copy saved_night(tab).players
   is_as_opened = expected.get(0) == ana
   if is_as_opened { expected[0] = Player { ..ana, household: "Lee" } }
   tab.press_in("Household", "enter")
-  expect saved_players(tab) == expected
+  expect saved_night(tab).players == expected
   expect tab.is_visible("Another tab has changed this player, so cancel and look again.")
     != is_as_opened
 }
-
-fn saved_players(tab: BrowserTab) -> Map<Int, Player> { saved_night(tab).replay().night.players }

@@ -2,7 +2,7 @@
 import random
 import test_tabs { BrowserTab, css, open_tab }
 import ./app
-import ./pages { key_in, open_five, saved_night, shown }
+import ./pages { key_in, open_five, saved_journal, shown }
 
 with test_tabs
 
@@ -51,7 +51,7 @@ test "in every time field, a time counts whole, as one step, or else not at all"
   field = TimedField.all[each(0..TimedField.all.size)]
   tab = open_with(field)
   var rng = random.new(Int(field))
-  (before, shown_before) = (saved_night(tab), tab.value(field.label))
+  (before, shown_before) = (saved_journal(tab), tab.value(field.label))
   for ending in Ending.all {
     time = field.earliest + rng.below(40)
     meant = "{time / 60}:{(time % 60).zero_pad(2)}"
@@ -61,7 +61,7 @@ test "in every time field, a time counts whole, as one step, or else not at all"
       key_in(tab, field.label, "0 {time / 60 - 12} {time % 60 / 10} {time % 10}")
     }
 
-    expect saved_night(tab) == before
+    expect saved_journal(tab) == before
     match ending {
       :enter => tab.press("enter")
       :tab_away => for _ in 0..2 { tab.press("tab") }
@@ -72,13 +72,13 @@ test "in every time field, a time counts whole, as one step, or else not at all"
 
     if ending is :click_away | :escape { tab.click(css("h1")) }
     if ending != :escape {
-      expect saved_night(tab).changes.size == before.changes.size + 1
+      expect saved_journal(tab).changes.size == before.changes.size + 1
       expect tab.value(field.label) == meant
       tab.click("Undo")
       expect tab.value(field.label) == shown_before
     }
 
-    expect saved_night(tab) == before and tab.is_disabled("Undo")
+    expect saved_journal(tab) == before and tab.is_disabled("Undo")
     tab.click(css("h1"))
   }
 }
@@ -86,11 +86,11 @@ test "in every time field, a time counts whole, as one step, or else not at all"
 test "in every time field, a blank changes nothing, and the time is put back" {
   field = TimedField.all[each(0..TimedField.all.size)]
   tab = open_with(field)
-  before = (saved_night(tab), tab.value(field.label))
+  before = (saved_journal(tab), tab.value(field.label))
   key_in(tab, field.label, "right backspace {each("enter", "escape", "")}")
   tab.click(css("h1"))
 
   // Escape also lets go of the match.
   if field != :planned_start and tab.count(css(".selected")) == 0 { tab.click("Select Match 3") }
-  expect (saved_night(tab), tab.value(field.label)) == before
+  expect (saved_journal(tab), tab.value(field.label)) == before
 }

@@ -2,7 +2,7 @@
 import random
 import test_tabs { BrowserTab, css, open_tab }
 import ./app
-import ./pages { enter, key_in, open_five, saved_night, shown }
+import ./pages { click_all, enter, key_in, open_five, saved_journal, shown }
 import ./rules/journal { Journal }
 
 with test_tabs
@@ -10,8 +10,7 @@ with test_tabs
 test "Ctrl+Z in Started at takes back the correction, and leaves the tables" {
   tab = open_tab("/")
   enter(tab, "Tables", "2")
-  for step in ["Rehearse", "+10 min", "Start 2 matches", "Select Match 1"] { tab.click(step) }
-
+  click_all(tab, ["Rehearse", "+10 min", "Start 2 matches", "Select Match 1"])
   key_in(tab, "Started at", "6 3 5 enter")
   expect shown(tab, "#finish") == "11:10 PM"
   tab.press("ctrl+z")
@@ -60,7 +59,7 @@ table Field     | label: Str          | keys: Str {
 data Snapshot { night: Journal, values: List<Text> }
 
 fn snapshot(tab: BrowserTab, fields: [Field]) -> Snapshot {
-  Snapshot { night: saved_night(tab), values: fields.map(field => tab.value(field.label)) }
+  Snapshot { night: saved_journal(tab), values: fields.map(field => tab.value(field.label)) }
 }
 
 // Coming from elsewhere puts the caret on a time's hour.
@@ -152,7 +151,7 @@ test "a bad entry is still dropped after Enter, and the next entry counts once" 
   expect tab.value("Tables") == "4" and tab.is_disabled("Undo")
   expect shown(tab, "[role=alert]") == said
   key_in(tab, "Tables", "ctrl+a 2 enter")
-  expect saved_night(tab).changes == [:set_tables(2)]
+  expect saved_journal(tab).changes == [:set_tables(2)]
 }
 
 test "a digit that leaves a time as it was is still typing" {

@@ -3,7 +3,8 @@ import json
 import random
 import test_tabs { BrowserTab, css, open_tab }
 import ./app
-import ./rules/journal { Journal, read_journal }
+import ./pages { saved_night }
+import ./rules/journal { Journal }
 import ./rules/night { Night }
 import ./rules/odds
 import ./rules/players { Player }
@@ -24,11 +25,6 @@ fn crowded_night(seed: Int) -> Journal {
   var journal = Journal { roster, changes: [:set_tables(1), :rehearse] }
   for step in 0..rng.below(5) { journal.record(running.play_on(journal.replay(), step)) }
   journal
-}
-
-fn saved_night(tab: BrowserTab) -> Night {
-  journal = read_journal(tab.stored(:local, "night") else "") else panic("a night is saved")
-  journal.replay().night
 }
 
 // The round where a pair could now meet, and the two ways to say that it's sooner than it was.
