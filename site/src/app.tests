@@ -1,6 +1,7 @@
 import test_tabs { css, open_tab }
 import ./pages { decide_all, enter, open_five, seated, shown, sides, title_chances }
 import ./rules/pacing { Pace }
+import ./rules/samples { pm }
 
 with test_tabs
 
@@ -149,7 +150,7 @@ test "the page fits a phone, and a Start button fits its card" {
 }
 
 test "a saved night that breaks a rule isn't loaded" {
-  tab = open_five(changes: [:rehearse, :start([], 1110)])
+  tab = open_five(changes: [:rehearse, :start([], pm(6, 30))])
   expect tab.is_visible("The saved night couldn't be read, so this is the sample.")
   expect tab.count(css(".seat")) == 13
 }

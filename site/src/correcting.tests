@@ -6,6 +6,7 @@ import ./pages {
   times,
 }
 import ./rules/pacing { Pace }
+import ./rules/samples { pm }
 
 with test_tabs
 
@@ -141,10 +142,10 @@ fn open_midway() -> BrowserTab {
   tab = open_five(changes: [
     :set_pace(Pace { spread: 0 }),
     :rehearse,
-    :start([:top, :bottom], 1120),
-    :decide([:top, :bottom], :top, 1140),
-    :start([:top], 1150),
-    :skip_to(1160),
+    :start([:top, :bottom], pm(6, 40)),
+    :decide([:top, :bottom], :top, pm(7, 0)),
+    :start([:top], pm(7, 10)),
+    :skip_to(pm(7, 20)),
   ])
   tab.click("Select Match 1")
   tab
@@ -177,7 +178,10 @@ test "Tab goes from a corrected start to the end, which can be corrected next" {
 }
 
 test "a real night's clock doesn't disturb a time that's half typed" {
-  tab = open_five(changes: [:begin(Clock.now() - 1130m, 1110), :start([:bottom], 1130)])
+  tab = open_five(changes: [
+    :begin(Clock.now() - 1m * pm(6, 50), pm(6, 30)),
+    :start([:bottom], pm(6, 50)),
+  ])
   tab.click("Select Match 3")
   key_in(tab, "Started at", "0")
   wait(2m)
@@ -246,7 +250,11 @@ test "two tabs can each correct a time, and neither's field puts back an old one
 }
 
 test "the fields fit a phone, and don't push the board down" {
-  tab = open_five(changes: [:rehearse, :start([:bottom], 1320), :decide([:bottom], :top, 1360)])
+  tab = open_five(changes: [
+    :rehearse,
+    :start([:bottom], pm(10, 0)),
+    :decide([:bottom], :top, pm(10, 40)),
+  ])
   tab.resize(each(360, 390), 800)
   strip = tab.bounding_box(css(".toolbar"))
   tab.click("Select Match 3")

@@ -5,6 +5,7 @@ import ./app
 import ./pages {
   any_night, expect_whole_note, open_five, open_sized, seated, shown, sides, title_chances,
 }
+import ./rules/samples { pm }
 
 with test_tabs
 
@@ -63,7 +64,7 @@ test "a finger lifts a card by resting on it" {
 }
 
 test "a player in a started match can't be dragged" {
-  tab = open_five(changes: [:rehearse, :start([:bottom], 1110)])
+  tab = open_five(changes: [:rehearse, :start([:bottom], pm(6, 30))])
   pick_up(tab, "Bo")
   tab.point_at("Select Ana", 20, 20)
   tab.pointer_up()

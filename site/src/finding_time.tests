@@ -1,7 +1,7 @@
 // The offers for a night that's likely to run late.
 import test_tabs { BrowserTab, css, open_tab, wait }
 import ./app
-import ./pages { click_all, decide_all, enter, open_five, set_exactly, shown, times }
+import ./pages { begin_now, click_all, decide_all, enter, open_five, set_exactly, shown, times }
 
 with test_tabs
 
@@ -58,7 +58,7 @@ test "an offer counts on no time from a match that has started, and takes none" 
 }
 
 test "the offers follow a real night's clock, and go once there's a champion" {
-  tab = open_five(changes: [:begin(Clock.now() - 1110m, 1110)])
+  tab = open_five(changes: [begin_now()])
   set_exactly(tab, [("Shop closes", "20:15")])
   tab.click("Find time")
   expect offered(tab) == certain("Take 5 min off each match", "8:15")

@@ -3,6 +3,7 @@ import test_tabs { BrowserTab, css, open_tab }
 import ./pages { click_all, draw_list, open_five, shown, sides }
 import ./rules/journal { Change, Journal }
 import ./rules/players { Player }
+import ./rules/samples { pm }
 
 with test_tabs
 
@@ -37,7 +38,7 @@ test "no swap is offered into or out of a match that has started" {
     :revise(0, Player { name: "Ana", household: "Lee" }),
     :revise(3, Player { name: "Di", household: "Lee" }),
     :rehearse,
-    :start([:bottom], 1110),
+    :start([:bottom], pm(6, 30)),
   ])
   expect shown(tab, ".remedy") == "No swap of players who haven't started would help."
 }
@@ -71,7 +72,11 @@ test "a family that's already playing doesn't hide the swap for another" {
 
   playing = Journal {
     roster,
-    changes: [:rehearse, :start([:top, :top, :top], 1110), :start([:top, :top, :bottom], 1110)],
+    changes: [
+      :rehearse,
+      :start([:top, :top, :top], pm(6, 30)),
+      :start([:top, :top, :bottom], pm(6, 30)),
+    ],
   }
 
   tab = open_tab("/")

@@ -2,6 +2,7 @@
 import test_tabs
 import ./app
 import ./pages { click_all, enter, expect_refusal, open_five, set_exactly, shown, times }
+import ./rules/samples { pm }
 
 with test_tabs
 
@@ -45,7 +46,7 @@ test "a length that isn't a whole number from 1 to 600 is refused, with a reason
 }
 
 test "the timetable's caption gives the lengths that the plan uses" {
-  tab = open_five(changes: [:rehearse, :start([:bottom], 1110)])
+  tab = open_five(changes: [:rehearse, :start([:bottom], pm(6, 30))])
   ending = "The likely finish lets their lengths vary, so it can differ."
   kept = "A match that's being played keeps the length that it started with."
   expect shown(tab, "#caption") == "The plan if each match takes exactly 40 min. {ending}"

@@ -2,9 +2,11 @@
 import json
 import random
 import test_tabs { BrowserTab, css, open_blank_tab, wait }
+import ./rules/bracket { Minute }
 import ./rules/journal { Change, Journal, read_journal }
 import ./rules/night { Night }
 import ./rules/players { Player }
+import ./rules/samples { pm }
 
 // Five equal players, so that every chance is a power of a half. The shape is
 // ((Ana (Di Ed)) (Bo Cy)): match 1 is Di against Ed, 2 is Ana's, 3 is Bo against Cy, and 4 the
@@ -22,6 +24,9 @@ pub fn open_five(changes: List<Change> = []) -> BrowserTab {
   tab.store(:local, "night", save_of_five(changes))
   tab
 }
+
+// Begins a real night, whose clock shows 6:30 PM at this moment.
+pub fn begin_now() -> Change { :begin(Clock.now() - 1m * pm(6, 30), pm(6, 30)) }
 
 // The opening sample, in a window of this size.
 pub fn open_sized(width: Int, height: Int, is_touch_screen: Bool = false) -> BrowserTab {
@@ -136,4 +141,33 @@ pub fn expect_refusal(tab: BrowserTab, field: Str, text: Str, reason: Str) {
   if tab.attribute(field, "type") == "time" { expect tab.value(field) == value }
   tab.press("tab")
   expect tab.stored(:local, "night") == saved and tab.value(field) == value
+}
+
+// Every field that's outside a dialog. `keys` begins an entry that it accepts, which any last digit
+// completes. A time field takes any time in the forty minutes from `earliest`, and shows none of
+// them at first.
+pub table Field | label: Str          | keys: Str  | earliest: Minute? {
+  planned_start | "Planned start"     | "0 7 1"    | pm(7, 10)
+  shop_closes   | "Shop closes"       | "0 9 3"    | pm(8, 40)
+  started_at    | "Started at"        | "0 6 2"    | pm(5, 45)
+  ended_at      | "Ended at"          | "0 7 1"    | pm(6, 45)
+  tables        | "Tables"            | "ctrl+a 1" | none
+  usual         | "Match minutes"     | "ctrl+a 5" | none
+  spread        | "Give or take"      | "ctrl+a 2" | none
+  semifinal     | "Semifinal minutes" | "ctrl+a 6" | none
+  final         | "Final minutes"     | "ctrl+a 7" | none
+  rest          | "Break minutes"     | "ctrl+a 1" | none
+}
+
+// The five, on a night that shows the field. Shop closes is tried both before and after some play.
+pub fn open_with(field: Field) -> BrowserTab {
+  has_play = field is :started_at | :ended_at or (field == :shop_closes and each(false, true))
+  if not has_play { return open_five() }
+  tab = open_five(changes: [
+    :rehearse,
+    :start([:bottom], pm(6, 40)),
+    :decide([:bottom], :top, pm(7, 30)),
+  ])
+  tab.click("Select Match 3")
+  tab
 }

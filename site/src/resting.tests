@@ -2,9 +2,10 @@
 import test_tabs { css, open_tab, wait }
 import ./app
 import ./pages {
-  click_all, enter, expect_refusal, go_on, open_five, set_exactly, shown, status, times,
+  begin_now, click_all, enter, expect_refusal, go_on, open_five, set_exactly, shown, status, times,
 }
 import ./rules/pacing { Pace }
+import ./rules/samples { pm }
 
 with test_tabs
 
@@ -83,7 +84,7 @@ test "a walkover earns no break, and doesn't end one" {
 }
 
 test "a card gives the later break once both players are known, until the clock reaches it" {
-  tab = open_five(changes: [:set_pace(Pace { rest: 10 }), :begin(Clock.now() - 1110m, 1110)])
+  tab = open_five(changes: [:set_pace(Pace { rest: 10 }), begin_now()])
   click_all(tab, ["Di wins match 1", "Start 2 matches", "Di wins match 2"])
   expect status(tab, 4) == "7:20 PM · table 1"
   wait(3m)
@@ -110,7 +111,7 @@ test "the meeting panel and a move's note follow the break and the lengths" {
 }
 
 test "a break's time isn't cut off by the Start button, even on a phone" {
-  tab = open_five(changes: [:set_pace(Pace { rest: 10 }), :rehearse, :skip_to(1350)])
+  tab = open_five(changes: [:set_pace(Pace { rest: 10 }), :rehearse, :skip_to(pm(10, 30))])
   click_all(tab, ["Start match 1", "Ed wins match 1"])
   tab.resize(390, 800)
   expect status(tab, 2) == "Break until 10:40 PM"

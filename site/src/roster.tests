@@ -3,11 +3,12 @@ import ./pages { click_all, open_five, seated, shown, sides, title_chances }
 import ./rules/hours { Hours }
 import ./rules/pacing { Pace }
 import ./rules/players { Player }
+import ./rules/samples { pm }
 
 with test_tabs
 
 test "a latecomer fills a bye, and leaves a started match alone" {
-  tab = open_five(changes: [:rehearse, :start([:bottom], 1110)])
+  tab = open_five(changes: [:rehearse, :start([:bottom], pm(6, 30))])
   tab.click("Add player")
   tab.type("Name", " bo ")
   expect tab.is_visible("Someone already has that name.") and tab.is_disabled("Save")
@@ -22,9 +23,9 @@ test "a latecomer fills a bye, and leaves a started match alone" {
 test "nobody joins once the final has started, even from a form that was already open" {
   tab = open_five(changes: [
     :rehearse,
-    :decide([:top, :bottom], :top, 1110),
-    :decide([:top], :top, 1110),
-    :decide([:bottom], :top, 1110),
+    :decide([:top, :bottom], :top, pm(6, 30)),
+    :decide([:top], :top, pm(6, 30)),
+    :decide([:bottom], :top, pm(6, 30)),
   ])
   other = open_tab("/")
   tab.click("Add player")

@@ -2,6 +2,7 @@ import test_tabs { css, open_tab, wait }
 import ./pages { click_all, enter, open_five, shown, sides, title_chances }
 import ./rules/pacing { Pace }
 import ./rules/players { Player }
+import ./rules/samples { pm }
 
 with test_tabs
 
@@ -95,9 +96,9 @@ test "a rehearsal of the sample ends when its plan said" {
 test "the cards and the plan say how far each match has got" {
   tab = open_five(changes: [
     :rehearse,
-    :start([:top, :bottom], 1110),
-    :start([:bottom], 1115),
-    :decide([:top, :bottom], :top, 1135),
+    :start([:top, :bottom], pm(6, 30)),
+    :start([:bottom], pm(6, 35)),
+    :decide([:top, :bottom], :top, pm(6, 55)),
   ])
   expect shown(tab, ".when") == "Ended 6:55 PM | Ready | Table 2 · 20 min in | 7:35 PM · table 1"
   (playing, now) =
@@ -132,7 +133,7 @@ test "trying to put a player on their opponent's name doesn't knock them out" {
 }
 
 test "while a card is held, nothing on the board records play, and Tab visits each landing" {
-  tab = open_five(changes: [:rehearse, :decide([:bottom], :top, 1110)])
+  tab = open_five(changes: [:rehearse, :decide([:bottom], :top, pm(6, 30))])
   others = css("#board button:not(.grip, .landing)")
   expect tab.count(others) == 5
 

@@ -1,5 +1,6 @@
 // Saves as organizers already have them. If one of these tests fails, a change has altered their
-// nights, so mend the code and leave the text alone.
+// nights, so mend the code and leave the text alone. A time in a save is in minutes after midnight,
+// so 1110 is 6:30 PM.
 import test_tabs { css, open_tab, wait }
 import ./app
 import ./pages { seated, shown, sides }

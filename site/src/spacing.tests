@@ -27,7 +27,7 @@ test "an extra space, or a no-break one, doesn't hide housemates" {
   expect shown(tab, ".housemates :is(.link, .badge)") == "Ana & Di | Not until the final"
 }
 
-// The page once saved this, so leave the text alone.
+// The page once saved this, so leave the text alone. 1110 is 6:30 PM.
 const both_anas = `
   {"roster":[
     {"name":"Ana Lee","rating":1500,"household":""},

@@ -1,8 +1,9 @@
 // New night, when there's already a night to lose.
 import test_tabs { BrowserTab, open_tab }
 import ./app
-import ./pages { click_all, decide_all, open_five, save_of_five, seated, shown }
+import ./pages { begin_now, click_all, decide_all, open_five, save_of_five, seated, shown }
 import ./rules/journal { Change }
+import ./rules/samples { pm }
 
 with test_tabs
 
@@ -26,26 +27,26 @@ test "a night in play is replaced only after a yes, and a no keeps the list too"
 }
 
 const all_but_the_final: List<Change> = [
-  :decide([:top, :bottom], :top, 1110),
-  :decide([:top], :top, 1110),
-  :decide([:bottom], :top, 1110),
+  :decide([:top, :bottom], :top, pm(6, 30)),
+  :decide([:top], :top, pm(6, 30)),
+  :decide([:bottom], :top, pm(6, 30)),
 ]
 
 // Each stage of a night of five, and whether it has some play but no champion.
 const stages: List<(List<Change>, Bool)> = [
   ([], false),
-  ([:start([:bottom], 1110)], true),
-  ([:start([:bottom], 1110), :reset([:bottom])], false),
-  ([:start([:bottom], 1110), :back_to_planning], false),
-  ([:decide([:top, :bottom], :top, 1110)], true),
-  (all_but_the_final + [Change.start([], 1110)], true),
-  (all_but_the_final + [Change.decide([], :top, 1110)], false),
+  ([:start([:bottom], pm(6, 30))], true),
+  ([:start([:bottom], pm(6, 30)), :reset([:bottom])], false),
+  ([:start([:bottom], pm(6, 30)), :back_to_planning], false),
+  ([:decide([:top, :bottom], :top, pm(6, 30))], true),
+  (all_but_the_final + [Change.start([], pm(6, 30))], true),
+  (all_but_the_final + [Change.decide([], :top, pm(6, 30))], false),
 ]
 
 test "either button asks first just when a real night is part of the way through" {
   set_time_limit(120s)
   (is_real, button) = (each(true, false), each("Draw the bracket", "Use the sample"))
-  opening: Change = if is_real { :begin(Clock.now() - 1110m, 1110) } else { :rehearse }
+  opening: Change = if is_real { begin_now() } else { :rehearse }
   tab = open_five()
   for (changes, is_part_played) in stages {
     saved = save_of_five([opening] + changes)
@@ -65,7 +66,7 @@ test "either button asks first just when a real night is part of the way through
 }
 
 fn open_in_play() -> BrowserTab {
-  tab = open_five(changes: [:begin(Clock.now() - 1110m, 1110), :start([:bottom], 1110)])
+  tab = open_five(changes: [begin_now(), :start([:bottom], pm(6, 30))])
   tab.click("New night")
   tab
 }
@@ -93,7 +94,7 @@ test "a double click or a second Enter doesn't answer yes" {
 test "a tab that missed the start of play doesn't replace the night unasked" {
   tab = open_five()
   tab.click("New night")
-  playing = save_of_five([:begin(Clock.now() - 1110m, 1110), :start([:bottom], 1110)])
+  playing = save_of_five([begin_now(), :start([:bottom], pm(6, 30))])
   tab.store(:local, "night", playing, is_heard: false)
   for _ in 0..2 { tab.click("Use the sample") }
 

@@ -4,6 +4,7 @@ import ./app
 import ./pages { click_all, open_five, save_of_five, saved_night, seated, shown, sides }
 import ./rules/journal { Change }
 import ./rules/players { Player }
+import ./rules/samples { pm }
 
 with test_tabs
 
@@ -19,8 +20,8 @@ test "Undo in a tab that was frozen doesn't erase the results since" {
   tab.click("Di wins match 1")
   miss_a_save(tab, [
     :rehearse,
-    :decide([:top, :bottom], :top, 1110),
-    :decide([:bottom], :top, 1110),
+    :decide([:top, :bottom], :top, pm(6, 30)),
+    :decide([:bottom], :top, pm(6, 30)),
   ])
   tab.click("Undo")
   expect shown(tab, ".beaten") == "Ed | Cy"
@@ -53,7 +54,7 @@ test "a tab saves only over the night that it shows, and otherwise catches up an
   tab = open_five()
   click_all(tab, ["Rehearse", "+10 min", "Undo"])
   if is_behind {
-    miss_a_save(tab, [:rehearse, :decide([:top, :bottom], :top, 1110)])
+    miss_a_save(tab, [:rehearse, :decide([:top, :bottom], :top, pm(6, 30))])
   }
 
   before = tab.stored(:local, "night")

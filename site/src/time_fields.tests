@@ -1,8 +1,8 @@
 // How a time is typed in.
 import random
-import test_tabs { BrowserTab, css, open_tab }
+import test_tabs { css, open_tab }
 import ./app
-import ./pages { key_in, open_five, saved_journal, shown }
+import ./pages { Field, key_in, open_with, saved_journal, shown }
 
 with test_tabs
 
@@ -29,31 +29,18 @@ test "one click on Rehearse takes a planned start that's still in its field" {
   expect shown(tab, "#now") == "7:15 PM"
 }
 
-// Each field takes any time in the forty minutes from `earliest`, and shows none of them at first.
-table TimedField | label: Str      | earliest: Int {
-  planned_start  | "Planned start" | 19 * 60 + 10
-  shop_closes    | "Shop closes"   | 20 * 60 + 40
-  started_at     | "Started at"    | 17 * 60 + 45
-  ended_at       | "Ended at"      | 18 * 60 + 45
-}
-
-fn open_with(field: TimedField) -> BrowserTab {
-  if field == :planned_start { return open_five() }
-  tab = open_five(changes: [:rehearse, :start([:bottom], 1120), :decide([:bottom], :top, 1170)])
-  tab.click("Select Match 3")
-  tab
-}
+const time_fields = Field.all.filter(field => field.earliest is not none)
 
 type Ending = enter | tab_away | click_away | picker | escape
 
 test "in every time field, a time counts whole, as one step, or else not at all" {
   set_time_limit(120s)
-  field = TimedField.all[each(0..TimedField.all.size)]
+  field = time_fields[each(0..time_fields.size)]
   tab = open_with(field)
   var rng = random.new(Int(field))
   (before, shown_before) = (saved_journal(tab), tab.value(field.label))
   for ending in Ending.all {
-    time = field.earliest + rng.below(40)
+    time = (field.earliest else panic("it takes a time")) + rng.below(40)
     meant = "{time / 60}:{(time % 60).zero_pad(2)}"
     if ending == :picker {
       tab.type(field.label, meant)
@@ -84,7 +71,7 @@ test "in every time field, a time counts whole, as one step, or else not at all"
 }
 
 test "in every time field, a blank changes nothing, and the time is put back" {
-  field = TimedField.all[each(0..TimedField.all.size)]
+  field = time_fields[each(0..time_fields.size)]
   tab = open_with(field)
   before = (saved_journal(tab), tab.value(field.label))
   key_in(tab, field.label, "right backspace {each("enter", "escape", "")}")

@@ -2,7 +2,7 @@
 import random
 import test_tabs { BrowserTab, css, open_tab }
 import ./app
-import ./pages { click_all, enter, key_in, open_five, saved_journal, shown }
+import ./pages { Field, click_all, enter, key_in, open_five, open_with, saved_journal, shown }
 import ./rules/journal { Journal }
 
 with test_tabs
@@ -40,21 +40,6 @@ test "Ctrl+Z in a setting takes back one change, or else only what hasn't counte
   expect fields.map(field => tab.value(field)) == ["4", "22:00", "40"] and tab.is_disabled("Undo")
 }
 
-// Every field that's outside a dialog. `keys` begins an entry that it accepts, which any last digit
-// completes.
-table Field     | label: Str          | keys: Str {
-  planned_start | "Planned start"     | "0 7 1"
-  shop_closes   | "Shop closes"       | "0 9 3"
-  started_at    | "Started at"        | "0 6 2"
-  ended_at      | "Ended at"          | "0 7 1"
-  tables        | "Tables"            | "ctrl+a 1"
-  usual         | "Match minutes"     | "ctrl+a 5"
-  spread        | "Give or take"      | "ctrl+a 2"
-  semifinal     | "Semifinal minutes" | "ctrl+a 6"
-  final         | "Final minutes"     | "ctrl+a 7"
-  rest          | "Break minutes"     | "ctrl+a 1"
-}
-
 // The night that's saved, and what each field shows.
 data Snapshot { night: Journal, values: List<Text> }
 
@@ -72,14 +57,7 @@ test "in every field, the keys undo and redo one change, or only drop what hasn'
   set_time_limit(120s)
   field = Field.all[each(0..Field.all.size)]
   var rng = random.new(Int(field))
-  is_recorded = field is :started_at | :ended_at
-  tab = if is_recorded {
-    open_five(changes: [:rehearse, :start([:bottom], 1120), :decide([:bottom], :top, 1170)])
-  } else {
-    open_five()
-  }
-
-  if is_recorded { tab.click("Select Match 3") }
+  tab = open_with(field)
   others = [Field.shop_closes, :tables, :usual, :spread].filter(it => it != field)
   watched = [field] + others
 

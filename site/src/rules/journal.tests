@@ -1,6 +1,7 @@
 import ./bracket { Bracket }
 import ./night { Refusal }
 import ./forecast
+import ./samples { pm }
 
 fn three_players() -> Journal {
   Journal { roster: [Player { name: "Ana" }, Player { name: "Bo" }, Player { name: "Cy" }] }
@@ -8,16 +9,16 @@ fn three_players() -> Journal {
 
 test "a journal reads back, unless it breaks a rule" {
   var journal = three_players()
-  journal.record([:rehearse, :start([:bottom], 1110), :decide([:bottom], :top, 1150)])
+  journal.record([:rehearse, :start([:bottom], pm(6, 30)), :decide([:bottom], :top, pm(7, 10))])
   expect read_journal(json.encode(journal)) == journal
-  journal.changes.push(:start([], 1149))
+  journal.changes.push(:start([], pm(7, 9)))
   expect read_journal(json.encode(journal)) is none
   expect read_journal(`{"roster":[]}`) is none
 }
 
 test "changes are recorded together or not at all" {
   var journal = three_players()
-  expect journal.record([:rehearse, :start([], 1110)]) fails Refusal.not_ready
+  expect journal.record([:rehearse, :start([], pm(6, 30))]) fails Refusal.not_ready
   expect journal.changes.is_empty()
 }
 
@@ -33,16 +34,16 @@ test "going back to planning keeps the shape and clears the results" {
   var journal = three_players()
   journal.record([:swap([:top], [:bottom, :top])])
   planned = journal.replay().night.tree
-  journal.record([:rehearse, :decide([:bottom], :top, 1150), :back_to_planning])
+  journal.record([:rehearse, :decide([:bottom], :top, pm(7, 10)), :back_to_planning])
   expect journal.replay().night.tree == planned
 }
 
 test "nothing is played before the night begins, and it can't begin again over its results" {
   var journal = three_players()
-  expect journal.record([:start([:bottom], 1110)]) fails Refusal.not_begun
-  expect journal.record([:decide([:bottom], :top, 1110)]) fails Refusal.not_begun
-  journal.record([:rehearse, :decide([:bottom], :top, 1200)])
-  again = each(Change.rehearse, :begin(Clock.now(), 1110))
+  expect journal.record([:start([:bottom], pm(6, 30))]) fails Refusal.not_begun
+  expect journal.record([:decide([:bottom], :top, pm(6, 30))]) fails Refusal.not_begun
+  journal.record([:rehearse, :decide([:bottom], :top, pm(8, 0))])
+  again = each(Change.rehearse, :begin(Clock.now(), pm(6, 30)))
   expect journal.record([again]) fails Refusal.already_begun
   journal.record([:back_to_planning, again])
 }
@@ -73,7 +74,8 @@ test "no mix of changes can panic, or leave a night that can't be finished" (
 
 test "a corrected time is from an hour before the night began, up to now" {
   var journal = three_players()
-  (opening, began) = each((Change.rehearse, 1110), (:begin(Clock.now(), 1200), 1200))
+  (opening, began) =
+    each((Change.rehearse, pm(6, 30)), (Change.begin(Clock.now(), pm(8, 0)), pm(8, 0)))
   now = began + 30
   journal.record([opening, :start([:bottom], now)])
   for time in [began - 61, now + 1] {

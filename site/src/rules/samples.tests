@@ -8,6 +8,9 @@ import ./night { Night }
 import ./pacing { Pace }
 import ./players { Player }
 
+// An evening's time as the rules count it, in minutes after midnight. 6:30 PM is `pm(6, 30)`.
+pub fn pm(hour: Int, minute: Int) -> Minute { (12 + hour) * 60 + minute }
+
 pub fn versus(take top: Bracket, take bottom: Bracket, number: MatchNumber = 0) -> Bracket {
   :match(top, bottom, :waiting, number)
 }

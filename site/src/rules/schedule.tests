@@ -1,5 +1,5 @@
 import ./night { TableCount }
-import ./samples { grown_night, half_played_night, night_of }
+import ./samples { grown_night, half_played_night, night_of, pm }
 
 fn finish(players: Int, tables: TableCount) -> Minute? {
   var night = night_of(players)
@@ -22,9 +22,9 @@ test "a match that's being played keeps its table and its start" {
 
 test "a plan waits for a result that's recorded ahead of the clock" {
   var night = night_of(3)
-  night.decide([:bottom], :top, 1200)
-  expect booking(play_out(night, 1110, Pace {}, (_, _) => 30), [])
-    == Booking { table: 1, from: 1200, to: 1230 }
+  night.decide([:bottom], :top, pm(8, 0))
+  expect booking(play_out(night, pm(6, 30), Pace {}, (_, _) => 30), [])
+    == Booking { table: 1, from: pm(8, 0), to: pm(8, 30) }
 }
 
 test "a match that was played on a table that has since gone keeps it, and no other takes it" {
