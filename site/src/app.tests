@@ -1,7 +1,7 @@
+// The page as a whole: its cards, its chances and its finish.
 import test_tabs { css, open_tab }
-import ./pages { decide_all, enter, open_five, seated, shown, sides, title_chances }
+import ./pages { enter, open_five, seated, shown, sides, title_chances }
 import ./rules/pacing { Pace }
-import ./rules/samples { pm }
 
 with test_tabs
 
@@ -47,91 +47,6 @@ test "a change can be undone, redone and reloaded, and a bad one isn't made" {
   expect tab.value("Tables") == "2"
 }
 
-test "Undo doesn't erase another tab's work" {
-  (tab, other) = (open_five(), open_tab("/"))
-  enter(tab, "Tables", "2")
-  enter(other, "Match minutes", "25")
-  expect tab.value("Match minutes") == "25" and other.value("Tables") == "2"
-  expect tab.is_disabled("Undo")
-}
-
-test "a move is previewed, and then does what the preview said" {
-  tab = open_five(changes: [:set_pace(Pace { spread: 0 })])
-  tab.click("Select Bo")
-  tab.click("Move")
-  tab.focus("Play Ed")
-  expect shown(tab, ".preview li")
-    == "Cy 25% → 50% | Bo 25% → 6% | Ed 13% → 6% | Finish 8:30 PM → 9:10 PM"
-  tab.press("enter")
-  expect seated(tab) == "Ana Di Ed Bo Cy" and title_chances(tab) == "25% 13% 6% 6% 50%"
-  expect sides(tab, 1) == "Ed v Bo" and shown(tab, "#finish") == "9:10 PM"
-}
-
-test "each bye takes one win off a player's road, until only the final is left" {
-  tab = open_five()
-  for wins in ["3 wins", "2 wins"] {
-    tab.click("Select Ed")
-    expect shown(tab, ".say") == "Ed needs {wins} to take the night."
-    tab.click("Give a bye")
-  }
-
-  tab.click("Select Ed")
-  expect sides(tab, 4) == "Winner of 3 v Ed" and not tab.is_visible("Give a bye")
-}
-
-test "a move that's interrupted is dropped" {
-  tab = open_five()
-  tab.click("Select Ed")
-  tab.click("Give a bye")
-  tab.click("Select Di")
-  tab.click("Move")
-  expect tab.is_visible("Swap with Bo")
-  tab.press(each("escape", "ctrl+z"))
-  expect not tab.is_visible("Swap with Bo")
-  tab.press("ctrl+shift+z")
-  expect not tab.is_visible("Swap with Bo")
-}
-
-test "the timetable puts each match on a table, after its feeders" {
-  tab = open_five(changes: [:set_tables(2), :set_pace(Pace { usual: 60 })])
-  expect shown(tab, "[data-table='1'] .slot b") == "1 | 2 | 4"
-  expect shown(tab, "[data-table='2'] .slot span") == "Bo v Cy"
-  expect shown(tab, ".when")
-    == "6:30 PM · table 1 | 7:30 PM · table 1 | 6:30 PM · table 2 | 8:30 PM · table 1"
-  expect shown(tab, ".slot.late b") == ""
-
-  // On one table, the final runs from 9:30 to 10:30, so closing time cuts it in half.
-  enter(tab, "Tables", "1")
-  expect shown(tab, ".slot.late b") == "4"
-  (final, closing) = (tab.bounding_box(css(".slot.late")), tab.bounding_box(css(".marker.closes")))
-  expect closing.x.is_near(final.x + final.width / 2.0, 2.0)
-}
-
-test "the timetable fits its matches when closing is over an hour after them" {
-  tab = open_five()
-  enter(tab, "Shop closes", "21:30")
-  expect shown(tab, ".marker.closes, #far-closing") == "Closing"
-  enter(tab, "Shop closes", "21:31")
-  expect shown(tab, ".marker.closes, #far-closing")
-    == "The shop closes at 9:31 PM, 1 h 1 min after the plan ends."
-
-  // Three rounds of five minutes, and a minute's margin.
-  enter(tab, "Match minutes", "5")
-  expect shown(tab, ".tick") == "6:30 PM | 6:35 PM | 6:40 PM | 6:45 PM"
-  (plan, slot) = (tab.bounding_box(css(".plan")), tab.bounding_box(css("[data-table='2'] .slot")))
-  expect slot.width.is_near(plan.width * 5.0 / 16.0, 2.0)
-}
-
-test "the timetable is drawn for a night that took no time" {
-  tab = open_five(changes: [:rehearse])
-  has_table = each(true, false)
-  if has_table { tab.click("Start match 1") }
-  decide_all(tab, 4)
-  expect shown(tab, ".slot b") == if has_table { "1" } else { "" }
-  expect shown(tab, "#far-closing")
-    == "The shop closes at 10:00 PM, 3 h 30 min after the plan ends."
-}
-
 test "the table of chances says what each bye is worth" {
   tab = open_five()
   expect shown(tab, "#who-gains").starts_with("Ana gains most from byes, with +12.5 points")
@@ -147,12 +62,6 @@ test "the page fits a phone, and a Start button fits its card" {
   tab.resize(390, 800)
   expect not tab.overflows_horizontally(css("html"))
   expect not tab.overflows_horizontally(css("[data-match='1'] header"))
-}
-
-test "a saved night that breaks a rule isn't loaded" {
-  tab = open_five(changes: [:rehearse, :start([], pm(6, 30))])
-  expect tab.is_visible("The saved night couldn't be read, so this is the sample.")
-  expect tab.count(css(".seat")) == 13
 }
 
 test "random clicks never break the page" {

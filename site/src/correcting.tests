@@ -1,9 +1,9 @@
-// Correcting a time that was clicked late. The first eight tests are the ticket's cases.
+// Correcting a time that was clicked late. time_fields.tests has how one is typed.
 import test_tabs { BrowserTab, css, open_tab, wait }
 import ./app
 import ./pages {
-  click_all, enter, expect_refusal, go_on, key_in, open_five, set_exactly, shown, sides, status,
-  times,
+  click_all, enter, expect_refusal, go_on, open_five, open_midway, set_exactly, shown, sides,
+  status, times,
 }
 import ./rules/pacing { Pace }
 import ./rules/samples { pm }
@@ -135,81 +135,6 @@ test "the final's end can be corrected once there's a champion" {
   enter(tab, "Ended at", "20:20")
   expect tab.is_visible("The final ended at") and shown(tab, ".champion") == champion
   expect shown(tab, "#now, #finish, #margin") == "8:30 PM | 8:20 PM | 1 h 40 min to spare"
-}
-
-// At 7:20, match 1 was on table 1 from 6:40 to 7:00, and match 2 has had it since 7:10.
-fn open_midway() -> BrowserTab {
-  tab = open_five(changes: [
-    :set_pace(Pace { spread: 0 }),
-    :rehearse,
-    :start([:top, :bottom], pm(6, 40)),
-    :decide([:top, :bottom], :top, pm(7, 0)),
-    :start([:top], pm(7, 10)),
-    :skip_to(pm(7, 20)),
-  ])
-  tab.click("Select Match 1")
-  tab
-}
-
-test "a time that's typed a key at a time counts once it's whole, as one step for Undo" {
-  set_time_limit(120s)
-  tab = open_midway()
-  key_in(tab, "Ended at", "0 6 5 5")
-  expect times(tab, [1]) == "6:40–7:00" and tab.is_disabled("Undo") and shown(tab, ".toast") == ""
-  match each(0..4) {
-    0 => tab.press("enter")
-    1 => for _ in 0..2 { tab.press("tab") }
-    2 => tab.click("Started at")
-    else => tab.click("Select Match 2")
-  }
-
-  expect times(tab, [1, 2]) == "6:40–6:55 7:10–7:50" and shown(tab, ".toast") == ""
-  tab.click("Undo")
-  expect times(tab, [1]) == "6:40–7:00" and tab.is_disabled("Undo")
-}
-
-test "Tab goes from a corrected start to the end, which can be corrected next" {
-  tab = open_midway()
-  key_in(tab, "Started at", "0 6 3 5 tab")
-  expect tab.is_focused("Ended at")
-  for key in ["0", "6", "5", "0", "enter"] { tab.press(key) }
-
-  expect times(tab, [1]) == "6:35–6:50"
-}
-
-test "a real night's clock doesn't disturb a time that's half typed" {
-  tab = open_five(changes: [
-    :begin(Clock.now() - 1m * pm(6, 50), pm(6, 30)),
-    :start([:bottom], pm(6, 50)),
-  ])
-  tab.click("Select Match 3")
-  key_in(tab, "Started at", "0")
-  wait(2m)
-  for key in ["6", "5", "1", "enter"] { tab.press(key) }
-
-  expect status(tab, 3) == "Table 1 · 1 min in"
-}
-
-test "a time with a part rubbed out is refused as a blank, and is put back" {
-  tab = open_midway()
-  key_in(tab, "Started at", "right backspace")
-  if each(true, false) { tab.press("enter") } else { tab.click("Ended at") }
-  expect tab.is_visible("Started at can't be blank.") and tab.count(css(".toast")) == 1
-  expect tab.value("Started at") == "18:40" and tab.is_disabled("Undo")
-}
-
-test "nothing is saved by Escape, or by a time that's left as it was" {
-  tab = open_midway()
-  key_in(tab, "Started at", each("0 6 3 5 escape", "0 6 4 0 enter escape", "enter escape"))
-  tab.click("Select Match 1")
-  expect tab.value("Started at") == "18:40" and tab.is_disabled("Undo")
-}
-
-test "a time that's picked without a key is taken at once" {
-  tab = open_midway()
-  tab.type("Started at", "18:35")
-  tab.fire_event("Started at", "change")
-  expect times(tab, [1]) == "6:35–7:00"
 }
 
 test "a time is refused if it crosses the next match or a feeder, or its table was taken" {

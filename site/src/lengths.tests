@@ -2,7 +2,6 @@
 import test_tabs
 import ./app
 import ./pages { click_all, enter, expect_refusal, open_five, set_exactly, shown, times }
-import ./rules/samples { pm }
 
 with test_tabs
 
@@ -43,20 +42,4 @@ test "a length that isn't a whole number from 1 to 600 is refused, with a reason
 
   // A browser gives this as empty text, which mustn't pass for a blank.
   expect_refusal(tab, field, "1e", "{field}: Please enter a number.")
-}
-
-test "the timetable's caption gives the lengths that the plan uses" {
-  tab = open_five(changes: [:rehearse, :start([:bottom], pm(6, 30))])
-  ending = "The likely finish lets their lengths vary, so it can differ."
-  kept = "A match that's being played keeps the length that it started with."
-  expect shown(tab, "#caption") == "The plan if each match takes exactly 40 min. {ending}"
-  enter(tab, "Final minutes", "60")
-  expect shown(tab, "#caption")
-    == "The plan if the final takes exactly 1 h and any other match 40 min. {ending}"
-  enter(tab, "Semifinal minutes", "50")
-  opening = "The plan if a semifinal takes exactly 50 min"
-  expect shown(tab, "#caption")
-    == "{opening}, the final 1 h and any other match 40 min. {kept} {ending}"
-  enter(tab, "Final minutes", "")
-  expect shown(tab, "#caption") == "{opening} and any other match 40 min. {kept} {ending}"
 }

@@ -1,16 +1,80 @@
-// Moving by Move, and then a tap or a click.
+// Moving without a drag: by Move and then a tap or a click, or by Give a bye.
 import json
 import random
 import test_tabs { BrowserTab, css, wait }
 import ./app
 import ./layout { Layout }
 import ./pages {
-  any_night, click_all, draw_list, expect_whole_note, open_sized, saved_journal, shown, sides,
+  any_night, click_all, draw_list, expect_whole_note, open_five, open_sized, saved_journal, seated,
+  shown, sides, title_chances,
 }
+import ./rules/pacing { Pace }
+import ./rules/samples { pm }
 import ./rules/targets { targets_for }
 import ./words { section_name }
 
 with test_tabs
+
+test "a move is previewed, and then does what the preview said" {
+  tab = open_five(changes: [:set_pace(Pace { spread: 0 })])
+  tab.click("Select Bo")
+  tab.click("Move")
+  tab.focus("Play Ed")
+  expect shown(tab, ".preview li")
+    == "Cy 25% → 50% | Bo 25% → 6% | Ed 13% → 6% | Finish 8:30 PM → 9:10 PM"
+  tab.press("enter")
+  expect seated(tab) == "Ana Di Ed Bo Cy" and title_chances(tab) == "25% 13% 6% 6% 50%"
+  expect sides(tab, 1) == "Ed v Bo" and shown(tab, "#finish") == "9:10 PM"
+}
+
+test "each bye takes one win off a player's road, until only the final is left" {
+  tab = open_five()
+  for wins in ["3 wins", "2 wins"] {
+    tab.click("Select Ed")
+    expect shown(tab, ".say") == "Ed needs {wins} to take the night."
+    tab.click("Give a bye")
+  }
+
+  tab.click("Select Ed")
+  expect sides(tab, 4) == "Winner of 3 v Ed" and not tab.is_visible("Give a bye")
+}
+
+test "a move that's interrupted is dropped" {
+  tab = open_five()
+  tab.click("Select Ed")
+  tab.click("Give a bye")
+  tab.click("Select Di")
+  tab.click("Move")
+  expect tab.is_visible("Swap with Bo")
+  tab.press(each("escape", "ctrl+z"))
+  expect not tab.is_visible("Swap with Bo")
+  tab.press("ctrl+shift+z")
+  expect not tab.is_visible("Swap with Bo")
+}
+
+test "trying to put a player on their opponent's name doesn't knock them out" {
+  tab = open_five(changes: [:rehearse])
+  click_all(tab, ["Select Di", "Move", css("[data-match='1'] .name", text: "Ed")])
+  expect sides(tab, 2) == "Ana v Winner of 1"
+}
+
+test "while a card is held, nothing on the board records play, and Tab visits each landing" {
+  tab = open_five(changes: [:rehearse, :decide([:bottom], :top, pm(6, 30))])
+  others = css("#board button:not(.grip, .landing)")
+  expect tab.count(others) == 5
+
+  // Match 2 has nowhere to go, since all the rest has been played.
+  (name, landings) = each(("Ana", 7), ("Di", 6), ("Match 1", 3), ("Match 2", 0))
+  click_all(tab, ["Select {name}", "Move"])
+  expect tab.count(others) == 0 and tab.count(css(".landing")) == landings
+  for _ in 0..landings {
+    tab.press("tab")
+    expect tab.count(css(".landing:focus")) == 1
+  }
+
+  tab.press("escape")
+  expect tab.count(others) == 5
+}
 
 const full_names: List<Text> = [
   "Christopher Hall", "Alexandra Moreno", "Mohammed Rahman", "Priya Natarajan", "Sam Whitfield",

@@ -5,6 +5,7 @@ import test_tabs { BrowserTab, css, open_blank_tab, wait }
 import ./rules/bracket { Minute }
 import ./rules/journal { Change, Journal, read_journal }
 import ./rules/night { Night }
+import ./rules/pacing { Pace }
 import ./rules/players { Player }
 import ./rules/samples { pm }
 
@@ -22,6 +23,21 @@ pub fn open_five(changes: List<Change> = []) -> BrowserTab {
   tab.set_time_zone("Asia/Tokyo")
   tab.visit("/")
   tab.store(:local, "night", save_of_five(changes))
+  tab
+}
+
+// At 7:20, match 1 was on table 1 from 6:40 to 7:00, and match 2 has had it since 7:10. Match
+// 1 is selected.
+pub fn open_midway() -> BrowserTab {
+  tab = open_five(changes: [
+    :set_pace(Pace { spread: 0 }),
+    :rehearse,
+    :start([:top, :bottom], pm(6, 40)),
+    :decide([:top, :bottom], :top, pm(7, 0)),
+    :start([:top], pm(7, 10)),
+    :skip_to(pm(7, 20)),
+  ])
+  tab.click("Select Match 1")
   tab
 }
 

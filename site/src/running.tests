@@ -1,3 +1,4 @@
+// Starting matches and recording their results, on a real night or in a rehearsal.
 import test_tabs { css, open_tab, wait }
 import ./pages { click_all, enter, open_five, shown, sides, title_chances }
 import ./rules/pacing { Pace }
@@ -124,28 +125,4 @@ test "a rehearsal's winners follow the ratings" {
   tab.click("Play on")
   tab.click("Play on")
   expect shown(tab, ".beaten") == "Di | Cy"
-}
-
-test "trying to put a player on their opponent's name doesn't knock them out" {
-  tab = open_five(changes: [:rehearse])
-  click_all(tab, ["Select Di", "Move", css("[data-match='1'] .name", text: "Ed")])
-  expect sides(tab, 2) == "Ana v Winner of 1"
-}
-
-test "while a card is held, nothing on the board records play, and Tab visits each landing" {
-  tab = open_five(changes: [:rehearse, :decide([:bottom], :top, pm(6, 30))])
-  others = css("#board button:not(.grip, .landing)")
-  expect tab.count(others) == 5
-
-  // Match 2 has nowhere to go, since all the rest has been played.
-  (name, landings) = each(("Ana", 7), ("Di", 6), ("Match 1", 3), ("Match 2", 0))
-  click_all(tab, ["Select {name}", "Move"])
-  expect tab.count(others) == 0 and tab.count(css(".landing")) == landings
-  for _ in 0..landings {
-    tab.press("tab")
-    expect tab.count(css(".landing:focus")) == 1
-  }
-
-  tab.press("escape")
-  expect tab.count(others) == 5
 }

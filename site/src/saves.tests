@@ -3,12 +3,13 @@
 // so 1110 is 6:30 PM.
 import test_tabs { css, open_tab, wait }
 import ./app
-import ./pages { seated, shown, sides }
+import ./pages { open_five, seated, shown, sides }
 import ./rules/bracket { Bracket }
 import ./rules/forecast { usual_schedule }
 import ./rules/journal { read_journal }
 import ./rules/night { Night }
 import ./rules/pacing { Pace }
+import ./rules/samples { pm }
 import ./rules/schedule { end_of }
 
 // It has every kind of change but a correction, which came later, and a redraw, which would hide
@@ -176,6 +177,12 @@ test "a saved night's matches have the numbers that they began the night with" w
   expect [1, 2, 3, 4].map(number => sides(tab, number))
     == ["Winner of 4 v Di", "Bo v Cy", "Winner of 1 v Winner of 2", "Ana v Flo"]
   expect shown(tab, ".match.playing .when") == "Table 1 · 0 min in"
+}
+
+test "a saved night that breaks a rule isn't loaded" with test_tabs {
+  tab = open_five(changes: [:rehearse, :start([], pm(6, 30))])
+  expect tab.is_visible("The saved night couldn't be read, so this is the sample.")
+  expect tab.count(css(".seat")) == 13
 }
 
 // Each of these would panic the page if it were let in.

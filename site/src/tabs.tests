@@ -1,7 +1,7 @@
 // One night that's open in several tabs.
 import test_tabs { BrowserTab, open_tab }
 import ./app
-import ./pages { click_all, open_five, save_of_five, saved_night, seated, shown, sides }
+import ./pages { click_all, enter, open_five, save_of_five, saved_night, seated, shown, sides }
 import ./rules/journal { Change }
 import ./rules/players { Player }
 import ./rules/samples { pm }
@@ -118,4 +118,12 @@ test "a form changes only what was typed in it, whatever another tab does meanwh
   expect saved_night(tab).players == expected
   expect tab.is_visible("Another tab has changed this player, so cancel and look again.")
     != is_as_opened
+}
+
+test "Undo doesn't erase another tab's work" {
+  (tab, other) = (open_five(), open_tab("/"))
+  enter(tab, "Tables", "2")
+  enter(other, "Match minutes", "25")
+  expect tab.value("Match minutes") == "25" and other.value("Tables") == "2"
+  expect tab.is_disabled("Undo")
 }

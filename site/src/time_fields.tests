@@ -1,8 +1,11 @@
-// How a time is typed in.
+// How a time is typed in, as a setting or as a correction.
 import random
-import test_tabs { css, open_tab }
+import test_tabs { css, open_tab, wait }
 import ./app
-import ./pages { Field, key_in, open_with, saved_journal, shown }
+import ./pages {
+  Field, key_in, open_five, open_midway, open_with, saved_journal, shown, status, times,
+}
+import ./rules/samples { pm }
 
 with test_tabs
 
@@ -27,6 +30,67 @@ test "one click on Rehearse takes a planned start that's still in its field" {
   key_in(tab, "Planned start", "7 1 5")
   tab.click("Rehearse")
   expect shown(tab, "#now") == "7:15 PM"
+}
+
+test "a time that's typed a key at a time counts once it's whole, as one step for Undo" {
+  set_time_limit(120s)
+  tab = open_midway()
+  key_in(tab, "Ended at", "0 6 5 5")
+  expect times(tab, [1]) == "6:40–7:00" and tab.is_disabled("Undo") and shown(tab, ".toast") == ""
+  match each(0..4) {
+    0 => tab.press("enter")
+    1 => for _ in 0..2 { tab.press("tab") }
+    2 => tab.click("Started at")
+    else => tab.click("Select Match 2")
+  }
+
+  expect times(tab, [1, 2]) == "6:40–6:55 7:10–7:50" and shown(tab, ".toast") == ""
+  tab.click("Undo")
+  expect times(tab, [1]) == "6:40–7:00" and tab.is_disabled("Undo")
+}
+
+test "Tab goes from a corrected start to the end, which can be corrected next" {
+  tab = open_midway()
+  key_in(tab, "Started at", "0 6 3 5 tab")
+  expect tab.is_focused("Ended at")
+  for key in ["0", "6", "5", "0", "enter"] { tab.press(key) }
+
+  expect times(tab, [1]) == "6:35–6:50"
+}
+
+test "a real night's clock doesn't disturb a time that's half typed" {
+  tab = open_five(changes: [
+    :begin(Clock.now() - 1m * pm(6, 50), pm(6, 30)),
+    :start([:bottom], pm(6, 50)),
+  ])
+  tab.click("Select Match 3")
+  key_in(tab, "Started at", "0")
+  wait(2m)
+  for key in ["6", "5", "1", "enter"] { tab.press(key) }
+
+  expect status(tab, 3) == "Table 1 · 1 min in"
+}
+
+test "a time with a part rubbed out is refused as a blank, and is put back" {
+  tab = open_midway()
+  key_in(tab, "Started at", "right backspace")
+  if each(true, false) { tab.press("enter") } else { tab.click("Ended at") }
+  expect tab.is_visible("Started at can't be blank.") and tab.count(css(".toast")) == 1
+  expect tab.value("Started at") == "18:40" and tab.is_disabled("Undo")
+}
+
+test "nothing is saved by Escape, or by a time that's left as it was" {
+  tab = open_midway()
+  key_in(tab, "Started at", each("0 6 3 5 escape", "0 6 4 0 enter escape", "enter escape"))
+  tab.click("Select Match 1")
+  expect tab.value("Started at") == "18:40" and tab.is_disabled("Undo")
+}
+
+test "a time that's picked without a key is taken at once" {
+  tab = open_midway()
+  tab.type("Started at", "18:35")
+  tab.fire_event("Started at", "change")
+  expect times(tab, [1]) == "6:35–7:00"
 }
 
 const time_fields = Field.all.filter(field => field.earliest is not none)
