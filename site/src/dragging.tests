@@ -1,3 +1,4 @@
+// Moving by a drag, with a mouse or a finger.
 import json
 import random
 import test_tabs { BrowserTab, css, open_blank_tab, open_tab, wait }

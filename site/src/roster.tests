@@ -1,7 +1,6 @@
+// Adding, editing and withdrawing players, and redrawing them.
 import test_tabs { open_tab }
-import ./pages { click_all, open_five, seated, shown, sides, title_chances }
-import ./rules/hours { Hours }
-import ./rules/pacing { Pace }
+import ./pages { click_all, draw_list, open_five, seated, shown, sides, title_chances }
 import ./rules/players { Player }
 import ./rules/samples { pm }
 
@@ -18,6 +17,22 @@ test "a latecomer fills a bye, and leaves a started match alone" {
   tab.type("Rating", "1500")
   tab.click("Save")
   expect sides(tab, 5) == "Ana v Flo" and shown(tab, ".match.playing .name") == "Bo | Cy"
+}
+
+test "an extra space doesn't let a name in twice, by a list, Add player or Edit" {
+  tab = open_tab("/")
+  draw_list(tab, ["Ana Lee", "Ana  Lee", "Bo"])
+  expect tab.is_visible("Line 2 repeats the name Ana Lee.")
+  tab.click("Cancel")
+  draw_list(tab, ["Ana Lee", "AnaLee", "Bo"])
+  for steps in [["Add player"].list(), ["Select Bo", "Edit"].list()] {
+    click_all(tab, steps)
+    tab.type("Name", "Ana  Lee")
+    expect tab.is_visible("Someone already has that name.") and tab.is_disabled("Save")
+    tab.click("Cancel")
+  }
+
+  expect seated(tab) == "Ana Lee AnaLee Bo"
 }
 
 test "nobody joins once the final has started, even from a form that was already open" {
@@ -59,43 +74,6 @@ test "a player who withdraws leaves the bracket and the comparison" {
   expect shown(tab, "#meeting").starts_with("Choose two")
 }
 
-test "a new night keeps the shop's tables, and can be redrawn and undone" {
-  tab = open_five(changes: [:set_tables(2)])
-  tab.click("New night")
-  tab.type("Players", "Jo, 1400\nKit, strong")
-  tab.click("Draw the bracket")
-  expect tab.is_visible("Line 2 has “strong” for a rating, which must be from 0 to 4000.")
-  tab.type("Players", "Jo, 1400\nKit, 1700\nLu\nMo, 1600")
-  tab.click("Draw the bracket")
-  expect seated(tab) == "Kit Jo Mo Lu" and tab.is_visible("4 players · 2 tables · 2 rounds")
-  tab.click("Redraw")
-  tab.click("As a ladder, with the strongest on top")
-  expect seated(tab) == "Kit Mo Lu Jo" and tab.is_visible("4 players · 2 tables · 3 rounds")
-  tab.click("Undo")
-  tab.click("Undo")
-  expect seated(tab) == "Ana Di Ed Bo Cy"
-}
-
-test "the sample keeps the shop's tables too" {
-  tab = open_five(changes: [:set_tables(7)])
-  click_all(tab, ["New night", "Use the sample"])
-  expect shown(tab, ".masthead hgroup p") == "13 players · 7 tables · 4 rounds"
-}
-
-test "every way of starting over keeps all of the settings" {
-  tab = open_five(changes: [
-    :set_tables(7),
-    :set_hours(Hours { start: 600, closing: 900 }),
-    :set_pace(Pace { usual: 25, spread: 3 }),
-    :rehearse,
-  ])
-  tab.click("New night")
-  tab.type("Players", "Jo\nKit")
-  tab.click(each("Draw the bracket", "Use the sample", "Cancel"))
-  fields = ["Tables", "Planned start", "Shop closes", "Match minutes", "Give or take"]
-  expect fields.map(field => tab.value(field)) == ["7", "10:00", "15:00", "25", "3"]
-}
-
 test "the largest night can be drawn from a hat, and takes nobody else" {
   set_time_limit(120s)
   tab = open_five(
@@ -118,13 +96,4 @@ test "the byes can go to the underdogs" {
   tab.click("Redraw")
   tab.click("By rating, with byes for the underdogs")
   expect shown(tab, ".bye") == "Bye for Chidi | Bye for Mateo | Bye for Bea"
-}
-
-test "a list with a comma in a rating is refused, and the night stays" {
-  tab = open_five()
-  tab.click("New night")
-  tab.type("Players", "Ana, 1500\n{each("Jo, 1,840", "Jo, 1,840, Lee", "Jo\t1,840")}")
-  tab.click("Draw the bracket")
-  expect tab.is_visible("Line 2 has “1,840” for a rating. Write it without the comma.")
-  expect seated(tab) == "Ana Di Ed Bo Cy"
 }

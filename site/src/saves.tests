@@ -75,6 +75,15 @@ const drawn_from_a_hat = `
   ],"changes":[{"redraw":["balanced",[4,2,5,0,3,1]]}]}
   `
 
+// The page once took these for two names.
+const both_anas = `
+  {"roster":[
+    {"name":"Ana Lee","rating":1500,"household":""},
+    {"name":"Ana  Lee","rating":1500,"household":""},
+    {"name":"Bo","rating":1500,"household":""}
+  ],"changes":["rehearse",{"decide":[["bottom"],"top",1110]}]}
+  `
+
 fn three_players_with(changes: Str) -> Text {
   `{"roster":[{"name":"A"},{"name":"B"},{"name":"C"}],"changes":[` + changes + "]}"
 }
@@ -177,6 +186,27 @@ test "a saved night's matches have the numbers that they began the night with" w
   expect [1, 2, 3, 4].map(number => sides(tab, number))
     == ["Winner of 4 v Di", "Bo v Cy", "Winner of 1 v Winner of 2", "Ana v Flo"]
   expect shown(tab, ".match.playing .when") == "Table 1 · 0 min in"
+}
+
+test "a night that was saved with both Anas loads, and can be played to its end" with test_tabs {
+  tab = open_tab("/")
+  tab.store(:local, "night", both_anas)
+  tab.reload()
+  expect tab.count(css(".alert")) == 0
+  expect seated(tab) == "Ana Lee Ana Lee Bo" and shown(tab, ".beaten") == "Bo"
+  for _ in 0..2 { tab.click("Play on") }
+
+  expect shown(tab, ".champion") == "Ana Lee wins the night"
+}
+
+test "either of those Anas can be given a new rating" with test_tabs {
+  tab = open_tab("/")
+  tab.store(:local, "night", both_anas)
+  tab.click(css(".seat.movable .grip"))
+  tab.click("Edit")
+  tab.type("Rating", "1900")
+  tab.click("Save")
+  expect shown(tab, ".seat small") == "1900 | 1500 | 1500"
 }
 
 test "a saved night that breaks a rule isn't loaded" with test_tabs {

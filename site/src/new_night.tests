@@ -1,11 +1,59 @@
-// New night, when there's already a night to lose.
+// New night: how it reads a list, what it keeps, and when it asks first.
 import test_tabs { BrowserTab, open_tab }
 import ./app
 import ./pages { begin_now, click_all, decide_all, open_five, save_of_five, seated, shown }
+import ./rules/hours { Hours }
 import ./rules/journal { Change }
+import ./rules/pacing { Pace }
 import ./rules/samples { pm }
 
 with test_tabs
+
+test "a new night keeps the shop's tables, and can be redrawn and undone" {
+  tab = open_five(changes: [:set_tables(2)])
+  tab.click("New night")
+  tab.type("Players", "Jo, 1400\nKit, strong")
+  tab.click("Draw the bracket")
+  expect tab.is_visible("Line 2 has “strong” for a rating, which must be from 0 to 4000.")
+  tab.type("Players", "Jo, 1400\nKit, 1700\nLu\nMo, 1600")
+  tab.click("Draw the bracket")
+  expect seated(tab) == "Kit Jo Mo Lu" and tab.is_visible("4 players · 2 tables · 2 rounds")
+  tab.click("Redraw")
+  tab.click("As a ladder, with the strongest on top")
+  expect seated(tab) == "Kit Mo Lu Jo" and tab.is_visible("4 players · 2 tables · 3 rounds")
+  tab.click("Undo")
+  tab.click("Undo")
+  expect seated(tab) == "Ana Di Ed Bo Cy"
+}
+
+test "the sample keeps the shop's tables too" {
+  tab = open_five(changes: [:set_tables(7)])
+  click_all(tab, ["New night", "Use the sample"])
+  expect shown(tab, ".masthead hgroup p") == "13 players · 7 tables · 4 rounds"
+}
+
+test "every way of starting over keeps all of the settings" {
+  tab = open_five(changes: [
+    :set_tables(7),
+    :set_hours(Hours { start: 600, closing: 900 }),
+    :set_pace(Pace { usual: 25, spread: 3 }),
+    :rehearse,
+  ])
+  tab.click("New night")
+  tab.type("Players", "Jo\nKit")
+  tab.click(each("Draw the bracket", "Use the sample", "Cancel"))
+  fields = ["Tables", "Planned start", "Shop closes", "Match minutes", "Give or take"]
+  expect fields.map(field => tab.value(field)) == ["7", "10:00", "15:00", "25", "3"]
+}
+
+test "a list with a comma in a rating is refused, and the night stays" {
+  tab = open_five()
+  tab.click("New night")
+  tab.type("Players", "Ana, 1500\n{each("Jo, 1,840", "Jo, 1,840, Lee", "Jo\t1,840")}")
+  tab.click("Draw the bracket")
+  expect tab.is_visible("Line 2 has “1,840” for a rating. Write it without the comma.")
+  expect seated(tab) == "Ana Di Ed Bo Cy"
+}
 
 const question = "Replace the night in play?"
 
