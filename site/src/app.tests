@@ -1,6 +1,6 @@
 // The page as a whole: its cards, its chances and its finish.
 import test_tabs { css, open_tab }
-import ./pages { enter, open_five, seated, shown, sides, title_chances }
+import ./pages { click_all, enter, open_five, seated, shown, sides, title_chances }
 import ./rules/pacing { Pace }
 
 with test_tabs
@@ -55,6 +55,20 @@ test "the table of chances says what each bye is worth" {
     .contains(
       "Ana 1500 1 +12.5 points 25% Bo 1500 1 +12.5 points 25% Cy 1500 1 +12.5 points 25% Di 1500 0 – 13% Ed 1500 0 – 13%"
     )
+}
+
+test "on a ladder, a gain from byes can be large, too small to write, or nothing" {
+  tab = open_tab("/")
+  click_all(tab, ["Redraw", "As a ladder, with the strongest on top"])
+  rows = shown(tab, "#chances tbody :is(td, th)").replace(" | ", " ")
+  for row in [
+    "Mina 1840 11 +56.1 points",
+    "Priya 1610 5 +0.1 points",
+    "Jun 1575 4 <0.1 points",
+    "Mateo 1410 0 –",
+  ] {
+    expect rows.contains(row)
+  }
 }
 
 test "the page fits a phone, and a Start button fits its card" {

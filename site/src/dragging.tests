@@ -4,7 +4,8 @@ import random
 import test_tabs { BrowserTab, css, open_blank_tab, open_tab, wait }
 import ./app
 import ./pages {
-  any_night, expect_whole_note, open_five, open_sized, seated, shown, sides, title_chances,
+  any_night, draw_list, expect_whole_note, open_five, open_sized, seated, shown, sides,
+  title_chances,
 }
 import ./rules/samples { pm }
 
@@ -91,6 +92,21 @@ test "a finger's note stays inside the right edge of a phone" {
   tab.finger_move("Play the winner of Match 2", 10, 38)
   expect shown(tab, ".held b") == "Play the winner of Match 2"
   expect_whole_note(tab, ".held", 390, 800)
+}
+
+test "a drag that's held at the window's bottom scrolls the page, to cards that were out of sight" {
+  set_time_limit(120s)
+  tab = open_sized(1440, 900)
+  tab.set_frame_rate(10)
+  draw_list(tab, List.filled_by(64, n => "P{n}"))
+  (names, cards) = (tab.texts(css(".seat .name")), tab.bounding_boxes(css(".seat")))
+  pick_up(tab, "P0")
+  tab.point_at("Select P0", 40, 895.0 - tab.bounding_box("Select P0").y)
+  wait(1s)
+  expect tab.bounding_box("Select P0").y < 0.0
+  note = shown(tab, ".held b")
+  expect names.find_where(name => note == "Swap with {name}") is some(index)
+    and cards[index].y > 900.0
 }
 
 const windows = [(320, 568), (390, 800), (800, 360), (1366, 600)]

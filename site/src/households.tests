@@ -86,6 +86,12 @@ test "an extra space, or a no-break one, doesn't hide housemates" {
   expect shown(tab, ".housemates :is(.link, .badge)") == "Ana & Di | Not until the final"
 }
 
+test "a dash is a household, and a curly apostrophe makes a different one" {
+  tab = open_tab("/")
+  draw_list(tab, ["Ana, 1500, -", "Bo, 1500, -", "Cy, 1500, O'Neil", "Di, 1500, O’Neil"])
+  expect shown(tab, ".housemates .link") == "Ana & Bo"
+}
+
 // All that's said of the swap that a pair is offered.
 fn offer(tab: BrowserTab, pair: Str) -> Text {
   row = tab.texts(css(".housemates .link")).find(pair) else panic("the pair is listed")

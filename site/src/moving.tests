@@ -39,6 +39,24 @@ test "each bye takes one win off a player's road, until only the final is left" 
   expect sides(tab, 4) == "Winner of 3 v Ed" and not tab.is_visible("Give a bye")
 }
 
+test "a match that's selected in the timetable can be moved, but the final can't" {
+  tab = open_five()
+  tab.click(css(".slot[aria-label^='Match 1,']"))
+  expect shown(tab, ".say") == "Match 1 leaves its winner 2 wins from the title."
+  expect shown(tab, ".toolbar button") == "Move | Give a bye"
+  tab.click("Select Match 4")
+  expect shown(tab, ".say") == "Match 4 is the final." and shown(tab, ".toolbar button") == ""
+}
+
+test "Cancel ends a move, and saves nothing" {
+  tab = open_five()
+  before = saved_journal(tab)
+  click_all(tab, ["Select Bo", "Move"])
+  expect tab.count(css(".landing")) > 0
+  tab.click("Cancel")
+  expect tab.count(css(".landing")) == 0 and saved_journal(tab) == before
+}
+
 test "a move that's interrupted is dropped" {
   tab = open_five()
   tab.click("Select Ed")

@@ -1,7 +1,9 @@
 // New night: how it reads a list, what it keeps, and when it asks first.
 import test_tabs { BrowserTab, open_tab }
 import ./app
-import ./pages { begin_now, click_all, decide_all, open_five, save_of_five, seated, shown }
+import ./pages {
+  begin_now, click_all, decide_all, draw_list, open_five, save_of_five, seated, shown,
+}
 import ./rules/hours { Hours }
 import ./rules/journal { Change }
 import ./rules/pacing { Pace }
@@ -53,6 +55,23 @@ test "a list with a comma in a rating is refused, and the night stays" {
   tab.click("Draw the bracket")
   expect tab.is_visible("Line 2 has “1,840” for a rating. Write it without the comma.")
   expect seated(tab) == "Ana Di Ed Bo Cy"
+}
+
+test "a list with too many names, or too many parts to a line, is refused" {
+  tab = open_five()
+  draw_list(tab, List.filled_by(65, n => "P{n}"))
+  expect tab.is_visible("A night has room for 64 players.")
+  tab.click("Cancel")
+  draw_list(tab, ["Ana", "Bo, 1500, Lee, x"])
+  expect tab.is_visible("Line 2 has more than a name, a rating and a household.")
+  expect seated(tab) == "Ana Di Ed Bo Cy"
+}
+
+test "a tab makes a line's commas part of the name, and spaces and semicolons separate nothing" {
+  tab = open_tab("/")
+  draw_list(tab, ["Ana, 1840, Lee\t", "Bo 1700", "Cy;1600;Lee"])
+  expect shown(tab, ".seat .name") == "Ana, 1840, Lee | Bo 1700 | Cy;1600;Lee"
+  expect shown(tab, ".seat small") == "1500 | 1500 | 1500"
 }
 
 const question = "Replace the night in play?"

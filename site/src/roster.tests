@@ -74,6 +74,13 @@ test "a player who withdraws leaves the bracket and the comparison" {
   expect shown(tab, "#meeting").starts_with("Choose two")
 }
 
+test "neither of the last two players can withdraw" {
+  tab = open_tab("/")
+  draw_list(tab, ["Ana", "Bo"])
+  click_all(tab, ["Select Ana", "Withdraw"])
+  expect tab.is_visible("A night needs at least two players.") and seated(tab) == "Ana Bo"
+}
+
 test "the largest night can be drawn from a hat, and takes nobody else" {
   set_time_limit(120s)
   tab = open_five(

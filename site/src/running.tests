@@ -1,6 +1,6 @@
 // Starting matches and recording their results, on a real night or in a rehearsal.
 import test_tabs { css, open_tab, wait }
-import ./pages { click_all, enter, open_five, shown, sides, title_chances }
+import ./pages { click_all, enter, open_five, shown, sides, status, title_chances }
 import ./rules/pacing { Pace }
 import ./rules/players { Player }
 import ./rules/samples { pm }
@@ -125,4 +125,14 @@ test "a rehearsal's winners follow the ratings" {
   tab.click("Play on")
   tab.click("Play on")
   expect shown(tab, ".beaten") == "Di | Cy"
+}
+
+test "a night of walkovers uses no table, and ends as it begins" {
+  tab = open_five()
+  tab.click("Rehearse")
+  click_all(tab, ["Di wins match 1", "Ana wins match 2", "Bo wins match 3", "Ana wins match 4"])
+  for number in 1..=4 { expect status(tab, number) == "No table used" }
+
+  expect tab.is_visible("Every match was decided without a table.")
+  expect tab.is_visible("The final ended at") and shown(tab, "#finish") == "6:30 PM"
 }

@@ -3,7 +3,7 @@ import random
 import test_tabs { css, open_tab, wait }
 import ./app
 import ./pages {
-  Field, key_in, open_five, open_midway, open_with, saved_journal, shown, status, times,
+  Field, enter, key_in, open_five, open_midway, open_with, saved_journal, shown, status, times,
 }
 import ./rules/samples { pm }
 
@@ -15,6 +15,14 @@ test "Undo takes back the whole of a closing time" {
   expect tab.value("Shop closes") == "21:35"
   tab.click("Undo")
   expect tab.value("Shop closes") == "22:00" and tab.is_disabled("Undo")
+}
+
+test "a click on Undo takes back a closing time that's still in its field, and nothing else" {
+  tab = open_tab("/")
+  enter(tab, "Tables", "2")
+  key_in(tab, "Shop closes", "9 3 5")
+  tab.click("Undo")
+  expect tab.value("Shop closes") == "22:00" and tab.value("Tables") == "2"
 }
 
 test "Escape drops a closing time" {
