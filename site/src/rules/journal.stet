@@ -97,6 +97,8 @@ pub fn Evening.closes(self) -> Minute {
   @hours.closes_for(@start())
 }
 
+// Makes a change by the rules that every save has to keep. One that's being recorded for the first
+// time goes through `apply_strictly`, which refuses more.
 pub fn Evening.apply(edit self, change: Change) {
   // Once the night has begun, a match's number changes only by a redraw or by going back to
   // planning.
@@ -133,23 +135,6 @@ pub fn Evening.apply(edit self, change: Change) {
     }
   }
 
-  if @phase == :planning and change is :start(_, _) | :decide(_, _, _) | :correct(..) {
-    fail Refusal.not_begun
-  }
-
-  // These set the clock, which could put it behind what has been played.
-  if change is :rehearse | :begin(_, _) and not is_untouched(@night.tree) {
-    fail Refusal.already_begun
-  }
-
-  if change is :skip_to(now)
-      | :begin(_, now)
-      | :start(_, now)
-      | :decide(_, _, now)
-      | :correct(_, _, _, now) {
-    if ClockMinute.of(now) is none { fail Refusal.no_such_time }
-  }
-
   match change {
     :add(player, against) => @night.add(player, against)
     :revise(id, player) => @night.revise(id, player)
@@ -160,31 +145,76 @@ pub fn Evening.apply(edit self, change: Change) {
     :set_tables(count) => @night.set_tables(count)
     :set_hours(chosen) => @hours = chosen
     :set_pace(pace) => @pace = pace
-    :rehearse => (@phase, @latest) = (:rehearsal, @hours.start)
-    :skip_to(_) => {}
-    :begin(midnight, now) => (@phase, @latest) = (:underway(midnight, now), now)
-    :back_to_planning => {
-      @night.clear_results()
-      @phase = :planning
-    }
-    :start(place, now) => @night.start(place, now, @pace.length_at(place))
+    :rehearse => @rehearse()
+    :skip_to(now) => @latest = max(@latest, checked_minute(now))
+    :begin(midnight, now) => @begin(midnight, now)
+    :back_to_planning => @go_back_to_planning()
+    :start(place, now) => @start_match(place, now)
     :reset(place) => @night.reset(place)
-    :decide(place, winner, now) => @night.decide(place, winner, now)
-    :correct(place, boundary, time, now) => {
-      minute = last_showing(time, now)
-      if minute < @start() - longest_head_start { fail Refusal.outside_night }
-      @night.correct(place, boundary, minute)
-
-      // A real night's clock may have run on since anything was recorded.
-      @latest = max(@latest, minute)
-    }
+    :decide(place, winner, now) => @decide_match(place, winner, now)
+    :correct(place, boundary, time, now) => @correct_time(place, boundary, time, now)
   }
-
-  if change is :skip_to(now) | :start(_, now) | :decide(_, _, now) { @latest = max(@latest, now) }
 
   // Until the night begins, nobody is called by number, so the numbers follow the shape.
   if @phase == :planning { @night.renumber() }
 }
+
+fn Evening.rehearse(edit self) {
+  @check_unplayed()
+  (@phase, @latest) = (:rehearsal, @hours.start)
+}
+
+fn Evening.begin(edit self, midnight: Moment, now: Minute) {
+  @check_unplayed()
+  began = checked_minute(now)
+  (@phase, @latest) = (:underway(midnight, began), began)
+}
+
+fn Evening.go_back_to_planning(edit self) {
+  @night.clear_results()
+  @phase = :planning
+}
+
+fn Evening.start_match(edit self, place: [Side], now: Minute) {
+  @check_begun()
+  minute = checked_minute(now)
+  @night.start(place, minute, @pace.length_at(place))
+  @latest = max(@latest, minute)
+}
+
+fn Evening.decide_match(edit self, place: [Side], winner: Side, now: Minute) {
+  @check_begun()
+  minute = checked_minute(now)
+  @night.decide(place, winner, minute)
+  @latest = max(@latest, minute)
+}
+
+fn Evening.correct_time(
+  edit self,
+  place: [Side],
+  boundary: Boundary,
+  time: MinuteOfDay,
+  now: Minute,
+) {
+  @check_begun()
+  minute = last_showing(time, checked_minute(now))
+  if minute < @start() - longest_head_start { fail Refusal.outside_night }
+  @night.correct(place, boundary, minute)
+
+  // A real night's clock may have run on since anything was recorded.
+  @latest = max(@latest, minute)
+}
+
+// Beginning a night sets its clock, which could put that behind what has been played.
+fn Evening.check_unplayed(self) {
+  if not is_untouched(@night.tree) { fail Refusal.already_begun }
+}
+
+fn Evening.check_begun(self) {
+  if @phase == :planning { fail Refusal.not_begun }
+}
+
+fn checked_minute(now: Minute) -> ClockMinute { ClockMinute.of(now) else fail Refusal.no_such_time }
 
 // The change leaves each match its number, and one that it makes has the next that's unused.
 spec fn keeps_numbers(before: Night, after: Night, change: Change) -> Bool {
@@ -208,9 +238,9 @@ pub fn Journal.replay(self) -> Evening {
   evening
 }
 
-// These refusals aren't in `apply`, since the page once let such changes through, and those nights
-// must still load.
-fn Evening.apply_new(edit self, change: Change) {
+// The way in for a new change. These refusals aren't in `apply`, since the page once let such
+// changes through, and those nights must still load.
+fn Evening.apply_strictly(edit self, change: Change) {
   // Two players never come to share a name.
   claim if succeeds {
     every one: PlayerId {
@@ -245,7 +275,7 @@ pub fn Journal.record(edit self, changes: [Change]) {
   claim identical(@changes, if fails { old @changes } else { old @changes + changes })
 
   var evening = @replay()
-  for change in changes { evening.apply_new(change) }
+  for change in changes { evening.apply_strictly(change) }
 
   @changes.extend(changes)
 }
