@@ -2,7 +2,6 @@
 import ./bracket { Place, PlayerId }
 import ./night { Night }
 import ./odds { junction }
-import ./players { name_key }
 import ./reshaping { is_yet_to_play }
 
 // `place` is that of the match where they could meet.
@@ -21,7 +20,7 @@ fn entrants(night: Night) -> List<Entrant> {
   still_in = odds.chances(night, night.tree)
   everyone = night.tree.seats().map((id, seat) => {
     player = night.player(id)
-    Entrant { id, seat, household: name_key(player.household), rating: player.rating }
+    Entrant { id, seat, household: player.household_key(), rating: player.rating }
   })
 
   everyone.filter(entrant => still_in.has(entrant.id))

@@ -253,9 +253,11 @@ fn Evening.apply_strictly(edit self, change: Change) {
   match change {
     :add(player, _) => {
       if @night.tree is not :match(_, _, :waiting, _) { fail Refusal.too_late }
-      if @night.is_name_taken(player.name, none) { fail Refusal.name_taken }
+      if @night.is_name_taken(player.name, none, :for_new_entries) { fail Refusal.name_taken }
     }
-    :revise(id, player) => if @night.is_name_taken(player.name, id) { fail Refusal.name_taken }
+    :revise(id, player) => if @night.is_name_taken(player.name, id, :for_new_entries) {
+      fail Refusal.name_taken
+    }
     else => {}
   }
 
@@ -266,7 +268,7 @@ spec fn are_namesakes(night: Night, one: PlayerId, other: PlayerId) -> Bool {
   one != other
     and night.players.get(one) is some(first)
     and night.players.get(other) is some(second)
-    and is_same_name(first.name, second.name)
+    and is_same_name(first.name, second.name, :for_new_entries)
 }
 
 // Records all of the changes, or fails and records none of them.

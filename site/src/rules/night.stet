@@ -4,7 +4,7 @@ import ./bracket {
   Side, is_corrected, is_in_order, is_next_match_waiting, is_over_by, is_same_but_for, tally,
 }
 import ./numbering { number_afresh, without_numbers }
-import ./players { Player, is_same_name, is_same_spelling }
+import ./players { NameRule, Player, is_same_name }
 import ./reshaping { is_movable, keeps_numbers_around }
 
 pub const max_players = 64
@@ -71,18 +71,24 @@ pub fn Night.player(self, id: PlayerId) -> read Player {
   @players.get(id) else panic("everyone in the tree is a player")
 }
 
-// Whether someone else has the name that a player wants. A newcomer has no id. Anyone may keep the
-// name that they have, since two players in an old save can share one.
-pub fn Night.is_name_taken(self, name: Str, claimant: PlayerId?) -> Bool {
-  if claimant is some(id) and @players.get(id)?.name == name { return false }
-  @players.any((id, player) => id != claimant and is_same_name(player.name, name))
+// Whether someone else has the name that a player wants. A newcomer has no id.
+//
+// `add` and `revise` replay saves too, so they ask only by the rule for old saves. A new change has
+// already been asked about by the other, in `Evening.apply_strictly`.
+pub fn Night.is_name_taken(self, name: Str, claimant: PlayerId?, rule: NameRule) -> Bool {
+  // Two players from an old save can share a name by the newer rule, and either may keep it.
+  if rule == :for_new_entries and claimant is some(id) and @players.get(id)?.name == name {
+    return false
+  }
+
+  @players.any((id, player) => id != claimant and is_same_name(player.name, name, rule))
 }
 
 // The newcomer plays whoever comes out of the section at `against`.
 pub fn Night.add(edit self, take player: Player, against: [Side]) {
   claim succeeds
     == old (@players.size < max_players
-      and not @is_spelling_taken(player.name, @next_id)
+      and not @has_namesake(player.name, @next_id, :for_old_saves)
       and @tree.at(against) is not none
       and is_next_match_waiting(@tree, against))
   claim if fails { identical(self, old self) }
@@ -103,10 +109,7 @@ pub fn Night.add(edit self, take player: Player, against: [Side]) {
 
   proof bracket.next_match_decides_if_open(@tree, against)
   if @players.size >= max_players { fail Refusal.too_many }
-  if @players.any((_, other) => is_same_spelling(other.name, player.name)) {
-    fail Refusal.name_taken
-  }
-
+  if @is_name_taken(player.name, none, :for_old_saves) { fail Refusal.name_taken }
   if not @tree.is_open(against) { fail Refusal.locked }
   reshaping.graft(edit @tree, against, :seat(@next_id), @next_number)
   @players[@next_id] = player
@@ -115,17 +118,12 @@ pub fn Night.add(edit self, take player: Player, against: [Side]) {
 }
 
 pub fn Night.revise(edit self, id: PlayerId, take player: Player) {
-  claim succeeds == old (@players.has(id) and not @is_spelling_taken(player.name, id))
+  claim succeeds == old (@players.has(id) and not @has_namesake(player.name, id, :for_old_saves))
   claim if fails { identical(self, old self) } else { @players.get(id) == old player }
   claim @has_same_players_but(id, old self) and @tree == old @tree and @tables == old @tables
 
   if not @players.has(id) { fail Refusal.no_such_player }
-  if @players.any(
-    (other_id, other) => other_id != id and is_same_spelling(other.name, player.name)
-  ) {
-    fail Refusal.name_taken
-  }
-
+  if @is_name_taken(player.name, id, :for_old_saves) { fail Refusal.name_taken }
   @players[id] = player
 }
 
@@ -388,8 +386,9 @@ pub fn Night.clear_results(edit self) {
   @tree = reshaping.without_play(@tree)
 }
 
-spec fn Night.is_spelling_taken(self, name: Str, claimant: PlayerId) -> Bool {
-  any id, player in @players { id != claimant and is_same_spelling(player.name, name) }
+// This is kept apart from `is_name_taken`, so that a slip there can't also weaken the claims.
+spec fn Night.has_namesake(self, name: Str, claimant: PlayerId, rule: NameRule) -> Bool {
+  any id, player in @players { id != claimant and is_same_name(player.name, name, rule) }
 }
 
 spec fn Night.has_same_players_but(self, id: PlayerId, before: Night) -> Bool {

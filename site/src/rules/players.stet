@@ -10,14 +10,22 @@ pub const usual_rating = 1500
 pub data Player { name: Name, rating: Rating = usual_rating, household: Text = "" }
 pub Player is Json
 
-// What a name or a household is compared by. Case doesn't count, and any run of spaces, of any
-// kind, counts as one.
-pub fn name_key(name: Str) -> Text { unicode.words(unicode.name_key(name)).join(" ") }
+// The two ways to tell whether names are the same. Case counts in neither.
+pub type NameRule =
+  // For a list, Add player and Edit. Any run of spaces, of any kind, counts as one.
+  | for_new_entries
+  // The looser one, which is all that a saved night is held to. The spaces inside a name count,
+  // since the page once took "Ana Lee" with two spaces for someone else.
+  | for_old_saves
 
-pub fn is_same_name(one: Str, other: Str) -> Bool { name_key(one) == name_key(other) }
-
-// Here the spaces inside a name count too. A saved night is held to no more than this, since it may
-// be from when the page took "Ana Lee" with two spaces for someone else.
-pub fn is_same_spelling(one: Str, other: Str) -> Bool {
-  unicode.name_key(one) == unicode.name_key(other)
+pub fn is_same_name(one: Str, other: Str, rule: NameRule) -> Bool {
+  match rule {
+    :for_new_entries => without_case_or_spacing(one) == without_case_or_spacing(other)
+    :for_old_saves => unicode.name_key(one) == unicode.name_key(other)
+  }
 }
+
+// What households are compared by. No save is refused for them, so they need only the one rule.
+pub fn Player.household_key(self) -> Text { without_case_or_spacing(@household) }
+
+fn without_case_or_spacing(text: Str) -> Text { unicode.words(unicode.name_key(text)).join(" ") }

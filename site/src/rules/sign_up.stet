@@ -46,7 +46,7 @@ pub fn read_roster(text: Str) -> List<Player> {
       fail Mistake { reason: "Line {index + 1} {mistake.reason}." }
     }
 
-    if roster.any(other => is_same_name(other.name, player.name)) {
+    if roster.any(other => is_same_name(other.name, player.name, :for_new_entries)) {
       fail Mistake { reason: "Line {index + 1} repeats the name {player.name}." }
     }
 

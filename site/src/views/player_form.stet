@@ -29,7 +29,7 @@ view Form(id: PlayerId?, known: Player?) {
   // By now the id may even be someone else's, in a new night.
   live is_outdated = known != @as_opened
   live title = if id is none { "Add a player" } else { "Edit player" }
-  live is_taken = desk.night.is_name_taken(@name.trim(), id)
+  live is_taken = desk.night.is_name_taken(@name.trim(), id, :for_new_entries)
   live households = Set.of(desk.night.players.map((_, it) => copy it.household))
 
   fn save() {
