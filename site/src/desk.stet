@@ -24,6 +24,7 @@ var moment = Clock.now()
 
 pub live evening = replay(@saved.value)
 pub live night = @evening.night
+pub live has_champion = @night.has_champion()
 pub live board = Layout(@night.tree)
 pub live prospects = odds.prospects(@night)
 pub live now = @evening.now(@moment)

@@ -22,6 +22,12 @@ pub fn rested_at(section: Bracket, now: Minute, rest: BreakLength) -> Minute {
   }
 }
 
+// The soonest that a match between these sections can start, if both of its players are known now.
+pub fn ready_at(top: Bracket, bottom: Bracket, now: Minute, rest: BreakLength) -> Minute? {
+  if not (top.is_settled_by(now) and bottom.is_settled_by(now)) { return none }
+  max(rested_at(top, now, rest), rested_at(bottom, now, rest))
+}
+
 // Whoever came out of the section has had their break by this minute, if they've earned one.
 pub spec fn has_rested(section: Bracket, minute: Minute, rest: Int) -> Bool {
   :match(top, bottom, progress, _) = section else return true

@@ -4,7 +4,7 @@ import ./bracket {
   Bracket, MatchLength, Minute, Place, Progress, Side, is_in_order, is_next_match_waiting,
   is_same_but_for, tally,
 }
-import ./breaks { feeders, have_rested, keeps_breaks, keeps_feeders, rested_at, step_keeps_feeders }
+import ./breaks { feeders, have_rested, keeps_breaks, keeps_feeders, ready_at, rested_at, step_keeps_feeders }
 import ./night { Night, are_feeders_over }
 import ./pacing { BreakLength, Pace }
 
@@ -166,9 +166,7 @@ pub fn next_up(section: Bracket, now: Minute, rest: BreakLength) -> Turn? {
   }
 
   :match(top, bottom, :waiting, _) = section else return none
-  if top.is_settled_by(now) and bottom.is_settled_by(now) {
-    return Turn { place: [], from: max(rested_at(top, now, rest), rested_at(bottom, now, rest)) }
-  }
+  if ready_at(top, bottom, now, rest) is some(from) { return Turn { place: [], from } }
 
   match (next_up(top, now, rest), next_up(bottom, now, rest)) {
     (some(upper), some(lower)) if lower.goes_before(upper) => lower.within(:bottom)

@@ -79,7 +79,7 @@ pub fn Evening.start(self) -> ClockMinute {
 
 // Whether it's a real night that has a match started or decided, and no champion yet.
 pub fn Evening.is_in_play(self) -> Bool {
-  @phase is :underway(_, _) and not is_untouched(@night.tree) and @night.tree.winner() is none
+  @phase is :underway(_, _) and not is_untouched(@night.tree) and not @night.has_champion()
 }
 
 // When the shop closes, on the night's clock.
@@ -252,7 +252,7 @@ fn Evening.apply_strictly(edit self, change: Change) {
 
   match change {
     :add(player, _) => {
-      if @night.tree is not :match(_, _, :waiting, _) { fail Refusal.too_late }
+      if @night.has_final_started() { fail Refusal.too_late }
       if @night.is_name_taken(player.name, none, :for_new_entries) { fail Refusal.name_taken }
     }
     :revise(id, player) => if @night.is_name_taken(player.name, id, :for_new_entries) {

@@ -71,6 +71,17 @@ pub fn Night.player(self, id: PlayerId) -> read Player {
   @players.get(id) else panic("everyone in the tree is a player")
 }
 
+// How far the match at a place has got, if there's one there.
+pub fn Night.progress(self, place: [Side]) -> Progress? {
+  some(:match(_, _, progress, _)) = @tree.at(place) else return none
+  progress
+}
+
+// A walkover counts as a start.
+pub fn Night.has_final_started(self) -> Bool { @progress([]) != :waiting }
+
+pub fn Night.has_champion(self) -> Bool { @tree.winner() is not none }
+
 // Whether someone else has the name that a player wants. A newcomer has no id.
 //
 // `add` and `revise` replay saves too, so they ask only by the rule for old saves. A new change has

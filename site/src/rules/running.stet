@@ -28,8 +28,7 @@ pub fn play_on(evening: Evening, seed: Int) -> List<Change> {
   if not starts.is_empty() { return starts }
 
   planned = usual_schedule(night, now, evening.pace)
-  playing =
-    night.tree.places().filter(place => night.tree.at(place) is some(:match(_, _, :playing(..), _)))
+  playing = night.tree.places().filter(place => night.progress(place) is some(:playing(..)))
   due = playing.filter_map(place => booking(planned, place)?.to).min()
 
   // As in the plan, a match that ends just as a break does gives up its table first.
@@ -55,7 +54,7 @@ pub fn play_on(evening: Evening, seed: Int) -> List<Change> {
 
 fn next_start(night: Night, planned: Bracket) -> Minute? {
   night.tree.places()
-    .filter(place => night.tree.at(place) is some(:match(_, _, :waiting, _)))
+    .filter(place => night.progress(place) == :waiting)
     .filter_map(place => booking(planned, place)?.from)
     .min()
 }

@@ -38,7 +38,7 @@ pub view Board() {
 
 // The trophy hangs below the final, which in a small bracket is past the last player.
 fn room_for_trophy() -> F64 {
-  if desk.night.tree.winner() is none { return 0.0 }
+  if not desk.has_champion { return 0.0 }
   max(desk.board.node([]).y + 160.0 - desk.board.height, 0.0)
 }
 

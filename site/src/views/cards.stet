@@ -4,11 +4,11 @@ import ../desk
 import ../friends
 import ../hand
 import ../layout { Node }
-import ../rules/bracket { Minute, Progress, Side }
-import ../rules/breaks { rested_at }
+import ../rules/bracket { Progress, Side }
 import ../rules/odds { Prospect }
 import ../rules/reshaping { can_lift }
 import ../rules/schedule
+import ../rules/stages
 import ../words
 import ./pointer
 
@@ -64,22 +64,6 @@ pub view SeatCard(node: Node, prospect: Prospect) {
   </Card>
 }
 
-// Both players are known, and the winner's next match hasn't started.
-fn can_decide(node: Node) -> Bool {
-  desk.evening.phase != :planning
-    and desk.night.tree.is_open(node.place)
-    and Side.all.all(side => desk.night.tree.at(node.side(side))?.winner() is not none)
-}
-
-// When the later break ends, if the match has both of its players and is waiting for either.
-fn break_end(node: Node) -> Minute? {
-  some(:match(top, bottom, :waiting, _)) = desk.night.tree.at(node.place) else return none
-  if top.winner() is none or bottom.winner() is none { return none }
-  rest = desk.evening.pace.rest
-  end = max(rested_at(top, desk.now, rest), rested_at(bottom, desk.now, rest))
-  if end > desk.now { end } else { none }
-}
-
 fn when(node: Node, progress: Progress) -> Text {
   booked = schedule.booking(desk.schedule, node.place) else return "No table used"
   match progress {
@@ -90,15 +74,14 @@ fn when(node: Node, progress: Progress) -> Text {
 }
 
 pub view MatchCard(node: Node) {
-  some(:match(_, _, progress, _)) = desk.night.tree.at(node.place) else return
-  can_start =
-    progress == :waiting and can_decide(node) and desk.night.free_table(desk.now) is not none
+  progress = desk.night.progress(node.place) else return
+  can_start = stages.can_start(desk.evening, node.place, desk.now)
 
   <Card node={node} class="match {progress.name}" data-match="{node.number}">
     <header>
       <Grip node={node}>
         <b class="match-number">"{node.number}"</b>
-        if break_end(node) is some(end) {
+        if stages.break_end(desk.evening, node.place, desk.now) is some(end) {
           <small class="when resting">"Break until " <span>{words.clock(end)}</span></small>
         } else {
           <small class="when">
@@ -119,7 +102,7 @@ pub view MatchCard(node: Node) {
     for side in Side.all {
       <MatchSide node={node} side={side} winner={progress.winner()}/>
     }
-    if node.place.is_empty() and progress.winner() is not none {
+    if node.place.is_empty() and desk.has_champion {
       <p class="champion" role="status">
         <Icon name={icons.trophy}/>"{desk.entrant_name([])} wins the night"
       </p>
@@ -129,7 +112,7 @@ pub view MatchCard(node: Node) {
 
 // While something is held, a click on a card is meant to put it down, and mustn't record play.
 view MatchSide(node: Node, side: Side, winner: Side?) {
-  if can_decide(node) and hand.held is none {
+  if stages.can_decide(desk.evening, node.place) and hand.held is none {
     <button
       class="plain entrant"
       aria-label="{desk.entrant_name(node.side(side))} wins match {node.number}"

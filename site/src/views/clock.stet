@@ -28,8 +28,6 @@ action back_to_planning() {
 }
 
 pub view NightControls() {
-  live is_over = desk.night.tree.winner() is not none
-
   match desk.evening.phase {
     :planning => {
       <button on.click={desk.make([:rehearse])}>"Rehearse"</button>
@@ -40,10 +38,10 @@ pub view NightControls() {
     :rehearsal => {
       <Face label="Rehearsal"/>
       <button class="ghost" on.click={desk.make([:back_to_planning])}>"End rehearsal"</button>
-      <button disabled={@is_over} on.click={desk.make([:skip_to(desk.now + 10)])}>"+10 min"</button>
+      <button disabled={desk.has_champion} on.click={desk.make([:skip_to(desk.now + 10)])}>"+10 min"</button>
       <button
         class="primary"
-        disabled={@is_over}
+        disabled={desk.has_champion}
         on.click={desk.make(running.play_on(desk.evening, Random.below(1_000_000)))}
       >
         <Icon name={icons.dices}/>"Play on"

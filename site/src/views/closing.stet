@@ -13,25 +13,24 @@ import ./finish_chart { FinishChart }
 pub view ClosingPanel() {
   live closes = desk.evening.closes()
   live finish = desk.outlook.likely_finish()
-  live is_over = desk.night.tree.winner() is not none
 
   <section class="panel" tabindex="-1">
     <h2>"Done before closing?"</h2>
     <div class="verdict" class.late={@finish > @closes}>
       <p>
         <small>
-          if @is_over { "The final ended at" } else { "Likely finish" }
+          if desk.has_champion { "The final ended at" } else { "Likely finish" }
         </small>
         <strong id="finish">{clock(@finish)}</strong>
       </p>
       <p>
         <small id="margin">{margin(@closes - @finish)}</small>
-        if not @is_over {
+        if not desk.has_champion {
           <b id="in-time">"{percent(desk.outlook.chance_by(@closes))} in time"</b>
         }
       </p>
     </div>
-    if not @is_over {
+    if not desk.has_champion {
       <FinishChart finishes={desk.outlook.finishes} closes={@closes}/>
       <p id="range" class="note">
         "Of {trials} simulated nights, 9 in 10 are over by {clock(desk.outlook.finish_by(90))}."
@@ -40,7 +39,7 @@ pub view ClosingPanel() {
     <Settings/>
 
     // It's below the settings, so that they don't move under the pointer as it comes and goes.
-    if not @is_over and not desk.outlook.is_in_time(@closes) { <FindTime/> }
+    if not desk.has_champion and not desk.outlook.is_in_time(@closes) { <FindTime/> }
   </section>
 }
 

@@ -27,7 +27,7 @@ pub view Masthead() {
 
 view RosterButtons() {
   var is_starting_over = false
-  live has_final_started = desk.night.tree is not :match(_, _, :waiting, _)
+  live has_final_started = desk.night.has_final_started()
 
   <button class="ghost" disabled={@has_final_started} on.click={add_player()}>
     <Icon name={icons.user_plus}/>"Add player"

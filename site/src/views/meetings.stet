@@ -41,11 +41,8 @@ fn describe(meeting: Meeting) -> Text {
   name = "{round_of(meeting.place)}, {desk.section_name(meeting.place)}"
   booked = schedule.booking(desk.schedule, meeting.place) else return "{name}, which is decided."
   start = words.clock(booked.from)
-  match desk.night.tree.at(meeting.place) {
-    some(:match(_, _, :waiting, _)) =>
-      "{name}, at about {start}. The chance that both get there is {words.percent(chance)}."
-    else => "{name}, which began at {start}."
-  }
+  if desk.night.progress(meeting.place) != :waiting { return "{name}, which began at {start}." }
+  "{name}, at about {start}. The chance that both get there is {words.percent(chance)}."
 }
 
 view PlayerSelect(label: Str, chosen: PlayerId?, on.pick: PlayerId?) {
@@ -93,7 +90,7 @@ view Advice(pair: Housemates) {
     } else {
       <span class="badge warning">{round_of(pair.place)}</span>
     }
-    if desk.night.tree.at(pair.place) is some(:match(_, _, :playing(..), _)) {
+    if desk.night.progress(pair.place) is some(:playing(..)) {
       <p class="note remedy">"Playing each other now."</p>
     } else if not pair.place.is_empty() {
       if households.suggest(desk.night, pair) is some(swap) {

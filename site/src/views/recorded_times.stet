@@ -9,8 +9,7 @@ pub view RecordedTimes(place: Place) {
 }
 
 view RecordedTime(label: Str, place: Place, boundary: Boundary) {
-  some(:match(_, _, progress, _)) = desk.night.tree.at(place) else return
-  minute = progress.time_of(boundary) else return
+  minute = desk.night.progress(place)?.time_of(boundary) else return
 
   <TimeField
     label={label}

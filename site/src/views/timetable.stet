@@ -2,9 +2,11 @@
 import ../desk
 import ../hand
 import ../layout { Node }
-import ../rules/bracket { Bracket, Minute, Side }
+import ../rules/bracket { Minute, Side }
+import ../rules/journal { Evening }
 import ../rules/pacing { Pace }
 import ../rules/schedule { Booking, booking, end_of }
+import ../rules/stages { has_kept_length }
 import ../words { clock, duration }
 
 // The stretch of time that's drawn.
@@ -37,14 +39,11 @@ fn lengths(pace: Pace) -> Text {
   }
 }
 
-fn caption(tree: Bracket, pace: Pace) -> Text {
+fn caption(evening: Evening) -> Text {
+  pace = evening.pace
   breaks = if pace.rest > 0 { ", with breaks of {duration(pace.rest)}" } else { "" }
   var said = "The plan if {lengths(pace)}{breaks}. "
-  has_kept_length = tree.places().any(place => {
-    tree.at(place) is some(:match(_, _, :playing(_, _, kept), _)) and kept != pace.length_at(place)
-  })
-
-  if has_kept_length {
+  if has_kept_length(evening) {
     said += "A match that's being played keeps the length that it started with. "
   }
 
@@ -64,7 +63,7 @@ pub view Timetable() {
 
   <section class="panel">
     <h2>"At the tables"</h2>
-    <p id="caption" class="note">{caption(desk.night.tree, desk.evening.pace)}</p>
+    <p id="caption" class="note">{caption(desk.evening)}</p>
     if @booked.is_empty() { <p>"Every match was decided without a table."</p> }
     <div class="scroller" hidden={@booked.is_empty()}>
       <div class="plan" style.min-width="{max(46, 2 * @booked.size / max(@tables_used, 1))}rem">
@@ -100,7 +99,7 @@ pub view Timetable() {
 }
 
 view Slot(node: Node, slot: Booking, axis: Axis, closes: Minute) {
-  some(:match(_, _, progress, _)) = desk.night.tree.at(node.place) else return
+  progress = desk.night.progress(node.place) else return
   who = Side.all.map(side => desk.entrant_name(node.side(side))).join(" v ")
   label = "Match {node.number}, {who}, {clock(slot.from)} to {clock(slot.to)}"
 

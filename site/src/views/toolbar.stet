@@ -6,6 +6,7 @@ import ../hand
 import ../rules/bracket { Place }
 import ../rules/reshaping { can_lift }
 import ../rules/running
+import ../rules/stages { can_reset }
 import ../rules/targets { bye_target }
 import ../words
 import ./player_form { edit_player }
@@ -61,10 +62,10 @@ view Planning() {
 
 view Running() {
   <p class="say">
-    if desk.night.tree.winner() is none {
-      "Start a match as its players sit down, and click the winner's name when it ends."
-    } else {
+    if desk.has_champion {
       "Every match is decided."
+    } else {
+      "Start a match as its players sit down, and click the winner's name when it ends."
     }
   </p>
   <StartButton/>
@@ -111,16 +112,14 @@ view Selected(place: Place) {
   if can_lift(desk.night.tree, place) {
     <button class="small" on.click={begin_move(place)}><Icon name={icons.move}/>"Move"</button>
   }
-  if desk.night.tree.is_open(place)
-      and desk.night.tree.at(place) is some(:match(_, _, progress, _))
-      and progress != :waiting {
+  if can_reset(desk.evening, place) {
     <button class="small" on.click={desk.make([:reset(place)])}>
       <Icon name={icons.rotate_ccw}/>"Reset match"
     </button>
   }
 
   // Correcting this match's end can finish its winner's break.
-  if desk.night.tree.at(place) is some(:match(_, _, :played(..), _)) { <StartButton/> }
+  if desk.night.progress(place) is some(:played(..)) { <StartButton/> }
   if bye_target(desk.night.tree, place) is some(target) {
     <button class="small" on.click={hand.put_down(target)}>
       <Icon name={icons.chevrons_right}/>"Give a bye"
