@@ -21,9 +21,9 @@ test "a player dropped on another swaps with them" {
   tab = open_five()
   pick_up(tab, "Ed")
   tab.point_at("Swap with Ana", 20, 20)
-  expect shown(tab, ".held b") == "Swap with Ana"
+  expect shown(tab, ".drag-note b") == "Swap with Ana"
   tab.pointer_up()
-  expect seated(tab) == "Ed Di Ana Bo Cy" and tab.count(css(".held, .selected")) == 0
+  expect seated(tab) == "Ed Di Ana Bo Cy" and tab.count(css(".drag-note, .selected")) == 0
 }
 
 test "a match dropped on a plus takes both of its players there" {
@@ -41,7 +41,7 @@ test "a drag that's canceled, or dropped on nothing, changes nothing" {
   tab.point_at("Swap with Ana", 20, 20)
   if each(true, false) { tab.press("escape") } else { tab.point_at(css("h1"), 5, 5) }
   tab.pointer_up()
-  expect tab.is_disabled("Undo") and tab.count(css(".held, .landing")) == 0
+  expect tab.is_disabled("Undo") and tab.count(css(".drag-note, .landing")) == 0
 }
 
 test "a drag is dropped if another tab changes the tree" {
@@ -78,9 +78,9 @@ test "a drag's note stays above the bottom of the window" {
   tab = open_sized(width, height)
   pick_up(tab, "Jun")
   tab.point_at("Swap with {rival}", 90, 20)
-  expect_whole_note(tab, ".held", width, height)
+  expect_whole_note(tab, ".drag-note", width, height)
   if rival == "Noor" {
-    expect shown(tab, ".held :is(b, li)")
+    expect shown(tab, ".drag-note :is(b, li)")
       == "Swap with Noor | Mina 36% → 38% | Dmitri 25% → 24% | Walt <1% → 1% | Same finish"
   }
 }
@@ -90,8 +90,8 @@ test "a finger's note stays inside the right edge of a phone" {
   tab.finger_down("Select Jun", 20, 20)
   wait(1s)
   tab.finger_move("Play the winner of Match 2", 10, 38)
-  expect shown(tab, ".held b") == "Play the winner of Match 2"
-  expect_whole_note(tab, ".held", 390, 800)
+  expect shown(tab, ".drag-note b") == "Play the winner of Match 2"
+  expect_whole_note(tab, ".drag-note", 390, 800)
 }
 
 test "a drag that's held at the window's bottom scrolls the page, to cards that were out of sight" {
@@ -104,7 +104,7 @@ test "a drag that's held at the window's bottom scrolls the page, to cards that 
   tab.point_at("Select P0", 40, 895.0 - tab.bounding_box("Select P0").y)
   wait(1s)
   expect tab.bounding_box("Select P0").y < 0.0
-  note = shown(tab, ".held b")
+  note = shown(tab, ".drag-note b")
   expect names.find_where(name => note == "Swap with {name}") is some(index)
     and cards[index].y > 900.0
 }
@@ -132,14 +132,14 @@ test "in any window, a drag's whole note stays in it, over each target in sight 
     box = tab.bounding_box(landing)
     if not (0.0 < box.x + 15.0 < F64(width) and 0.0 < box.y + 20.0 < F64(height)) { continue }
     drag_over(tab, landing, 15, 20, is_finger)
-    expect_whole_note(tab, ".held", width, height)
+    expect_whole_note(tab, ".drag-note", width, height)
   }
 
   for x in [1, width / 2, width - 1] {
     for y in [1, height / 2, height - 1] {
       strip = tab.bounding_box(css(".toolbar"))
       drag_over(tab, css(".toolbar"), F64(x) - strip.x, F64(y) - strip.y, is_finger)
-      expect_whole_note(tab, ".held", width, height)
+      expect_whole_note(tab, ".drag-note", width, height)
     }
   }
 }

@@ -182,7 +182,7 @@ test "at any width, a finger that lifts a card and doesn't move makes no move" {
     top = board_top(tab)
     tab.finger_down("Select {name}", 20, 37)
     wait(1s)
-    expect tab.count(css(".held")) == 1 and board_top(tab).is_near(top, 0.1)
+    expect tab.count(css(".drag-note")) == 1 and board_top(tab).is_near(top, 0.1)
     tab.finger_up()
     expect saved_journal(tab) == journal
     wait(1s)

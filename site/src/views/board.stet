@@ -32,7 +32,7 @@ pub view Board() {
       }
       <Landings/>
     </div>
-    <pointer.Ghost/>
+    <pointer.DragNote/>
   </div>
 }
 

@@ -1,4 +1,4 @@
-:global(.held) {
+:global(.drag-note) {
   min-width: 0;
   padding: 0.5rem 0.75rem; border: 0; border-radius: 8px; pointer-events: none; overflow-wrap: anywhere;
   background: var(--gold); color: var(--ink); box-shadow: 0 10px 24px #0008; font-size: 13px;

@@ -9,10 +9,9 @@ import ../rules/bracket { Place }
 import ../rules/reshaping { can_lift }
 import ../rules/targets { Target }
 import ./preview { Preview }
-import ./toolbar
 
 live drag = dragging.drag<Place>(
-  on.lift: toolbar.lift(value),
+  on.lift: hand.lift(value),
   on.follow: aim(),
   on.drop: drop(),
   on.cancel: hand.let_go(),
@@ -31,7 +30,7 @@ fn is_over(selector: Str) -> Bool {
 
 // A part of the board that has been scrolled out of sight takes no drops.
 fn target_under_pointer() -> Target? {
-  if not is_over("#felt") or is_over(".bracket .toolbar") { return none }
+  if not is_over("#felt") or is_over(hand.strip_selector) { return none }
   box = try page.rect("#board")
   x = (@drag.pointer.x - box.x) * desk.board.width / box.width
   desk.board.target_at(x, @drag.pointer.y - box.y)
@@ -67,9 +66,9 @@ task scroll_at_edges {
   }
 }
 
-// The card that follows the pointer.
-pub view Ghost() {
-  if @is_dragging and hand.held is some(place) { <Note place={place}/> }
+// The note that follows the pointer, and says what a drop there would do.
+pub view DragNote() {
+  if @is_dragging and hand.held is some(place) { <DragNotePanel place={place}/> }
 }
 
 const beside_mouse = Placement { gap: 14, align_offset: 18 }
@@ -80,7 +79,8 @@ fn visible_size() -> (F64, F64) {
   (F64(document.document_element.client_width), F64(document.document_element.client_height))
 }
 
-view Note(place: Place) {
+// It's a view of its own so that each drag measures the window afresh.
+view DragNotePanel(place: Place) {
   var is_touch_screen = Window.matches_media("(pointer: coarse)")
   var room = visible_size()
 
@@ -89,8 +89,8 @@ view Note(place: Place) {
   live y = @drag.pointer.y.clamp(0.0, @room.1)
 
   <floating.Panel
-    id="held"
-    popup_class="held"
+    id="drag-note"
+    popup_class="drag-note"
     anchor={:point(@x, @y)}
     placement={if @is_touch_screen { above_finger } else { beside_mouse }}
   >

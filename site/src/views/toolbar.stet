@@ -1,6 +1,5 @@
 // The strip above the bracket, which says what can be done with whatever is selected.
 import icons { Icon }
-import page
 import ../desk
 import ../hand
 import ../rules/bracket { Place }
@@ -14,23 +13,12 @@ import ./pointer
 import ./preview { Preview }
 import ./recorded_times { RecordedTimes }
 
-var height_at_lift: F64? = none
-
-// The strip keeps its height while something is held, or the bracket would shift under the pointer
-// as the words in it changed.
-pub fn lift(place: Place) {
-  @height_at_lift = page.rect(".bracket .toolbar")?.height
-  hand.lift(place)
-}
-
 pub view Toolbar() {
-  live height = if hand.held is none { none } else { @height_at_lift }
-
   <div
     class="toolbar"
     class.moving={hand.held is not none}
     tabindex="-1"
-    style.height={if @height is some(pixels) { "{pixels}px" } else { none }}
+    style.height={if hand.strip_height is some(pixels) { "{pixels}px" } else { none }}
   >
     if hand.held is some(place) {
       <Moving place={place}/>
@@ -102,7 +90,7 @@ fn standing(place: Place) -> Text {
 }
 
 fn begin_move(place: Place) {
-  lift(place)
+  hand.lift(place)
   Window.focus("board")
 }
 
