@@ -138,3 +138,11 @@ test "a digit that leaves a time as it was is still typing" {
   key_in(tab, "Planned start", "6 ctrl+z")
   expect tab.value("Tables") == "2" and tab.value("Planned start") == "18:30"
 }
+
+test "a number that only its type refuses is dropped after Enter too" {
+  tab = open_five()
+  enter(tab, "Match minutes", "50")
+  enter(tab, "Match minutes", "601")
+  tab.press("ctrl+z")
+  expect tab.value("Match minutes") == "50" and saved_journal(tab).changes.size == 1
+}

@@ -4,7 +4,9 @@ import ./bracket {
   Bracket, MatchLength, Minute, Place, Progress, Side, is_in_order, is_next_match_waiting,
   is_same_but_for, tally,
 }
-import ./breaks { feeders, have_rested, keeps_breaks, keeps_feeders, ready_at, rested_at, step_keeps_feeders }
+import ./breaks {
+  feeders, have_rested, keeps_breaks, keeps_feeders, ready_at, rested_at, step_keeps_feeders,
+}
 import ./night { Night, are_feeders_over }
 import ./pacing { BreakLength, Pace }
 

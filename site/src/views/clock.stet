@@ -38,7 +38,9 @@ pub view NightControls() {
     :rehearsal => {
       <Face label="Rehearsal"/>
       <button class="ghost" on.click={desk.make([:back_to_planning])}>"End rehearsal"</button>
-      <button disabled={desk.has_champion} on.click={desk.make([:skip_to(desk.now + 10)])}>"+10 min"</button>
+      <button disabled={desk.has_champion} on.click={desk.make([:skip_to(desk.now + 10)])}>
+        "+10 min"
+      </button>
       <button
         class="primary"
         disabled={desk.has_champion}

@@ -76,31 +76,28 @@ view Settings() {
       minute={times.closing}
       on.change={desk.make([:set_hours(Hours { ..times, closing: value })])}
     />
-    <NumberField label="Tables" number={desk.night.tables}>
-      <input
-        type="number"
-        min="1"
-        max="32"
-        value={desk.night.tables}
-        on.change={desk.make([:set_tables(value)])}
-      />
-    </NumberField>
-    <NumberField label="Match minutes" number={pace.usual}>
-      <input
-        type="number"
-        min="1"
-        value={pace.usual}
-        on.change={desk.make([:set_pace(Pace { ..pace, usual: value })])}
-      />
-    </NumberField>
-    <NumberField label="Give or take" number={pace.spread}>
-      <input
-        type="number"
-        min="0"
-        value={pace.spread}
-        on.change={desk.make([:set_pace(Pace { ..pace, spread: value })])}
-      />
-    </NumberField>
+    <NumberField
+      label="Tables"
+      min="1"
+      max="32"
+      value={desk.night.tables}
+      on.change={desk.make([:set_tables(value)])}
+    />
+
+    // These two have no `max`, and their types alone refuse more than 600. Giving them one would
+    // change what the page says of such an entry.
+    <NumberField
+      label="Match minutes"
+      min="1"
+      value={pace.usual}
+      on.change={desk.make([:set_pace(Pace { ..pace, usual: value })])}
+    />
+    <NumberField
+      label="Give or take"
+      min="0"
+      value={pace.spread}
+      on.change={desk.make([:set_pace(Pace { ..pace, spread: value })])}
+    />
     <RoundLength
       label="Semifinal minutes"
       length={pace.semifinal}
@@ -111,9 +108,13 @@ view Settings() {
       length={pace.final}
       on.change={desk.make([:set_pace(Pace { ..pace, final: value })])}
     />
-    <NumberField label="Break minutes" number={pace.rest}>
-      <input type="number" min="0" max="30" value={some(pace.rest)} on.change={set_break(value)}/>
-    </NumberField>
+    <NumberField
+      label="Break minutes"
+      min="0"
+      max="30"
+      value={some(pace.rest)}
+      on.change={set_break(value)}
+    />
   </div>
   if desk.evening.closes().floor_div(day) > desk.evening.start().floor_div(day) {
     <p class="note">"That closing time is on the next day."</p>
@@ -122,14 +123,12 @@ view Settings() {
 
 // While it's blank, the round follows Match minutes.
 view RoundLength(label: Str, length: MatchLength?, on.change: MatchLength?) {
-  <NumberField label={label} number={length}>
-    <input
-      type="number"
-      min="1"
-      max="600"
-      placeholder="Same"
-      value={length}
-      on.change={on.change(value)}
-    />
-  </NumberField>
+  <NumberField
+    label={label}
+    min="1"
+    max="600"
+    placeholder="Same"
+    value={length}
+    on.change={on.change(value)}
+  />
 }

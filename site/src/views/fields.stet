@@ -1,4 +1,9 @@
-// Fields whose entries count when they're finished, and not at each key.
+// Fields whose entries count when they're finished, and not at each key. Until then Ctrl+Z only
+// drops the typing, so each kind has an `is_uncounted` and a `drop_typing`.
+//
+// Those differ because the browser's inputs do. A number input holds back its change until Enter or
+// until it's left, so the typing is in the input alone, and has to be looked for there. A time
+// input reports a change at each key, so TimeField holds the typing back itself, in a var.
 import browser
 import time { TimeOfDay }
 import widgets/toasts
@@ -15,28 +20,31 @@ fn catch_undo(event: KeyEvent) -> Bool {
   shortcut == :undo
 }
 
-// The caller draws the input, since its value's type decides what it accepts. `number` is that
-// value.
-pub view NumberField(label: Str, number: Int?, children: view()) {
-  live counted: Text = number.map(it => "{it}") else ""
+// The caller gives the input's attributes. The type of its `value` decides what's accepted, while
+// `min` and `max` stop the field's arrows, and let the browser say what's wrong with an entry.
+pub view NumberField(label: Str, ...input) {
   var is_typing = false
-
-  // Typing is dropped by drawing the field afresh. One that only had its text put back would still
-  // report a change, or miss the next.
   var drops = 0
+
+  // What's still in the field after Enter is dropped too, if it's a bad entry or one such as 012.
+  fn is_uncounted(input: HTMLInputElement) -> Bool {
+    written_plainly: Text = input.value.to_int().map(it => "{it}") else ""
+    @is_typing or not input.validity.valid or input.value != written_plainly
+  }
+
+  // The field is drawn afresh. One that only had its text put back would still report a change, or
+  // miss the next.
+  fn drop_typing(input: HTMLInputElement) {
+    // Any bad entry but a blank would be complained of as its field went, so it leaves with a good
+    // one. A field that's removed reports no change.
+    if input.validity.bad_input or input.value != "" { input.value = input.min }
+    (@drops, @is_typing) = (@drops + 1, false)
+  }
 
   fn hear(event: KeyEvent) {
     input = browser.event_of(event.handle)?.target?.as<HTMLInputElement>() else return
     if event.key == "Enter" { @is_typing = false }
-
-    // A bad entry stays in the field after Enter, and still hasn't counted.
-    is_unreadable = input.validity.bad_input
-    is_uncounted = @is_typing or is_unreadable or input.value != @counted
-    if not (is_uncounted and catch_undo(event)) { return }
-
-    // Any bad entry but a blank would be complained of as its field went.
-    if is_unreadable or input.value != "" { input.value = @counted }
-    (@drops, @is_typing) = (@drops + 1, false)
+    if is_uncounted(input) and catch_undo(event) { drop_typing(input) }
   }
 
   // The browser's own undo can still get here, from its menu or from the keys in a dialog.
@@ -55,13 +63,12 @@ pub view NumberField(label: Str, number: Int?, children: view()) {
     on.focusout={@is_typing = false}
   >
     {label}
-    children()
+    <input type="number" .../>
   </label>
 }
 
-// A time field reports a change at each key, so 6:35 would be tried as 6:03 on the way. What's
-// typed therefore waits for Enter or for the focus to leave. A phone's picker presses no key, and
-// its time is taken at once.
+// What's typed waits for Enter or for the focus to leave, or else 6:35 would be tried as 6:03 on
+// the way. A phone's picker presses no key, and its time is taken at once.
 pub view TimeField(label: Str, minute: Minute, disabled: Bool = false, on.change: MinuteOfDay) {
   live counted = time_of_day(minute)
   var entered: TimeOfDay? = time_of_day(minute)
@@ -73,6 +80,9 @@ pub view TimeField(label: Str, minute: Minute, disabled: Bool = false, on.change
 
     drop_typing()
   }
+
+  // The 6 of 6:45 is typing, even though it leaves 6:30 as it was.
+  fn is_uncounted() -> Bool { @has_typed_digit or @entered != @counted }
 
   fn drop_typing() { (@entered, @has_typed_digit) = (@counted, false) }
 
@@ -87,12 +97,10 @@ pub view TimeField(label: Str, minute: Minute, disabled: Bool = false, on.change
   }
 
   fn hear(event: KeyEvent) {
-    // The 6 of 6:45 is typing, even though it leaves 6:30 as it was.
     if event.key.bytes is ['0'..='9'] { @has_typed_digit = true }
-    is_uncounted = @has_typed_digit or @entered != @counted
     if event.key == "Enter" {
       finish()
-    } else if event.key == "Escape" or (is_uncounted and catch_undo(event)) {
+    } else if event.key == "Escape" or (is_uncounted() and catch_undo(event)) {
       drop_typing()
     } else {
       @is_key_down = true
