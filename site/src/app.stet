@@ -8,8 +8,9 @@ import ./rules/journal { Evening }
 import ./views/board { Board }
 import ./views/chances { ChancesPanel }
 import ./views/closing { ClosingPanel }
+import ./views/households { HouseholdsPanel }
 import ./views/masthead { Masthead }
-import ./views/meetings { HouseholdsPanel, MeetingPanel }
+import ./views/meetings { MeetingPanel }
 import ./views/player_form { PlayerDialog }
 import ./views/timetable { Timetable }
 import ./views/toolbar { Toolbar }

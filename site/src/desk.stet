@@ -98,3 +98,8 @@ fn replay(checked: Journal) -> Evening {
 
 pub fn section_name(place: Place) -> Text { words.section_name(@night, @board, place) }
 pub fn entrant_name(place: Place) -> Text { words.entrant_name(@night, @board, place) }
+
+// The round of the match at a place.
+pub fn round_name(place: Place) -> Text {
+  words.round_name(@board.rounds - place.size, @board.rounds)
+}
