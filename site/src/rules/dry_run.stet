@@ -69,6 +69,7 @@ pub fn DryRun.fill_tables(edit self, pace: Pace, length: fn(MatchLength, Size) -
 
   while @night.free_table(@minute) is not none
       and next_up(@night.tree, @minute, pace.rest) is some(turn) {
+    invariant @night.tree == old @night.tree or tally(@night.tree, :in_play_anywhere) > 0
     decreases steps_left(@night.tree)
 
     if turn.from > @minute and @running.any(it => it.ends <= turn.from) { break }
@@ -98,16 +99,7 @@ fn DryRun.start(
   claim feeders(@night.tree, place) == feeders(old @night.tree, place)
 
   @night.start(place, @minute, meant) catch _ { panic("the match is ready, and a table is free") }
-  proof counts_one_step(old @night.tree, @night.tree, place)
-  proof bracket.unfinished_match_is_open(old @night.tree, place)
-  prove every other: Place {
-    if other == place or (old @night.tree).progress_at(other) != :waiting {
-      feeders(@night.tree, other) == feeders(old @night.tree, other)
-    }
-  } by {
-    step_keeps_feeders(old @night.tree, @night.tree, place, other)
-  }
-
+  proof step_is_local(old @night.tree, @night.tree, place)
   @running.push(Running { place, ends: end_time(@minute, meant, @minute, length) })
 }
 
@@ -145,15 +137,7 @@ fn DryRun.end(edit self, index: Int) {
   place = @running.remove(index).place
   proof running_match_can_end(@night.tree, place, @minute)
   @night.decide(place, :top, @minute) catch _ { panic("a running match can end") }
-  proof counts_one_step(old @night.tree, @night.tree, place)
-  proof bracket.unfinished_match_is_open(old @night.tree, place)
-  prove every other: Place {
-    if other == place or (old @night.tree).progress_at(other) != :waiting {
-      feeders(@night.tree, other) == feeders(old @night.tree, other)
-    }
-  } by {
-    step_keeps_feeders(old @night.tree, @night.tree, place, other)
-  }
+  proof step_is_local(old @night.tree, @night.tree, place)
 }
 
 // The match that can start soonest. Of several, it's the one that's farthest from the final, since
@@ -260,6 +244,30 @@ spec fn steps_of(progress: Progress?) -> Int {
     some(:waiting) => 2
     some(:playing(..)) => 1
     else => 0
+  }
+}
+
+// Starting or ending a match changes only its own share of the steps that are left, and nothing
+// that feeds it or a match that has started.
+proof fn step_is_local(before: Bracket, after: Bracket, place: [Side]) {
+  require is_in_order(before) and is_same_but_for(before, after, place)
+  require before.progress_at(place) is some(:waiting | :playing(..))
+  claim steps_left(after) - steps_left(before)
+    == steps_of(after.progress_at(place)) - steps_of(before.progress_at(place))
+  claim every other: Place {
+    if other == place or before.progress_at(other) != :waiting {
+      feeders(after, other) == feeders(before, other)
+    }
+  }
+
+  counts_one_step(before, after, place)
+  bracket.unfinished_match_is_open(before, place)
+  prove every other: Place {
+    if other == place or before.progress_at(other) != :waiting {
+      feeders(after, other) == feeders(before, other)
+    }
+  } by {
+    step_keeps_feeders(before, after, place, other)
   }
 }
 
