@@ -1,6 +1,8 @@
 // The page as a whole: its cards, its chances and its finish.
 import test_tabs { css, open_tab }
-import ./pages { click_all, enter, open_five, seated, shown, sides, title_chances }
+import ./pages {
+  click_all, draw_list, enter, go_on, open_five, seated, shown, sides, title_chances,
+}
 import ./rules/pacing { Pace }
 
 with test_tabs
@@ -14,6 +16,35 @@ test "the page opens on thirteen players, of whom the top three have byes" {
   // Theo leads by 380 points, which is odds of 8.9 to 1.
   expect sides(tab, 2) == "Theo v Chidi"
   expect tab.texts(css("[data-match='2'] .odds")) == ["90%", "10%"]
+}
+
+test "the example in README.md runs as it's shown" {
+  tab = open_tab("/")
+  settings = ["Tables", "Planned start", "Shop closes", "Match minutes", "Give or take"]
+  expect settings.map(field => tab.value(field)) == ["4", "18:30", "22:00", "40", "10"]
+  draw_list(tab, ["Ana, 1700, Lee", "Bo, 1600", "Cy, 1500", "Di, 1400, Lee", "Ed, 1300"])
+  expect shown(tab, ".bye, #finish") == "Bye for Ana | Bye for Bo | Bye for Cy | 8:30 PM"
+  expect seated(tab) == "Ana Di Ed Bo Cy" and title_chances(tab) == "59% 3% 1% 27% 11%"
+  expect shown(tab, ".housemates :is(.link, .badge)") == "Ana & Di | Semifinal"
+
+  tab.click("Swap Ana and Bo")
+  expect shown(tab, ".housemates .badge") == "Not until the final"
+  expect seated(tab) == "Bo Di Ed Ana Cy" and title_chances(tab) == "34% 3% 1% 52% 10%"
+
+  click_all(tab, ["Rehearse", "Start 2 matches"])
+  expect shown(tab, "#now") == "6:30 PM"
+  go_on(tab, 30)
+  click_all(tab, ["Di wins match 1", "Ana wins match 3"])
+  expect title_chances(tab) == "27% 4% out 69% out"
+
+  for (number, winner) in [(2, "Bo"), (4, "Ana")] {
+    tab.click("Start match {number}")
+    go_on(tab, 30)
+    tab.click("{winner} wins match {number}")
+  }
+
+  expect tab.is_visible("The final ended at")
+  expect shown(tab, ".champion, #finish, #margin") == "Ana wins the night | 8:00 PM | 2 h to spare"
 }
 
 test "each player's card has their chance of winning the night" {
