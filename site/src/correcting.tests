@@ -1,7 +1,10 @@
 // Correcting a time that was clicked late. time_fields.tests has how one is typed.
 import test_tabs { BrowserTab, css, open_tab, wait }
 import ./app
-import ./pages { click_all, enter, expect_refusal, go_on, open_five, open_midway, set_exactly, shown, sides, status, times }
+import ./pages {
+  click_all, enter, expect_refusal, go_on, open_five, open_midway, set_exactly, shown, sides,
+  status, times,
+}
 import ./rules/pacing { Pace }
 import ./rules/samples { pm }
 

@@ -3,7 +3,10 @@ import json
 import random
 import test_tabs { BrowserTab, css, open_blank_tab, open_tab, wait }
 import ./app
-import ./pages { any_night, draw_list, expect_whole_note, open_five, open_sized, seated, shown, sides, title_chances }
+import ./pages {
+  any_night, draw_list, expect_whole_note, open_five, open_sized, seated, shown, sides,
+  title_chances,
+}
 import ./rules/samples { pm }
 
 with test_tabs

@@ -4,7 +4,10 @@ import random
 import test_tabs { BrowserTab, css, wait }
 import ./app
 import ./layout { Layout }
-import ./pages { any_night, click_all, draw_list, expect_whole_note, open_five, open_sized, saved_journal, seated, shown, sides, title_chances }
+import ./pages {
+  any_night, click_all, draw_list, expect_whole_note, open_five, open_sized, saved_journal, seated,
+  shown, sides, title_chances,
+}
 import ./rules/pacing { Pace }
 import ./rules/samples { pm }
 import ./rules/targets { targets_for }

@@ -1,7 +1,9 @@
 // New night: how it reads a list, what it keeps, and when it asks first.
 import test_tabs { BrowserTab, open_tab }
 import ./app
-import ./pages { begin_now, click_all, decide_all, draw_list, open_five, save_of_five, seated, shown }
+import ./pages {
+  begin_now, click_all, decide_all, draw_list, open_five, save_of_five, seated, shown,
+}
 import ./rules/hours { Hours }
 import ./rules/journal { Change }
 import ./rules/pacing { Pace }

@@ -1,7 +1,9 @@
 // Winners' breaks, and all that the page predicts from them.
 import test_tabs { css, open_tab, wait }
 import ./app
-import ./pages { begin_now, click_all, enter, expect_refusal, go_on, open_five, set_exactly, shown, status, times }
+import ./pages {
+  begin_now, click_all, enter, expect_refusal, go_on, open_five, set_exactly, shown, status, times,
+}
 import ./rules/pacing { Pace }
 import ./rules/samples { pm }
 

@@ -2,7 +2,9 @@
 import random
 import test_tabs { css, open_tab, wait }
 import ./app
-import ./pages { Field, enter, key_in, open_five, open_midway, open_with, saved_journal, shown, status, times }
+import ./pages {
+  Field, enter, key_in, open_five, open_midway, open_with, saved_journal, shown, status, times,
+}
 import ./rules/samples { pm }
 
 with test_tabs

@@ -23,7 +23,8 @@ pub fn rested_at(section: Bracket, now: Minute, rest: BreakLength) -> Minute {
 }
 
 // The soonest that a match between these sections can start, if both of its players are known now.
-pub fn ready_at(top: Bracket, bottom: Bracket, now: Minute, rest: BreakLength) -> Minute? {
+// It's inline since a forecast asks it of every waiting match, at each step of every night.
+pub inline fn ready_at(top: Bracket, bottom: Bracket, now: Minute, rest: BreakLength) -> Minute? {
   if not (top.is_settled_by(now) and bottom.is_settled_by(now)) { return none }
   max(rested_at(top, now, rest), rested_at(bottom, now, rest))
 }
