@@ -100,6 +100,9 @@ pub fn shown(tab: BrowserTab, selector: Str) -> Text {
   tab.texts(css(selector)).join(" | ").replace("\u{202f}", " ")
 }
 
+// Whatever the page is complaining of, in a toast or at the foot of the window.
+pub fn complaints(tab: BrowserTab) -> Text { shown(tab, ".toast, [role=alert]") }
+
 // What a match's card says of how far it has got.
 pub fn status(tab: BrowserTab, number: Int) -> Text { shown(tab, "[data-match='{number}'] .when") }
 

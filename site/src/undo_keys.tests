@@ -2,7 +2,7 @@
 import random
 import test_tabs { BrowserTab, css, open_tab }
 import ./app
-import ./pages { Field, click_all, enter, key_in, open_five, open_with, saved_journal, shown }
+import ./pages { Field, click_all, complaints, enter, key_in, open_five, open_with, saved_journal, shown }
 import ./rules/journal { Journal }
 
 with test_tabs
@@ -93,7 +93,7 @@ test "in every field, the keys undo and redo one change, or only drop what hasn'
   for other in watched { tab.focus(other.label) }
 
   tab.click(css("h1"))
-  expect snapshot(tab, watched) == steps[at] and shown(tab, ".toast, [role=alert]") == ""
+  expect snapshot(tab, watched) == steps[at] and complaints(tab) == ""
 }
 
 test "in a dialog, the keys touch only what's typed in it" {

@@ -1,0 +1,57 @@
+// What the page says of a bad entry, once Ctrl+Z has dropped the typing that came after it.
+import test_tabs { BrowserTab, open_tab }
+import ./app
+import ./pages { complaints, enter, saved_journal }
+
+with test_tabs
+
+// Enters a number that's refused, types another over it, and drops that.
+fn refuse_then_drop(tab: BrowserTab, field: Str, refused: Str, typed: Str) {
+  enter(tab, field, refused)
+  expect complaints(tab).starts_with("{field}: ")
+  tab.type(field, typed)
+  expect complaints(tab) == ""
+  tab.press("ctrl+z")
+}
+
+test "Ctrl+Z brings no old complaint back to a blank length, and the next entry is taken" {
+  (field, refused, typed) = each(("Final minutes", "700", "70"), ("Semifinal minutes", "0", "45"))
+  tab = open_tab("/")
+  refuse_then_drop(tab, field, refused, typed)
+  expect tab.value(field) == "" and complaints(tab) == "" and tab.stored(:local, "night") is none
+  enter(tab, field, "55")
+  pace = saved_journal(tab).replay().pace
+  expect (if field == "Final minutes" { pace.final } else { pace.semifinal }) == 55
+  expect tab.value(field) == "55" and complaints(tab) == ""
+}
+
+test "Ctrl+Z brings no old complaint back to a saved length, and a second one undoes that" {
+  (tab, field) = (open_tab("/"), "Final minutes")
+  enter(tab, field, "50")
+  refuse_then_drop(tab, field, "700", "70")
+  expect tab.value(field) == "50" and complaints(tab) == ""
+  expect saved_journal(tab).replay().pace.final == 50
+  tab.press("ctrl+z")
+  expect tab.value(field) == "" and complaints(tab) == ""
+  expect saved_journal(tab).replay().pace.final is none
+}
+
+test "Ctrl+Z brings no old complaint back to a field that always has a number" {
+  (field, refused, typed, saved) = each(
+    ("Tables", "33", "3", "4"),
+    ("Match minutes", "601", "60", "40"),
+    ("Give or take", "601", "5", "10"),
+    ("Break minutes", "45", "5", "0"),
+  )
+  tab = open_tab("/")
+  refuse_then_drop(tab, field, refused, typed)
+  expect tab.value(field) == saved and complaints(tab) == "" and tab.stored(:local, "night") is none
+}
+
+test "a bad number that's left, and not dropped, is still complained of" {
+  (tab, field) = (open_tab("/"), "Final minutes")
+  enter(tab, field, "700")
+  tab.press("tab")
+  expect tab.value(field) == "" and tab.stored(:local, "night") is none
+  expect tab.is_visible("Final minutes: Value must be less than or equal to 600.")
+}
