@@ -1,7 +1,7 @@
 // What the page says of a bad entry, once Ctrl+Z has dropped the typing that came after it.
-import test_tabs { BrowserTab, open_tab }
+import test_tabs { BrowserTab, open_tab, wait }
 import ./app
-import ./pages { complaints, enter, saved_journal }
+import ./pages { Field, complaints, enter, key_in, open_with, saved_journal }
 
 with test_tabs
 
@@ -54,4 +54,36 @@ test "a bad number that's left, and not dropped, is still complained of" {
   tab.press("tab")
   expect tab.value(field) == "" and tab.stored(:local, "night") is none
   expect tab.is_visible("Final minutes: Value must be less than or equal to 600.")
+}
+
+// The keys of each kind of entry that a field refuses. A round's length may be blank.
+fn bad_entries(field: Field) -> List<Text> {
+  if field.earliest is not none { return ["backspace"] }
+  numbers: List<Text> = ["ctrl+a 7 0 0", "ctrl+a - 1", "ctrl+a 7 . 5", "ctrl+a 1 e"]
+  if field is :semifinal | :final { numbers } else { numbers + ["ctrl+a backspace"] }
+}
+
+test "whatever a field has refused, dropping what's typed next saves nothing, and says nothing" {
+  set_time_limit(120s)
+  field = Field.all[each(0..Field.all.size)]
+  tab = open_with(field)
+
+  // There's a change that mustn't be undone. A round's length is tried both blank and filled in.
+  changed = if field is :semifinal | :final { each(field, Field.tables) } else { field }
+  key_in(tab, changed.label, "{changed.keys} 2 enter")
+  (night, value) = (saved_journal(tab), tab.value(field.label))
+  for refused in bad_entries(field) {
+    // The typing may be good, too large, no number at all, or blank.
+    for typing in ["{field.keys} 9", "{field.keys} 9 9 9", "ctrl+a 1 e", "9 ctrl+a backspace"] {
+      key_in(tab, field.label, "{refused} enter")
+      key_in(tab, field.label, typing)
+
+      // A toast goes by itself, and any other complaint has gone with the entry.
+      wait(10s)
+      expect complaints(tab) == ""
+      tab.press("ctrl+z")
+      expect complaints(tab) == ""
+      expect tab.value(field.label) == value and saved_journal(tab) == night
+    }
+  }
 }
