@@ -2,7 +2,9 @@
 import random
 import test_tabs { BrowserTab, css, open_tab }
 import ./app
-import ./pages { Field, click_all, complaints, enter, key_in, open_five, open_with, saved_journal, shown }
+import ./pages {
+  Field, click_all, complaints, enter, key_in, open_five, open_with, saved_journal, shown,
+}
 import ./rules/journal { Journal }
 
 with test_tabs

@@ -35,9 +35,9 @@ pub view NumberField(label: Str, ...input) {
   // The field is drawn afresh. One that only had its text put back would still report a change, or
   // miss the next.
   fn drop_typing(input: HTMLInputElement) {
-    // Any bad entry but a blank would be complained of as its field went, so it leaves with a good
-    // one. A field that's removed reports no change.
-    if input.validity.bad_input or input.value != "" { input.value = input.min }
+    // It leaves blank, since a field that goes with any text in it, even a good number, can bring
+    // back the complaint about an earlier entry. A field that's removed reports no change.
+    input.value = ""
     (@drops, @is_typing) = (@drops + 1, false)
   }
 
