@@ -141,7 +141,7 @@ test "a digit that leaves a time as it was is still typing" {
   expect tab.value("Tables") == "2" and tab.value("Planned start") == "18:30"
 }
 
-test "a number that only its type refuses is dropped after Enter too" {
+test "a number that's too large is dropped after Enter too" {
   tab = open_five()
   enter(tab, "Match minutes", "50")
   enter(tab, "Match minutes", "601")

@@ -83,18 +83,17 @@ view Settings() {
       value={desk.night.tables}
       on.change={desk.make([:set_tables(value)])}
     />
-
-    // These two have no `max`, and their types alone refuse more than 600. Giving them one would
-    // change what the page says of such an entry.
     <NumberField
       label="Match minutes"
       min="1"
+      max="600"
       value={pace.usual}
       on.change={desk.make([:set_pace(Pace { ..pace, usual: value })])}
     />
     <NumberField
       label="Give or take"
       min="0"
+      max="600"
       value={pace.spread}
       on.change={desk.make([:set_pace(Pace { ..pace, spread: value })])}
     />
