@@ -48,6 +48,14 @@ test "Ctrl+Z brings no old complaint back to a field that always has a number" {
   expect tab.value(field) == saved and complaints(tab) == "" and tab.stored(:local, "night") is none
 }
 
+test "Ctrl+Z brings up no complaint about a mistyped number that an arrow has stepped from" {
+  (tab, field) = (open_tab("/"), "Give or take")
+  key_in(tab, field, each("ctrl+a 1 e 1 up", "ctrl+a 1 e 1 up ctrl+a 7"))
+  expect complaints(tab) == ""
+  tab.press("ctrl+z")
+  expect tab.value(field) == "10" and complaints(tab) == "" and tab.stored(:local, "night") is none
+}
+
 test "a bad number that's left, and not dropped, is still complained of" {
   (tab, field) = (open_tab("/"), "Final minutes")
   enter(tab, field, "700")
