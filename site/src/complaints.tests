@@ -66,9 +66,13 @@ test "a bad number that's left, and not dropped, is still complained of" {
 
 // The keys of each kind of entry that a field refuses. A round's length may be blank.
 fn bad_entries(field: Field) -> List<Text> {
-  if field.earliest is not none { return ["backspace"] }
-  numbers: List<Text> = ["ctrl+a 7 0 0", "ctrl+a - 1", "ctrl+a 7 . 5", "ctrl+a 1 e"]
-  if field is :semifinal | :final { numbers } else { numbers + ["ctrl+a backspace"] }
+  if field.earliest is not none { return ["backspace enter"] }
+  var entries: List<Text> = ["7 0 0 enter", "- 1 enter", "7 . 5 enter", "1 e enter"]
+
+  // The browser would take these two for other numbers.
+  entries.extend(["1 , 5 enter", "1 e 1 up"])
+  if field is not :semifinal | :final { entries.push("backspace enter") }
+  entries.map(keys => "ctrl+a {keys}")
 }
 
 test "whatever a field has refused, dropping what's typed next saves nothing, and says nothing" {
@@ -83,7 +87,7 @@ test "whatever a field has refused, dropping what's typed next saves nothing, an
   for refused in bad_entries(field) {
     // The typing may be good, too large, no number at all, or blank.
     for typing in ["{field.keys} 9", "{field.keys} 9 9 9", "ctrl+a 1 e", "9 ctrl+a backspace"] {
-      key_in(tab, field.label, "{refused} enter")
+      key_in(tab, field.label, refused)
       key_in(tab, field.label, typing)
 
       // A toast goes by itself, and any other complaint has gone with the entry.
