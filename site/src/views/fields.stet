@@ -35,8 +35,11 @@ pub view NumberField(label: Str, ...input) {
   // The field is drawn afresh. One that only had its text put back would still report a change, or
   // miss the next.
   fn drop_typing(input: HTMLInputElement) {
-    // It leaves blank, since a field that goes with any text in it, even a good number, can bring
-    // back the complaint about an earlier entry. A field that's removed reports no change.
+    // Stet remembers the last entry that a field refused, and complains of it as the field goes. A
+    // blank quiets that, except for a mistyped entry such as 1e1. So the field first refuses a
+    // number that nobody would type, and then goes blank. One that's removed reports no change.
+    input.value = "-0.001"
+    _ = await input.dispatch_event(Event("change"))
     input.value = ""
     (@drops, @is_typing) = (@drops + 1, false)
   }
@@ -44,7 +47,7 @@ pub view NumberField(label: Str, ...input) {
   fn hear(event: KeyEvent) {
     input = browser.event_of(event.handle)?.target?.as<HTMLInputElement>() else return
     if event.key == "Enter" { @is_typing = false }
-    if is_uncounted(input) and catch_undo(event) { drop_typing(input) }
+    if is_uncounted(input) and catch_undo(event) { await drop_typing(input) }
   }
 
   // The browser's own undo can still get here, from its menu or from the keys in a dialog.
@@ -56,7 +59,7 @@ pub view NumberField(label: Str, ...input) {
   <label
     key={@drops}
     on.mount={if @drops > 0 { element.focus() }}
-    on.keydown={hear(event)}
+    on.keydown={await hear(event)}
     on.beforeinput={refuse_browser_undo(event.handle)}
     on.input={@is_typing = true}
     on.change={@is_typing = false}
